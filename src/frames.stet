@@ -1,0 +1,23 @@
+// What goes into a chain, and what comes out.
+
+pub const max_frame_size = 4096
+pub const max_timestamp = 10_000_000_000_000_000  // Over 300 years, so Unix times fit.
+
+// Simulated times and lengths of time are whole microseconds.
+pub type Micros = Int where 0 <= it
+
+// A time that a caller may name. A slow chain's clock can run past the last of these.
+pub type Timestamp = Int where 0 <= it <= max_timestamp
+
+pub type FrameSize = Int where 1 <= it <= max_frame_size
+pub type Class = voice | data
+
+pub data Frame {
+  sent: Timestamp,
+  class: Class,
+  size: FrameSize,  // The bytes that it takes on the air, which may be more than its payload has.
+  payload: List<u8>,
+}
+
+// What became of a frame, and when. Frames are numbered from 1, in the order that they came.
+pub data Report { number: Int, frame: Frame, at: Micros }

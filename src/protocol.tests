@@ -1,0 +1,61 @@
+// Returns what the caller is told about a line, or "" if it's accepted.
+fn complaint(line: [u8]) -> Text {
+  _ = parse_line(line) catch e { return e.message }
+  ""
+}
+
+test "blank lines and comments are skipped" {
+  expect parse_line(each("", " \t", "# hop", "  # end")) is none
+  expect parse_line("end # that's all") == :end
+}
+
+test "a frame's size is that of its bytes, unless it's given" {
+  expect parse_line("frame 7 voice 00fF")
+    == :frame(Frame { sent: 7, class: :voice, size: 2, payload: [0, 255] })
+  expect parse_line("frame 7 data 01 size=1200")
+    == :frame(Frame { sent: 7, class: :data, size: 1200, payload: [1] })
+  expect complaint("frame 0 data {"ab".repeat(4096)}") == ""
+}
+
+test "a time is microseconds, unless it has a unit" {
+  expect parse_timestamp(each("1500000", "1500000us", "1500ms", "1.5s", "1.500000s")) == 1_500_000
+  expect parse_timestamp("10000000000s") == max_timestamp
+}
+
+test "a time that isn't a whole number of microseconds in range is refused" {
+  time = each(
+    "-1",
+    "+1",
+    "1.5",
+    "0.0001ms",
+    ".5s",
+    "1.s",
+    "s",
+    "1m",
+    "1.-5s",
+    "10000000000000001",
+    "9".repeat(30),
+  )
+  expect complaint("frame {time} data 00")
+    == "the time must be from 0 to 10000000000000000 microseconds, written like 1500, 1.5ms or 2s"
+}
+
+test "a bad frame is refused with the reason" {
+  expect complaint("frame 0 data") == "expected frame TIME CLASS HEX"
+  expect complaint("frame 0 video 00") == "the class must be voice or data"
+  expect complaint("frame 0 data {each("0", "zz")}") == "the bytes must be pairs of hex digits"
+  expect complaint("frame 0 data {"ab".repeat(4097)}") == "a frame may have at most 4096 bytes"
+  expect complaint("frame 0 data 0102 size={each(1, 4097)}")
+    == "size must be from 2 to 4096, written like 12"
+  expect complaint("frame 0 data 01 size=1 size=1") == "size is given twice"
+  expect complaint("frame 0 data 01 {each("size", "ttl=3")}")
+    == "expected NAME=VALUE, where NAME is one of: size"
+  expect complaint([0xff]) == "the line isn't text"
+}
+
+test "any frame reads back" (frame: Frame) {
+  if 1 <= frame.payload.size <= frame.size {
+    line = "frame {frame.sent} {frame.class.name} {codec.hex(frame.payload)} size={frame.size}"
+    expect parse_line(line) == :frame(frame)
+  }
+}
