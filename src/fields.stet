@@ -19,6 +19,12 @@ pub const microseconds: Unit = Unit {
   example: "1500, 1.5ms or 2s",
 }
 
+pub const bits_a_second: Unit = Unit {
+  name: " bits a second",
+  suffixes: [("k", 3), ("M", 6), ("G", 9), ("", 0)],
+  example: "9600, 250k or 5.5M",
+}
+
 // Returns a decimal times 10^power, or none unless that's a whole number that fits in an Int.
 fn scaled(decimal: Str, power: Int) -> Int? {
   (whole, after_point) = decimal.cut('.')
@@ -67,4 +73,10 @@ pub fn Fields.optional(self, name: Str, unit: Unit, low: Int, high: Int) -> Int?
   claim if succeeds and result is some(number) { low <= number <= high }
 
   read_number(name, try @values.get(name), unit, low, high)
+}
+
+pub fn Fields.required(self, name: Str, unit: Unit, low: Int, high: Int) -> Int fails BadLine {
+  claim if succeeds { low <= result <= high }
+
+  @optional(name, unit, low, high) else fail BadLine { message: "{name} is missing" }
 }

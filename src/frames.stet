@@ -19,5 +19,10 @@ pub data Frame {
   payload: List<u8>,
 }
 
+pub type DropReason = queue_full
+
+// Hops are numbered from 1.
+pub type Outcome = delivered | dropped(hop: Int, why: DropReason)
+
 // What became of a frame, and when. Frames are numbered from 1, in the order that they came.
-pub data Report { number: Int, frame: Frame, at: Micros }
+pub data Report { number: Int, frame: Frame, at: Micros, outcome: Outcome }

@@ -1,11 +1,15 @@
 // Reads the caller's lines, and writes the server's.
 import codec
-import ./fields { BadLine, Fields, microseconds, read_number, whole_number }
+import ./fields { BadLine, Fields, bits_a_second, microseconds, read_number, whole_number }
 import ./frames { Class, Frame, Report, Timestamp, max_frame_size, max_timestamp }
+import ./plan { HopPlan, max_delay, max_queued_frames, max_rate }
 
 pub const max_line_size = 2 * max_frame_size + 256
 
-pub type Command = frame(Frame) | end
+// A test describes its chain first, and then acts on it.
+pub type Command = describe(Description) | act(Action)
+pub type Description = hop(HopPlan)
+pub type Action = frame(Frame) | end
 
 // Returns none for a line that's blank, or is only a comment.
 pub fn parse_line(line: [u8]) -> Command? fails BadLine {
@@ -13,9 +17,19 @@ pub fn parse_line(line: [u8]) -> Command? fails BadLine {
   words = text.words().list()
   match words {
     [] => none
-    ["frame", ..] => :frame(parse_frame(words[1..]))
-    ["end"] => :end
+    ["hop", ..] => :describe(:hop(parse_hop(words[1..])))
+    ["frame", ..] => :act(:frame(parse_frame(words[1..])))
+    ["end"] => :act(:end)
     else => fail BadLine { message: "unknown command" }
+  }
+}
+
+fn parse_hop(words: [Str]) -> HopPlan {
+  given = Fields.read(words, ["rate", "queue", "overhead"])
+  HopPlan {
+    rate: given.required("rate", bits_a_second, 1, max_rate),
+    queue_size: given.required("queue", whole_number, 1, max_queued_frames),
+    overhead: given.optional("overhead", microseconds, 0, max_delay) else 0,
   }
 }
 
@@ -40,7 +54,10 @@ fn parse_frame(words: [Str]) -> Frame {
 }
 
 pub fn report_line(report: Report) -> Text {
-  Report { number, frame, at } = report
+  Report { number, frame, at, outcome } = report
   about = "{number} class={frame.class.name} sent={frame.sent} at={at}"
-  "delivered {about} bytes={codec.hex(frame.payload)}\n"
+  match outcome {
+    :delivered => "delivered {about} bytes={codec.hex(frame.payload)}\n"
+    :dropped(hop, why) => "dropped {about} hop={hop} why={why.name}\n"
+  }
 }

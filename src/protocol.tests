@@ -6,14 +6,14 @@ fn complaint(line: [u8]) -> Text {
 
 test "blank lines and comments are skipped" {
   expect parse_line(each("", " \t", "# hop", "  # end")) is none
-  expect parse_line("end # that's all") == :end
+  expect parse_line("end # that's all") == :act(:end)
 }
 
 test "a frame's size is that of its bytes, unless it's given" {
   expect parse_line("frame 7 voice 00fF")
-    == :frame(Frame { sent: 7, class: :voice, size: 2, payload: [0, 255] })
+    == :act(:frame(Frame { sent: 7, class: :voice, size: 2, payload: [0, 255] }))
   expect parse_line("frame 7 data 01 size=1200")
-    == :frame(Frame { sent: 7, class: :data, size: 1200, payload: [1] })
+    == :act(:frame(Frame { sent: 7, class: :data, size: 1200, payload: [1] }))
   expect complaint("frame 0 data {"ab".repeat(4096)}") == ""
 }
 
@@ -56,6 +56,18 @@ test "a bad frame is refused with the reason" {
 test "any frame reads back" (frame: Frame) {
   if 1 <= frame.payload.size <= frame.size {
     line = "frame {frame.sent} {frame.class.name} {codec.hex(frame.payload)} size={frame.size}"
-    expect parse_line(line) == :frame(frame)
+    expect parse_line(line) == :act(:frame(frame))
   }
+}
+
+test "a hop's fields come in any order" {
+  expect parse_line("hop queue=8 overhead=1ms rate=5.5M")
+    == :describe(:hop(HopPlan { rate: 5_500_000, queue_size: 8, overhead: 1000 }))
+}
+
+test "a bad hop is refused with the reason" {
+  expect complaint("hop queue=8") == "rate is missing"
+  expect complaint("hop rate=1k queue=0") == "queue must be from 1 to 10000, written like 12"
+  expect complaint("hop rate=0 queue=8")
+    == "rate must be from 1 to 100000000000 bits a second, written like 9600, 250k or 5.5M"
 }

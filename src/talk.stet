@@ -2,17 +2,28 @@
 import net
 import tasks
 import server/listener { Connection }
+import ./chain { Chain }
 import ./fields { BadLine }
-import ./frames { Report }
-import ./protocol { Command, max_line_size }
+import ./frames { Micros, Report }
+import ./plan { Plan, max_hops, max_queued_frames }
+import ./protocol { Action, Command, Description, max_line_size }
+
+// Full queues of the largest frames take 41 MB.
+const memory_per_connection = 48 << 20
 
 pub const options: listener.Options = listener.Options {
   files_per_connection: 0,
+  memory_per_connection,
   shutdown_timeout: 4s,
-  limits: tasks.Limits { cpu: :per_slice(10s), memory: (1 << 20) + 16 * max_line_size },
+  limits: tasks.Limits { cpu: :per_slice(10s), memory: 2 * memory_per_connection },
 }
 
-type Session { lines_read: Int = 0, delivered: Int = 0 }
+type Session {
+  chain: Chain = Chain.new(Plan {}),  // It has no hops until the description is complete.
+  lines_read: Int = 0,
+  delivered: Int = 0,
+  dropped: Int = 0,
+}
 
 pub fn handle_connection(edit connection: Connection) {
   var session = Session {}
@@ -20,17 +31,55 @@ pub fn handle_connection(edit connection: Connection) {
     return connection.send("error line {session.lines_read}: {problem.message}\n")
   }
 
-  connection.send("done delivered={session.delivered}\n")
+  session.run_until(edit connection, none)
+  connection.send("done delivered={session.delivered} dropped={session.dropped}\n")
 }
 
+// Obeys the caller's lines, up to `end`.
 fn Session.run_test(edit self, edit connection: Connection) {
+  var action = @read_description(edit connection)
   loop {
-    match @read_command(edit connection) {
+    match take action {
       :frame(frame) => {
-        @delivered += 1
-        connection.send(protocol.report_line(Report { number: @delivered, frame, at: frame.sent }))
+        @move_clock(edit connection, frame.sent)
+        if @chain.accept(frame) is some(report) { @send_report(edit connection, report) }
       }
       :end => return
+    }
+
+    action = match take @read_command(edit connection) {
+      :act(next) => next
+      :describe(_) => fail BadLine { message: "the chain can't change once the test has begun" }
+    }
+  }
+}
+
+// Builds the chain that the caller describes, and returns the action that follows.
+fn Session.read_description(edit self, edit connection: Connection) -> Action {
+  var plan = Plan {}
+  loop {
+    match take @read_command(edit connection) {
+      :describe(description) => add_to_plan(edit plan, description)
+      :act(action) => {
+        @chain = Chain.new(plan)
+        return action
+      }
+    }
+  }
+}
+
+fn add_to_plan(edit plan: Plan, description: Description) {
+  match description {
+    :hop(hop) => {
+      if plan.hops.size == max_hops {
+        fail BadLine { message: "a chain may have at most {max_hops} hops" }
+      }
+
+      if plan.hops.sum(earlier => earlier.queue_size) + hop.queue_size > max_queued_frames {
+        fail BadLine { message: "the queues may hold at most {max_queued_frames} frames in all" }
+      }
+
+      plan.hops.push(hop)
     }
   }
 }
@@ -41,6 +90,37 @@ fn Session.read_command(edit self, edit connection: Connection) -> Command {
     @lines_read += 1
     if protocol.parse_line(connection.read_line(max_line_size)) is some(command) { return command }
   }
+}
+
+fn Session.move_clock(edit self, edit connection: Connection, time: Micros) {
+  if time < @chain.now {
+    fail BadLine { message: "the time can't go back from {@chain.now} to {time}" }
+  }
+
+  @run_until(edit connection, time)
+}
+
+// Runs the chain up to a time, or until it's empty, and sends its reports.
+fn Session.run_until(edit self, edit connection: Connection, limit: Micros?) {
+  loop {
+    match @chain.step(limit) {
+      :reported(report) => @send_report(edit connection, report)
+      :moved => {}
+      :paused => return
+    }
+
+    // A long chain can take seconds to empty, and mustn't hold up other callers.
+    if not tasks.yield_now() { fail listener.EndReason.aborted }
+  }
+}
+
+fn Session.send_report(edit self, edit connection: Connection, report: Report) {
+  match report.outcome {
+    :delivered => @delivered += 1
+    :dropped(_, _) => @dropped += 1
+  }
+
+  connection.send(protocol.report_line(report))
 }
 
 // The listener calls this whenever a connection ends, unless handle_connection returned normally.

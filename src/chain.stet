@@ -1,0 +1,75 @@
+// Carries frames through a chain of hops, in simulated time.
+//
+// Things that happen in the same microsecond happen in this order:
+// 1. Transmissions end, from the last hop back, so that a hop makes room before it's sent more.
+// 2. The caller's frames enter the first hop.
+// 3. Transmissions start.
+import ./frames { Frame, Micros, Outcome, Report }
+import ./hop { Hop, Packet }
+import ./plan { Plan }
+
+pub type Chain {
+  pub readonly hops: List<Hop>,
+  pub readonly now: Micros = 0,
+  pub readonly accepted: Int = 0,  // The number of frames that it has been given.
+}
+
+pub type Step = reported(Report) | moved | paused
+
+pub fn Chain.new(plan: Plan) -> Chain { Chain { hops: plan.hops.map(hop => Hop.new(hop)) } }
+
+// Takes a frame, once `step` has paused at that frame's time. Returns the report of any frame whose
+// journey that ends.
+pub fn Chain.accept(edit self, take frame: Frame) -> Report? {
+  require frame.sent == @now
+
+  @accepted += 1
+  arrive(edit @hops, 0, Packet { number: @accepted, frame }, @now)
+}
+
+// Does the next thing. It pauses at `limit`, just where frames of that time would enter. With no
+// limit, it pauses once the chain is empty. The caller does the looping, so that it can send
+// reports and let other connections run.
+pub fn Chain.step(edit self, limit: Micros?) -> Step {
+  if @hops.find_last_where(hop => hop.on_air?.end == @now) is some(index) {
+    return if @end_transmission(index) is some(report) { :reported(report) } else { :moved }
+  }
+
+  if limit is some(time) and time <= @now { return :paused }
+  if @next_sender() is some(index) {
+    @hops[index].start(@now)
+    return :moved
+  }
+
+  @now = @next_moment(limit) else return :paused
+  :moved
+}
+
+// Returns the index of a hop that can start to transmit now.
+fn Chain.next_sender(self) -> Size? { @hops.find_where(hop => hop.next_packet() is not none) }
+
+// Returns the next time at which something is due, or `limit` if that's sooner.
+fn Chain.next_moment(self, limit: Micros?) -> Micros? {
+  var soonest = limit
+  for hop in @hops {
+    if hop.on_air?.end is some(due) { soonest = min(due, soonest else due) }
+  }
+
+  soonest
+}
+
+fn Chain.end_transmission(edit self, index: Size) -> Report? {
+  transmission = @hops[index].finish()
+  arrive(edit @hops, index + 1, take transmission.packet, @now)
+}
+
+// Hands a packet to the hop at `index`, or delivers it if it has passed them all.
+fn arrive(edit hops: [Hop], index: Size, take packet: Packet, now: Micros) -> Report? {
+  if index == hops.size { return report(packet, now, :delivered) }
+  report(try hops[index].admit(packet), now, :dropped(index + 1, :queue_full))
+}
+
+fn report(take packet: Packet, at: Micros, outcome: Outcome) -> Report {
+  Packet { number, frame } = take packet
+  Report { number, frame, at, outcome }
+}
