@@ -4,12 +4,14 @@
 // 1. Transmissions end, from the last hop back, so that a hop makes room before it's sent more.
 // 2. The caller's frames enter the first hop.
 // 3. Transmissions start.
+import ./channels { Channels }
 import ./frames { Frame, Micros, Outcome, Report }
 import ./hop { Hop, Packet }
 import ./plan { Plan }
 
 pub type Chain {
   pub readonly hops: List<Hop>,
+  channels: Channels = Channels.new(),
   pub readonly now: Micros = 0,
   pub readonly accepted: Int = 0,  // The number of frames that it has been given.
 }
@@ -37,7 +39,7 @@ pub fn Chain.step(edit self, limit: Micros?) -> Step {
 
   if limit is some(time) and time <= @now { return :paused }
   if @next_sender() is some(index) {
-    @hops[index].start(@now)
+    @start_transmission(index)
     return :moved
   }
 
@@ -45,8 +47,18 @@ pub fn Chain.step(edit self, limit: Micros?) -> Step {
   :moved
 }
 
-// Returns the index of a hop that can start to transmit now.
-fn Chain.next_sender(self) -> Size? { @hops.find_where(hop => hop.next_packet() is not none) }
+// Returns the index of the hop that should start to transmit now. Hops take turns, so the one that
+// has been quiet longest goes first. A tie goes to the one nearest the end, which drains the chain.
+fn Chain.next_sender(self) -> Size? {
+  var best: Size? = none
+  for index, hop in @hops {
+    if hop.next_packet() is none or not @channels.is_free(hop.plan.channel, @now) { continue }
+    if best is some(rival) and @hops[rival].quiet_since < hop.quiet_since { continue }
+    best = index
+  }
+
+  best
+}
 
 // Returns the next time at which something is due, or `limit` if that's sooner.
 fn Chain.next_moment(self, limit: Micros?) -> Micros? {
@@ -56,6 +68,11 @@ fn Chain.next_moment(self, limit: Micros?) -> Micros? {
   }
 
   soonest
+}
+
+fn Chain.start_transmission(edit self, index: Size) {
+  end = @hops[index].start(@now)
+  @channels.book(@hops[index].plan.channel, @now, end)
 }
 
 fn Chain.end_transmission(edit self, index: Size) -> Report? {

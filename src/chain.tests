@@ -1,23 +1,23 @@
 import ./helpers { byte_a_microsecond, data_frame, fates }
-import ./plan { HopPlan, QueueSize }
+import ./plan { Channel, HopPlan, QueueSize }
 
-fn hop_holding(queue_size: QueueSize) -> HopPlan {
-  HopPlan { rate: byte_a_microsecond, queue_size }
+fn hop_on(channel: Channel, queue_size: QueueSize) -> HopPlan {
+  HopPlan { channel, rate: byte_a_microsecond, queue_size }
 }
 
 test "a frame takes its bits over the rate, rounded up, and the overhead" {
-  plan = Plan { hops: [HopPlan { rate: 9600, queue_size: 1, overhead: 500 }] }
+  plan = Plan { hops: [HopPlan { channel: 1, rate: 9600, queue_size: 1, overhead: 500 }] }
   expect fates(plan, [data_frame(1000, 100)]) == [(1, 1000 + 83_334 + 500, :delivered)]
 }
 
 test "frames wait their turn, and hops work side by side" {
-  plan = Plan { hops: [hop_holding(2), hop_holding(2)] }
+  plan = Plan { hops: [hop_on(1, 2), hop_on(2, 2)] }
   expect fates(plan, [data_frame(0, 10), data_frame(1, 10), data_frame(500, 5)])
     == [(1, 20, :delivered), (2, 30, :delivered), (3, 510, :delivered)]
 }
 
 test "a queue's size counts the frame on the air, whose place is free as it ends" {
-  expect fates(Plan { hops: [hop_holding(1)] }, [
+  expect fates(Plan { hops: [hop_on(1, 1)] }, [
     data_frame(0, 10),
     data_frame(9, 10),
     data_frame(10, 10),
@@ -25,13 +25,26 @@ test "a queue's size counts the frame on the air, whose place is free as it ends
 }
 
 test "a hop makes room for a frame that arrives just as its own leaves" {
-  plan = Plan { hops: [hop_holding(2), hop_holding(1)] }
+  plan = Plan { hops: [hop_on(1, 2), hop_on(2, 1)] }
   expect fates(plan, [data_frame(0, 10), data_frame(0, 10)])
     == [(1, 20, :delivered), (2, 30, :delivered)]
 }
 
 test "a slow hop further on is where frames are dropped" {
-  plan = Plan { hops: [hop_holding(2), HopPlan { rate: 8000, queue_size: 1 }] }
+  plan = Plan { hops: [hop_on(1, 2), HopPlan { channel: 2, rate: 8000, queue_size: 1 }] }
   expect fates(plan, [data_frame(0, 10), data_frame(0, 10)])
     == [(2, 20, :dropped(2, :queue_full)), (1, 10_010, :delivered)]
+}
+
+test "hops that share a channel take turns" {
+  plan = Plan { hops: [hop_on(1, 3), hop_on(1, 1)] }
+  expect fates(plan, List.filled(3, data_frame(0, 10)))
+    == [(1, 20, :delivered), (2, 40, :delivered), (3, 60, :delivered)]
+}
+
+test "hops that aren't neighbors share a channel too" {
+  // The first hop takes the channel from 12 to 112, so the third has to wait.
+  plan = Plan { hops: [hop_on(1, 1), hop_on(2, 1), hop_on(1, 1)] }
+  expect fates(plan, [data_frame(0, 10), data_frame(12, 100)])
+    == [(1, 122, :delivered), (2, 312, :delivered)]
 }

@@ -11,6 +11,7 @@ pub type Hop {
   pub readonly plan: HopPlan,
   pub readonly waiting: Deque<Packet> = Deque(),
   pub readonly on_air: Transmission? = none,
+  pub readonly quiet_since: Micros = 0,  // When its last transmission ended.
 }
 
 pub fn Hop.new(plan: HopPlan) -> Hop { Hop { plan } }
@@ -32,16 +33,19 @@ pub fn Hop.next_packet(self) -> read Packet? {
   @waiting.first()
 }
 
-// Puts the next packet on the air.
-pub fn Hop.start(edit self, now: Micros) {
+// Puts the next packet on the air, and returns when it will be off again.
+pub fn Hop.start(edit self, now: Micros) -> Micros {
   require @on_air is none
 
   packet = @waiting.pop_front() else panic("a hop only starts if it has a packet")
   end = now + @plan.airtime(packet.frame.size)
   @on_air = Transmission { packet, start: now, end }
+  end
 }
 
 // Takes its packet off the air.
 pub fn Hop.finish(edit self) -> Transmission {
-  @on_air.take() else panic("a hop only finishes what it started")
+  transmission = @on_air.take() else panic("a hop only finishes what it started")
+  @quiet_since = transmission.end
+  transmission
 }

@@ -34,7 +34,7 @@ test "a bad line ends the test" with scenarios {
 
 test "frames return with arrival times, or as notices" with scenarios {
   with_server(() => {
-    expect send("a", "hop rate=8k queue=1\nframe 0 data 0102\nframe 1ms data 03\n")
+    expect send("a", "hop channel=1 rate=8k queue=1\nframe 0 data 0102\nframe 1ms data 03\n")
       == "dropped 2 class=data sent=1000 at=1000 hop=1 why=queue_full\n"
     expect last_lines("a", "end\n")
       == ["delivered 1 class=data sent=0 at=2000 bytes=0102", "done delivered=1 dropped=1"]
@@ -45,16 +45,18 @@ test "time can't go back, and the chain can't change" with scenarios {
   with_server(() => {
     expect last_lines("a", "frame 5 data 01\nframe 4 data 02\n").last()
       == "error line 2: the time can't go back from 5 to 4"
-    expect last_lines("b", "frame 5 data 01\nhop rate=8k queue=1\n").last()
+    expect last_lines("b", "frame 5 data 01\nhop channel=1 rate=8k queue=1\n").last()
       == "error line 2: the chain can't change once the test has begun"
   })
 }
 
 test "a chain's size is limited" with scenarios {
   with_server(() => {
-    expect last_lines("a", "hop rate=8k queue=1\n".repeat(65))
+    expect last_lines("a", "hop channel=1 rate=8k queue=1\n".repeat(65))
       == ["error line 65: a chain may have at most 64 hops"]
-    expect last_lines("b", "hop rate=8k queue=5000\n".repeat(2) + "hop rate=8k queue=1\n")
-      == ["error line 3: the queues may hold at most 10000 frames in all"]
+    expect last_lines(
+      "b",
+      "hop channel=1 rate=8k queue=5000\n".repeat(2) + "hop channel=1 rate=8k queue=1\n",
+    ) == ["error line 3: the queues may hold at most 10000 frames in all"]
   })
 }

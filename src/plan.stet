@@ -3,14 +3,17 @@ import ./frames { FrameSize, Micros }
 
 pub const max_hops = 64
 pub const max_queued_frames = 10_000  // This is for all of a chain's queues together.
+pub const max_channel = 255
 pub const max_rate = 100_000_000_000
 pub const max_delay = 10_000_000
 
+pub type Channel = Int where 0 <= it <= max_channel
 pub type Rate = Int where 1 <= it <= max_rate  // bits a second
 pub type QueueSize = Int where 1 <= it <= max_queued_frames
 pub type Delay = Int where 0 <= it <= max_delay  // microseconds
 
 pub data HopPlan {
+  channel: Channel,
   rate: Rate,
   queue_size: QueueSize,  // The frames that it can hold, counting one that's on the air.
   overhead: Delay = 0,  // What each attempt takes besides its bytes, such as a preamble and an ack.

@@ -2,7 +2,7 @@
 import codec
 import ./fields { BadLine, Fields, bits_a_second, microseconds, read_number, whole_number }
 import ./frames { Class, Frame, Report, Timestamp, max_frame_size, max_timestamp }
-import ./plan { HopPlan, max_delay, max_queued_frames, max_rate }
+import ./plan { HopPlan, max_channel, max_delay, max_queued_frames, max_rate }
 
 pub const max_line_size = 2 * max_frame_size + 256
 
@@ -25,8 +25,9 @@ pub fn parse_line(line: [u8]) -> Command? fails BadLine {
 }
 
 fn parse_hop(words: [Str]) -> HopPlan {
-  given = Fields.read(words, ["rate", "queue", "overhead"])
+  given = Fields.read(words, ["channel", "rate", "queue", "overhead"])
   HopPlan {
+    channel: given.required("channel", whole_number, 0, max_channel),
     rate: given.required("rate", bits_a_second, 1, max_rate),
     queue_size: given.required("queue", whole_number, 1, max_queued_frames),
     overhead: given.optional("overhead", microseconds, 0, max_delay) else 0,

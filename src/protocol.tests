@@ -61,13 +61,16 @@ test "any frame reads back" (frame: Frame) {
 }
 
 test "a hop's fields come in any order" {
-  expect parse_line("hop queue=8 overhead=1ms rate=5.5M")
-    == :describe(:hop(HopPlan { rate: 5_500_000, queue_size: 8, overhead: 1000 }))
+  expect parse_line("hop channel=1 queue=8 overhead=1ms rate=5.5M")
+    == :describe(:hop(HopPlan { channel: 1, rate: 5_500_000, queue_size: 8, overhead: 1000 }))
 }
 
 test "a bad hop is refused with the reason" {
-  expect complaint("hop queue=8") == "rate is missing"
-  expect complaint("hop rate=1k queue=0") == "queue must be from 1 to 10000, written like 12"
-  expect complaint("hop rate=0 queue=8")
+  expect complaint("hop channel=1 queue=8") == "rate is missing"
+  expect complaint("hop channel=256 rate=1k queue=8")
+    == "channel must be from 0 to 255, written like 12"
+  expect complaint("hop channel=1 rate=1k queue=0")
+    == "queue must be from 1 to 10000, written like 12"
+  expect complaint("hop channel=1 rate=0 queue=8")
     == "rate must be from 1 to 100000000000 bits a second, written like 9600, 250k or 5.5M"
 }
