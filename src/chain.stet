@@ -47,17 +47,26 @@ pub fn Chain.step(edit self, limit: Micros?) -> Step {
   :moved
 }
 
-// Returns the index of the hop that should start to transmit now. Hops take turns, so the one that
-// has been quiet longest goes first. A tie goes to the one nearest the end, which drains the chain.
+// Returns the index of the hop that should start to transmit now. Voice goes first. After that hops
+// take turns, so it's the one that has been quiet longest. A tie goes to the one nearest the end,
+// which drains the chain.
 fn Chain.next_sender(self) -> Size? {
   var best: Size? = none
   for index, hop in @hops {
-    if hop.next_packet() is none or not @channels.is_free(hop.plan.channel, @now) { continue }
-    if best is some(rival) and @hops[rival].quiet_since < hop.quiet_since { continue }
+    if not @can_start(hop) { continue }
+    if best is some(rival) and goes_before(@hops[rival], hop) { continue }
     best = index
   }
 
   best
+}
+
+fn Chain.can_start(self, hop: Hop) -> Bool {
+  hop.next_packet() is not none and @channels.is_free(hop.plan.channel, @now)
+}
+
+fn goes_before(a: Hop, b: Hop) -> Bool {
+  if a.has_voice() != b.has_voice() { a.has_voice() } else { a.quiet_since < b.quiet_since }
 }
 
 // Returns the next time at which something is due, or `limit` if that's sooner.
@@ -83,7 +92,8 @@ fn Chain.end_transmission(edit self, index: Size) -> Report? {
 // Hands a packet to the hop at `index`, or delivers it if it has passed them all.
 fn arrive(edit hops: [Hop], index: Size, take packet: Packet, now: Micros) -> Report? {
   if index == hops.size { return report(packet, now, :delivered) }
-  report(try hops[index].admit(packet), now, :dropped(index + 1, :queue_full))
+  discard = try hops[index].admit(packet)
+  report(take discard.packet, now, :dropped(index + 1, discard.why))
 }
 
 fn report(take packet: Packet, at: Micros, outcome: Outcome) -> Report {

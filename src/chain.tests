@@ -1,4 +1,4 @@
-import ./helpers { byte_a_microsecond, data_frame, fates }
+import ./helpers { byte_a_microsecond, data_frame, fates, voice_frame }
 import ./plan { Channel, HopPlan, QueueSize }
 
 fn hop_on(channel: Channel, queue_size: QueueSize) -> HopPlan {
@@ -47,4 +47,41 @@ test "hops that aren't neighbors share a channel too" {
   plan = Plan { hops: [hop_on(1, 1), hop_on(2, 1), hop_on(1, 1)] }
   expect fates(plan, [data_frame(0, 10), data_frame(12, 100)])
     == [(1, 122, :delivered), (2, 312, :delivered)]
+}
+
+test "voice passes waiting data, but doesn't cut off what's on the air" {
+  frames = [data_frame(0, 10), data_frame(1, 10), voice_frame(2, 10), voice_frame(3, 10)]
+  expect fates(Plan { hops: [hop_on(1, 4)] }, frames)
+    == [(1, 10, :delivered), (3, 20, :delivered), (4, 30, :delivered), (2, 40, :delivered)]
+}
+
+test "voice passes data that was sent just before it in the same microsecond" {
+  expect fates(Plan { hops: [hop_on(1, 2)] }, [data_frame(0, 10), voice_frame(0, 10)])
+    == [(2, 10, :delivered), (1, 20, :delivered)]
+}
+
+test "in a full queue voice displaces the newest data, and never voice or what's on the air" {
+  frames = [
+    data_frame(0, 10),
+    data_frame(1, 10),
+    data_frame(2, 10),
+    voice_frame(3, 10),
+    voice_frame(4, 10),
+    voice_frame(5, 10),
+  ]
+
+  expect fates(Plan { hops: [hop_on(1, 3)] }, frames) == [
+    (3, 3, :dropped(1, :displaced)),
+    (2, 4, :dropped(1, :displaced)),
+    (6, 5, :dropped(1, :queue_full)),
+    (1, 10, :delivered),
+    (4, 20, :delivered),
+    (5, 30, :delivered),
+  ]
+}
+
+test "voice gets a shared channel out of turn" {
+  plan = Plan { hops: [hop_on(1, 2), hop_on(1, 2)] }
+  expect fates(plan, [data_frame(0, 10), voice_frame(5, 10)])
+    == [(2, 30, :delivered), (1, 40, :delivered)]
 }

@@ -19,7 +19,9 @@ pub data Frame {
   payload: List<u8>,
 }
 
-pub type DropReason = queue_full
+pub type DropReason =
+  | queue_full
+  | displaced  // Voice took its place in a full queue.
 
 // Hops are numbered from 1.
 pub type Outcome = delivered | dropped(hop: Int, why: DropReason)

@@ -9,6 +9,10 @@ pub fn data_frame(sent: Timestamp, size: FrameSize) -> Frame {
   Frame { sent, class: :data, size, payload: [1] }
 }
 
+pub fn voice_frame(sent: Timestamp, size: FrameSize) -> Frame {
+  Frame { sent, class: :voice, size, payload: [2] }
+}
+
 // Steps the chain until it pauses.
 pub fn run_until(edit chain: Chain, limit: Micros?, edit reports: List<Report>) {
   loop {
