@@ -4,13 +4,15 @@
 // 1. Transmissions end, from the last hop back, so that a hop makes room before it's sent more.
 // 2. The caller's frames enter the first hop.
 // 3. Transmissions start.
+import ./air { Air, Attempt }
 import ./channels { Channels }
 import ./frames { Frame, Micros, Outcome, Report }
-import ./hop { Hop, Packet }
+import ./hop { Discard, Hop, Packet }
 import ./plan { Plan }
 
 pub type Chain {
   pub readonly hops: List<Hop>,
+  air: Air,
   channels: Channels = Channels.new(),
   pub readonly now: Micros = 0,
   pub readonly accepted: Int = 0,  // The number of frames that it has been given.
@@ -18,7 +20,9 @@ pub type Chain {
 
 pub type Step = reported(Report) | moved | paused
 
-pub fn Chain.new(plan: Plan) -> Chain { Chain { hops: plan.hops.map(hop => Hop.new(hop)) } }
+pub fn Chain.new(plan: Plan) -> Chain {
+  Chain { hops: plan.hops.map(hop => Hop.new(hop)), air: Air.new(plan) }
+}
 
 // Takes a frame, once `step` has paused at that frame's time. Returns the report of any frame whose
 // journey that ends.
@@ -62,7 +66,7 @@ fn Chain.next_sender(self) -> Size? {
 }
 
 fn Chain.can_start(self, hop: Hop) -> Bool {
-  hop.next_packet() is not none and @channels.is_free(hop.plan.channel, @now)
+  hop.ready_from() is some(time) and time <= @now and @channels.is_free(hop.plan.channel, @now)
 }
 
 fn goes_before(a: Hop, b: Hop) -> Bool {
@@ -73,7 +77,9 @@ fn goes_before(a: Hop, b: Hop) -> Bool {
 fn Chain.next_moment(self, limit: Micros?) -> Micros? {
   var soonest = limit
   for hop in @hops {
-    if hop.on_air?.end is some(due) { soonest = min(due, soonest else due) }
+    // A hop that's ready already is waiting for its channel, so for another hop's end.
+    due = hop.on_air?.end else hop.ready_from()
+    if due is some(time) and time > @now { soonest = min(time, soonest else time) }
   }
 
   soonest
@@ -85,18 +91,31 @@ fn Chain.start_transmission(edit self, index: Size) {
 }
 
 fn Chain.end_transmission(edit self, index: Size) -> Report? {
-  transmission = @hops[index].finish()
-  arrive(edit @hops, index + 1, take transmission.packet, @now)
+  if @air.loss(@attempt_at(index)) is some(loss) {
+    return report_drop(try @hops[index].lose(loss), index, @now)
+  }
+
+  packet = @hops[index].pass_on()
+  arrive(edit @hops, index + 1, packet, @now)
+}
+
+fn Chain.attempt_at(self, index: Size) -> Attempt {
+  transmission = @hops[index].on_air else panic("the hop is transmitting")
+  entry = transmission.entry
+  Attempt { hop: index, frame_number: entry.packet.number, earlier_failures: entry.failures }
 }
 
 // Hands a packet to the hop at `index`, or delivers it if it has passed them all.
 fn arrive(edit hops: [Hop], index: Size, take packet: Packet, now: Micros) -> Report? {
   if index == hops.size { return report(packet, now, :delivered) }
-  discard = try hops[index].admit(packet)
-  report(take discard.packet, now, :dropped(index + 1, discard.why))
+  report_drop(try hops[index].admit(packet), index, now)
+}
+
+fn report_drop(take discard: Discard, index: Size, at: Micros) -> Report {
+  report(take discard.packet, at, :dropped(index + 1, discard.why))
 }
 
 fn report(take packet: Packet, at: Micros, outcome: Outcome) -> Report {
-  Packet { number, frame } = take packet
-  Report { number, frame, at, outcome }
+  Packet { number, frame, losses } = take packet
+  Report { number, frame, at, losses, outcome }
 }

@@ -1,5 +1,5 @@
-import ./helpers { byte_a_microsecond, data_frame, fates, voice_frame }
-import ./plan { Channel, HopPlan, QueueSize }
+import ./helpers { byte_a_microsecond, carry, data_frame, fates, voice_frame }
+import ./plan { Channel, HopPlan, QueueSize, certain }
 
 fn hop_on(channel: Channel, queue_size: QueueSize) -> HopPlan {
   HopPlan { channel, rate: byte_a_microsecond, queue_size }
@@ -84,4 +84,38 @@ test "voice gets a shared channel out of turn" {
   plan = Plan { hops: [hop_on(1, 2), hop_on(1, 2)] }
   expect fates(plan, [data_frame(0, 10), voice_frame(5, 10)])
     == [(2, 30, :delivered), (1, 40, :delivered)]
+}
+
+fn dead_hop(queue_size: QueueSize) -> HopPlan {
+  HopPlan { ..hop_on(1, queue_size), loss: certain, retries: 2, backoff: 100 }
+}
+
+test "each retry waits twice as long, and later data doesn't pass it" {
+  expect fates(Plan { hops: [dead_hop(2)] }, [data_frame(0, 10), data_frame(0, 10)])
+    == [(1, 330, :dropped(1, :lost(:noise))), (2, 660, :dropped(1, :lost(:noise)))]
+}
+
+test "voice passes data that's waiting for a retry, which then waits for all of voice's" {
+  expect fates(Plan { hops: [dead_hop(2)] }, [data_frame(0, 10), voice_frame(20, 10)])
+    == [(2, 350, :dropped(1, :lost(:noise))), (1, 570, :dropped(1, :lost(:noise)))]
+}
+
+test "a hop that's waiting for a retry leaves the channel to others" {
+  // The second hop tries at 10, 120 and 330, and the first sends from 50 to 60.
+  plan = Plan { hops: [hop_on(1, 1), dead_hop(1)] }
+  expect fates(plan, [data_frame(0, 10), data_frame(50, 10)])
+    == [(2, 60, :dropped(2, :queue_full)), (1, 340, :dropped(2, :lost(:noise)))]
+}
+
+test "each hop has its own retries, which save most frames" {
+  lossy = HopPlan { ..hop_on(1, 1), loss: certain / 2, retries: 2 }
+  reports = carry(Plan { hops: [lossy, lossy] }, List.filled_by(4000, i => data_frame(i * 100, 10)))
+
+  // Each hop passes 7 in 8, so 3,062 are expected, and 107 is four standard deviations.
+  expect 2955 <= reports.count(report => report.outcome is :delivered) <= 3169
+  for report in reports {
+    if report.outcome is :delivered {
+      expect report.at == report.frame.sent + 10 * (2 + report.losses)
+    }
+  }
 }

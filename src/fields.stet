@@ -80,3 +80,18 @@ pub fn Fields.required(self, name: Str, unit: Unit, low: Int, high: Int) -> Int 
 
   @optional(name, unit, low, high) else fail BadLine { message: "{name} is missing" }
 }
+
+// Returns a chance in parts per million.
+pub fn Fields.percent(self, name: Str) -> Int? fails BadLine {
+  claim if succeeds and result is some(parts) { 0 <= parts <= 1_000_000 }
+
+  text = try @values.get(name)
+  if text.strip_suffix("%") is some(decimal)
+      and scaled(decimal, 4) is some(parts)
+      and parts <= 1_000_000 {
+    return parts
+  }
+
+  // The sign is required, since 0.5 could mean either a half or half a percent.
+  fail BadLine { message: "{name} must be from 0% to 100%, with at most four decimals" }
+}

@@ -19,12 +19,22 @@ pub data Frame {
   payload: List<u8>,
 }
 
+// Why an attempt didn't get through.
+pub type Loss = noise
+
 pub type DropReason =
   | queue_full
-  | displaced  // Voice took its place in a full queue.
+  | displaced   // Voice took its place in a full queue.
+  | lost(Loss)  // It ran out of retries, and this is what spoiled its last attempt.
 
 // Hops are numbered from 1.
 pub type Outcome = delivered | dropped(hop: Int, why: DropReason)
 
 // What became of a frame, and when. Frames are numbered from 1, in the order that they came.
-pub data Report { number: Int, frame: Frame, at: Micros, outcome: Outcome }
+pub data Report {
+  number: Int,
+  frame: Frame,
+  at: Micros,
+  losses: Int,  // How many of its attempts were lost, on all hops together.
+  outcome: Outcome,
+}

@@ -1,18 +1,21 @@
 // One hop's queue, and the frame that it has on the air.
-import ./frames { DropReason, Frame, Micros }
-import ./plan { HopPlan }
+import ./frames { DropReason, Frame, Loss, Micros }
+import ./plan { HopPlan, Retries }
 
 // A frame on its way through the chain.
-pub data Packet { number: Int, frame: Frame }
+pub data Packet { number: Int, frame: Frame, losses: Int = 0 }
 
-pub data Transmission { packet: Packet, start: Micros, end: Micros }
+// A packet in a hop's queue.
+pub data Entry { packet: Packet, failures: Retries = 0, not_before: Micros = 0 }
+
+pub data Transmission { entry: Entry, start: Micros, end: Micros }
 
 pub data Discard { packet: Packet, why: DropReason }
 
 pub type Hop {
   pub readonly plan: HopPlan,
-  pub readonly voice: Deque<Packet> = Deque(),
-  pub readonly data: Deque<Packet> = Deque(),
+  pub readonly voice: Deque<Entry> = Deque(),
+  pub readonly data: Deque<Entry> = Deque(),
   pub readonly on_air: Transmission? = none,
   pub readonly quiet_since: Micros = 0,  // When its last transmission ended.
 }
@@ -29,23 +32,23 @@ pub fn Hop.has_voice(self) -> Bool { not @voice.is_empty() }
 pub fn Hop.admit(edit self, take packet: Packet) -> Discard? {
   if @load() < @plan.queue_size {
     edit lane = if packet.frame.class is :voice { @voice } else { @data }
-    lane.push_back(packet)
+    lane.push_back(Entry { packet })
     return none
   }
 
   if packet.frame.class is :voice and @data.pop_back() is some(newest) {
-    @voice.push_back(packet)
-    return Discard { packet: newest, why: :displaced }
+    @voice.push_back(Entry { packet })
+    return Discard { packet: take newest.packet, why: :displaced }
   }
 
   Discard { packet, why: :queue_full }
 }
 
-// Returns the packet that it would send next, or none if it's already sending or has nothing to
-// send.
-pub fn Hop.next_packet(self) -> read Packet? {
+// Returns the earliest time at which it could start to send, or none if it's already sending or has
+// nothing to send. While voice waits for a retry, data waits too, or it could make that retry late.
+pub fn Hop.ready_from(self) -> Micros? {
   if @on_air is not none { return none }
-  if @has_voice() { @voice.first() } else { @data.first() }
+  if @has_voice() { @voice.first()?.not_before } else { @data.first()?.not_before }
 }
 
 // Puts the next packet on the air, and returns when it will be off again.
@@ -53,15 +56,36 @@ pub fn Hop.start(edit self, now: Micros) -> Micros {
   require @on_air is none
 
   edit lane = if @has_voice() { @voice } else { @data }
-  packet = lane.pop_front() else panic("a hop only starts if it has a packet")
-  end = now + @plan.airtime(packet.frame.size)
-  @on_air = Transmission { packet, start: now, end }
+  entry = lane.pop_front() else panic("a hop only starts if it has a packet")
+  end = now + @plan.airtime(entry.packet.frame.size)
+  @on_air = Transmission { entry, start: now, end }
   end
 }
 
-// Takes its packet off the air.
-pub fn Hop.finish(edit self) -> Transmission {
-  transmission = @on_air.take() else panic("a hop only finishes what it started")
+// Ends a transmission that got through, and returns its packet.
+pub fn Hop.pass_on(edit self) -> Packet {
+  entry = @take_off_air()
+  take entry.packet
+}
+
+// Ends a transmission that was lost. The packet goes back to the front of its class, or is returned
+// if it has no retries left.
+pub fn Hop.lose(edit self, loss: Loss) -> Discard? {
+  var entry = @take_off_air()
+  entry.packet.losses += 1
+  if entry.failures >= @plan.retries {
+    return Discard { packet: take entry.packet, why: :lost(loss) }
+  }
+
+  entry.not_before = @quiet_since + (@plan.backoff << entry.failures)
+  entry.failures += 1
+  edit lane = if entry.packet.frame.class is :voice { @voice } else { @data }
+  lane.push_front(entry)
+  none
+}
+
+fn Hop.take_off_air(edit self) -> Entry {
+  transmission = @on_air.take() else panic("a hop only ends what it started")
   @quiet_since = transmission.end
-  transmission
+  take transmission.entry
 }

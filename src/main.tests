@@ -20,7 +20,7 @@ fn last_lines(connection: Str, text: Str) -> List<Text> {
 test "with no hops, a frame returns as it's sent" with scenarios {
   with_server(() => {
     expect send("a", "frame 2ms voice 6869\r\n")
-      == "delivered 1 class=voice sent=2000 at=2000 bytes=6869\n"
+      == "delivered 1 class=voice sent=2000 at=2000 losses=0 bytes=6869\n"
     expect last_lines("a", "end\n") == ["done delivered=1 dropped=0"]
   })
 }
@@ -35,9 +35,9 @@ test "a bad line ends the test" with scenarios {
 test "frames return with arrival times, or as notices" with scenarios {
   with_server(() => {
     expect send("a", "hop channel=1 rate=8k queue=1\nframe 0 data 0102\nframe 1ms data 03\n")
-      == "dropped 2 class=data sent=1000 at=1000 hop=1 why=queue_full\n"
+      == "dropped 2 class=data sent=1000 at=1000 losses=0 hop=1 why=queue_full\n"
     expect last_lines("a", "end\n")
-      == ["delivered 1 class=data sent=0 at=2000 bytes=0102", "done delivered=1 dropped=1"]
+      == ["delivered 1 class=data sent=0 at=2000 losses=0 bytes=0102", "done delivered=1 dropped=1"]
   })
 }
 
@@ -58,5 +58,23 @@ test "a chain's size is limited" with scenarios {
       "b",
       "hop channel=1 rate=8k queue=5000\n".repeat(2) + "hop channel=1 rate=8k queue=1\n",
     ) == ["error line 3: the queues may hold at most 10000 frames in all"]
+  })
+}
+
+test "a frame that runs out of retries is dropped where it was lost" with scenarios {
+  with_server(() => {
+    script = """
+      seed 7
+      hop channel=1 rate=8k queue=1
+      hop channel=2 rate=8k queue=1 loss=100% retries=2 backoff=5ms
+      frame 0 voice 01
+      end
+
+      """
+
+    expect last_lines("a", script) == [
+      "dropped 1 class=voice sent=0 at=19000 losses=3 hop=2 why=noise",
+      "done delivered=0 dropped=1",
+    ]
   })
 }

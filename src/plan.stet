@@ -6,17 +6,25 @@ pub const max_queued_frames = 10_000  // This is for all of a chain's queues tog
 pub const max_channel = 255
 pub const max_rate = 100_000_000_000
 pub const max_delay = 10_000_000
+pub const max_retries = 15
+pub const default_retries = 3
+pub const certain = 1_000_000
 
 pub type Channel = Int where 0 <= it <= max_channel
 pub type Rate = Int where 1 <= it <= max_rate  // bits a second
 pub type QueueSize = Int where 1 <= it <= max_queued_frames
 pub type Delay = Int where 0 <= it <= max_delay  // microseconds
+pub type Retries = Int where 0 <= it <= max_retries
+pub type Chance = Int where 0 <= it <= certain  // parts in a million
 
 pub data HopPlan {
   channel: Channel,
   rate: Rate,
   queue_size: QueueSize,  // The frames that it can hold, counting one that's on the air.
   overhead: Delay = 0,  // What each attempt takes besides its bytes, such as a preamble and an ack.
+  loss: Chance = 0,  // The chance that noise spoils an attempt.
+  retries: Retries = default_retries,
+  backoff: Delay = 0,  // The wait before a frame's first retry. It doubles for each one after that.
 }
 
 // Returns how long one attempt to send a frame takes.
@@ -26,4 +34,4 @@ pub fn HopPlan.airtime(self, size: FrameSize) -> Micros {
   @overhead + (size * 8 * 1_000_000).ceil_div(@rate)
 }
 
-pub data Plan { hops: List<HopPlan> = [] }
+pub data Plan { seed: Int = 0, hops: List<HopPlan> = [] }

@@ -1,14 +1,16 @@
 // Reads the caller's lines, and writes the server's.
 import codec
 import ./fields { BadLine, Fields, bits_a_second, microseconds, read_number, whole_number }
-import ./frames { Class, Frame, Report, Timestamp, max_frame_size, max_timestamp }
-import ./plan { HopPlan, max_channel, max_delay, max_queued_frames, max_rate }
+import ./frames { Class, DropReason, Frame, Report, Timestamp, max_frame_size, max_timestamp }
+import ./plan {
+  HopPlan, default_retries, max_channel, max_delay, max_queued_frames, max_rate, max_retries,
+}
 
 pub const max_line_size = 2 * max_frame_size + 256
 
 // A test describes its chain first, and then acts on it.
 pub type Command = describe(Description) | act(Action)
-pub type Description = hop(HopPlan)
+pub type Description = seed(Int) | hop(HopPlan)
 pub type Action = frame(Frame) | end
 
 // Returns none for a line that's blank, or is only a comment.
@@ -17,6 +19,8 @@ pub fn parse_line(line: [u8]) -> Command? fails BadLine {
   words = text.words().list()
   match words {
     [] => none
+    ["seed", seed] =>
+      :describe(:seed(read_number("the seed", seed, whole_number, 0, Int.max_value())))
     ["hop", ..] => :describe(:hop(parse_hop(words[1..])))
     ["frame", ..] => :act(:frame(parse_frame(words[1..])))
     ["end"] => :act(:end)
@@ -25,12 +29,15 @@ pub fn parse_line(line: [u8]) -> Command? fails BadLine {
 }
 
 fn parse_hop(words: [Str]) -> HopPlan {
-  given = Fields.read(words, ["channel", "rate", "queue", "overhead"])
+  given = Fields.read(words, ["channel", "rate", "queue", "overhead", "loss", "retries", "backoff"])
   HopPlan {
     channel: given.required("channel", whole_number, 0, max_channel),
     rate: given.required("rate", bits_a_second, 1, max_rate),
     queue_size: given.required("queue", whole_number, 1, max_queued_frames),
     overhead: given.optional("overhead", microseconds, 0, max_delay) else 0,
+    loss: given.percent("loss") else 0,
+    retries: given.optional("retries", whole_number, 0, max_retries) else default_retries,
+    backoff: given.optional("backoff", microseconds, 0, max_delay) else 0,
   }
 }
 
@@ -55,10 +62,18 @@ fn parse_frame(words: [Str]) -> Frame {
 }
 
 pub fn report_line(report: Report) -> Text {
-  Report { number, frame, at, outcome } = report
-  about = "{number} class={frame.class.name} sent={frame.sent} at={at}"
+  Report { number, frame, at, losses, outcome } = report
+  about = "{number} class={frame.class.name} sent={frame.sent} at={at} losses={losses}"
   match outcome {
     :delivered => "delivered {about} bytes={codec.hex(frame.payload)}\n"
-    :dropped(hop, why) => "dropped {about} hop={hop} why={why.name}\n"
+    :dropped(hop, why) => "dropped {about} hop={hop} why={reason_name(why)}\n"
+  }
+}
+
+fn reason_name(why: DropReason) -> Str {
+  match why {
+    :queue_full => "queue_full"
+    :displaced => "displaced"
+    :lost(loss) => loss.name
   }
 }

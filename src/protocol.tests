@@ -74,3 +74,11 @@ test "a bad hop is refused with the reason" {
   expect complaint("hop channel=1 rate=0 queue=8")
     == "rate must be from 1 to 100000000000 bits a second, written like 9600, 250k or 5.5M"
 }
+
+test "a chance is a percentage" {
+  expect parse_hop(["channel=1", "rate=1", "queue=1", "loss=2.5%"]).loss == 25_000
+  expect parse_hop(["channel=1", "rate=1", "queue=1", "loss=0.0001%"]).loss == 1
+  expect complaint(
+    "hop channel=1 rate=1 queue=1 loss={each("0.5", "100.0001%", "-1%", "%", "0.00001%")}"
+  ) == "loss must be from 0% to 100%, with at most four decimals"
+}

@@ -70,6 +70,7 @@ fn Session.read_description(edit self, edit connection: Connection) -> Action {
 
 fn add_to_plan(edit plan: Plan, description: Description) {
   match description {
+    :seed(seed) => plan.seed = seed
     :hop(hop) => {
       if plan.hops.size == max_hops {
         fail BadLine { message: "a chain may have at most {max_hops} hops" }
