@@ -1,4 +1,4 @@
-import ./plan { HopPlan }
+import ./plan { Bursts, HopPlan }
 
 fn noisy_air(seed: Int, loss: Chance) -> Air {
   hop = HopPlan { channel: 1, rate: 1, queue_size: 1, loss }
@@ -9,7 +9,8 @@ fn noisy_air(seed: Int, loss: Chance) -> Air {
 fn losses(air: Air, hop: Size = 0, earlier_failures: Int = 0) -> List<Bool> {
   List.filled_by(
     10_000,
-    frame_number => air.loss(Attempt { hop, frame_number, earlier_failures }) is not none,
+    frame_number => air.loss(Attempt { hop, frame_number, earlier_failures, start: 0, end: 1 })
+      is not none,
   )
 }
 
@@ -32,4 +33,47 @@ test "another seed, hop or retry has luck of its own" {
     for index, is_lost in other { agreements += Int(is_lost == first[index]) }
     expect 4800 <= agreements <= 5200
   }
+}
+
+fn bursty_air(seed: Int, length: Int, period: Int) -> Air {
+  hop = HopPlan { channel: 1, rate: 1, queue_size: 1, bursts: Bursts { length, period } }
+  Air.new(Plan { seed, hops: [hop, hop] })
+}
+
+fn during(start: Micros, end: Micros, hop: Size = 0) -> Attempt {
+  Attempt { hop, frame_number: 1, earlier_failures: 0, start, end }
+}
+
+fn bad_moments(air: Air, from: Micros, until: Micros, hop: Size = 0) -> List<Int> {
+  List
+    .filled_by(until - from, i => from + i)
+    .filter(time => air.loss(during(time, time + 1, hop)) == :burst)
+}
+
+test "each period has one burst, which may be anywhere in it" {
+  air = bursty_air(1, 4, 10)
+  var offsets = Set<Int>()
+  for start in 0..1000 by 10 {
+    moments = bad_moments(air, start, start + 10)
+    expect moments.size == 4 and moments[3] == moments[0] + 3
+    offsets.add(moments[0] - start)
+  }
+
+  expect offsets == Set.of([0, 1, 2, 3, 4, 5, 6])
+}
+
+test "another seed or hop has bursts of its own" {
+  moments = bad_moments(bursty_air(1, 4, 10), 0, 200)
+  expect bad_moments(bursty_air(2, 4, 10), 0, 200) != moments
+  expect bad_moments(bursty_air(1, 4, 10), 0, 200, hop: 1) != moments
+}
+
+test "an attempt is lost if any part of it is in a burst" (seed: Int, start: u8, length: u8) {
+  air = bursty_air(seed, 3, 40)
+  end = Int(start) + length % 90 + 1
+  expect (air.loss(during(start, end)) is none) == bad_moments(air, start, end).is_empty()
+}
+
+test "a very long attempt doesn't visit every period" {
+  expect bursty_air(1, 1, 2).loss(during(1, 1 << 60)) == :burst
 }

@@ -7,7 +7,7 @@
 import ./air { Air, Attempt }
 import ./channels { Channels }
 import ./frames { Frame, Micros, Outcome, Report }
-import ./hop { Discard, Hop, Packet }
+import ./hop { Discard, Hop, Packet, Transmission }
 import ./plan { Plan }
 
 pub type Chain {
@@ -100,9 +100,14 @@ fn Chain.end_transmission(edit self, index: Size) -> Report? {
 }
 
 fn Chain.attempt_at(self, index: Size) -> Attempt {
-  transmission = @hops[index].on_air else panic("the hop is transmitting")
-  entry = transmission.entry
-  Attempt { hop: index, frame_number: entry.packet.number, earlier_failures: entry.failures }
+  Transmission { entry, start, end } = @hops[index].on_air else panic("the hop is transmitting")
+  Attempt {
+    hop: index,
+    frame_number: entry.packet.number,
+    earlier_failures: entry.failures,
+    start,
+    end,
+  }
 }
 
 // Hands a packet to the hop at `index`, or delivers it if it has passed them all.

@@ -69,6 +69,8 @@ pub fn Fields.read(words: [Str], names: [Str]) -> Fields fails BadLine {
   Fields { values }
 }
 
+pub fn Fields.has(self, name: Str) -> Bool { @values.has(name) }
+
 pub fn Fields.optional(self, name: Str, unit: Unit, low: Int, high: Int) -> Int? fails BadLine {
   claim if succeeds and result is some(number) { low <= number <= high }
 

@@ -1,5 +1,5 @@
 // A caller's description of a chain.
-import ./frames { FrameSize, Micros }
+import ./frames { FrameSize, Micros, Timestamp }
 
 pub const max_hops = 64
 pub const max_queued_frames = 10_000  // This is for all of a chain's queues together.
@@ -17,12 +17,16 @@ pub type Delay = Int where 0 <= it <= max_delay  // microseconds
 pub type Retries = Int where 0 <= it <= max_retries
 pub type Chance = Int where 0 <= it <= certain  // parts in a million
 
+// Once in each period, at a random moment, a hop loses everything for `length`.
+pub data Bursts { length: Timestamp, period: Timestamp } where 1 <= length <= period
+
 pub data HopPlan {
   channel: Channel,
   rate: Rate,
   queue_size: QueueSize,  // The frames that it can hold, counting one that's on the air.
   overhead: Delay = 0,  // What each attempt takes besides its bytes, such as a preamble and an ack.
   loss: Chance = 0,  // The chance that noise spoils an attempt.
+  bursts: Bursts? = none,
   retries: Retries = default_retries,
   backoff: Delay = 0,  // The wait before a frame's first retry. It doubles for each one after that.
 }

@@ -3,7 +3,8 @@ import codec
 import ./fields { BadLine, Fields, bits_a_second, microseconds, read_number, whole_number }
 import ./frames { Class, DropReason, Frame, Report, Timestamp, max_frame_size, max_timestamp }
 import ./plan {
-  HopPlan, default_retries, max_channel, max_delay, max_queued_frames, max_rate, max_retries,
+  Bursts, HopPlan, default_retries, max_channel, max_delay, max_queued_frames, max_rate,
+  max_retries,
 }
 
 pub const max_line_size = 2 * max_frame_size + 256
@@ -29,16 +30,25 @@ pub fn parse_line(line: [u8]) -> Command? fails BadLine {
 }
 
 fn parse_hop(words: [Str]) -> HopPlan {
-  given = Fields.read(words, ["channel", "rate", "queue", "overhead", "loss", "retries", "backoff"])
+  given = Fields.read(words, [
+    "channel", "rate", "queue", "overhead", "loss", "burst", "every", "retries", "backoff",
+  ])
   HopPlan {
     channel: given.required("channel", whole_number, 0, max_channel),
     rate: given.required("rate", bits_a_second, 1, max_rate),
     queue_size: given.required("queue", whole_number, 1, max_queued_frames),
     overhead: given.optional("overhead", microseconds, 0, max_delay) else 0,
     loss: given.percent("loss") else 0,
+    bursts: parse_bursts(given),
     retries: given.optional("retries", whole_number, 0, max_retries) else default_retries,
     backoff: given.optional("backoff", microseconds, 0, max_delay) else 0,
   }
+}
+
+fn parse_bursts(given: Fields) -> Bursts? {
+  if not given.has("burst") and not given.has("every") { return none }
+  period = given.required("every", microseconds, 1, max_timestamp)
+  Bursts { length: given.required("burst", microseconds, 1, period), period }
 }
 
 fn parse_timestamp(text: Str) -> Timestamp {

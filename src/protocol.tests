@@ -82,3 +82,12 @@ test "a chance is a percentage" {
     "hop channel=1 rate=1 queue=1 loss={each("0.5", "100.0001%", "-1%", "%", "0.00001%")}"
   ) == "loss must be from 0% to 100%, with at most four decimals"
 }
+
+test "bursts need a length, and a period that's at least as long" {
+  expect parse_hop(["channel=1", "rate=1", "queue=1", "burst=5ms", "every=1s"]).bursts
+    == Bursts { length: 5000, period: 1_000_000 }
+  expect complaint("hop channel=1 rate=1 queue=1 burst=5") == "every is missing"
+  expect complaint("hop channel=1 rate=1 queue=1 every=5") == "burst is missing"
+  expect complaint("hop channel=1 rate=1 queue=1 burst=6 every=5")
+    == "burst must be from 1 to 5 microseconds, written like 1500, 1.5ms or 2s"
+}
