@@ -4,7 +4,8 @@
 // one part of a test doesn't reshuffle the luck of the rest.
 import random
 import ./frames { Loss, Micros }
-import ./plan { Chance, Plan, certain }
+import ./interference { Interference }
+import ./plan { Chance, Channel, HopPlan, Plan, certain }
 
 // One try at sending a frame over a hop.
 pub data Attempt {
@@ -15,19 +16,29 @@ pub data Attempt {
   end: Micros,  // the first microsecond after it
 } where start < end
 
-pub type Air { plan: Plan }
+pub type Air { seed: Int, hops: List<HopPlan>, interference: Map<Channel, Interference> }
 
-pub fn Air.new(take plan: Plan) -> Air { Air { plan } }
+pub fn Air.new(plan: Plan) -> Air {
+  var interference = Map<Channel, Interference>()
+  for channel, spells in plan.spells.group_by(spell => spell.channel) {
+    interference[channel] = Interference.new(spells)
+  }
+
+  Air { seed: plan.seed, hops: plan.hops, interference }
+}
 
 // Returns why an attempt is lost, or none if it gets through.
 pub fn Air.loss(self, attempt: Attempt) -> Loss? {
+  hop = @hops[attempt.hop]
+  worst_spell = @interference.get(hop.channel)?.worst(attempt.start, attempt.end) else 0
   if @meets_burst(attempt) { return :burst }
-  var luck = @dice(:noise, [attempt.hop, attempt.frame_number, attempt.earlier_failures])
-  if happens(@plan.hops[attempt.hop].loss, edit luck) { :noise } else { none }
+  if @is_unlucky(attempt, :interference, worst_spell) { return :interference }
+  if @is_unlucky(attempt, :noise, hop.loss) { return :noise }
+  none
 }
 
 fn Air.meets_burst(self, attempt: Attempt) -> Bool {
-  bursts = @plan.hops[attempt.hop].bursts else return false
+  bursts = @hops[attempt.hop].bursts else return false
 
   // This ends by its second pass, since an attempt that covers a whole period meets its burst.
   for cycle in attempt.start / bursts.period..=(attempt.end - 1) / bursts.period {
@@ -41,11 +52,14 @@ fn Air.meets_burst(self, attempt: Attempt) -> Bool {
 
 fn Attempt.overlaps(self, from: Int, until: Int) -> Bool { from < @end and @start < until }
 
-fn happens(chance: Chance, edit luck: random.Rng) -> Bool { luck.below(certain) < chance }
+fn Air.is_unlucky(self, attempt: Attempt, kind: Loss, chance: Chance) -> Bool {
+  var luck = @dice(kind, [attempt.hop, attempt.frame_number, attempt.earlier_failures])
+  luck.below(certain) < chance
+}
 
 // Returns a generator that depends only on the seed, the kind of loss and the keys.
 fn Air.dice(self, kind: Loss, keys: [Int]) -> random.Rng {
-  var rng = random.stream(@plan.seed, Int(kind))
+  var rng = random.stream(@seed, Int(kind))
   for key in keys { rng = random.stream(rng.next(), key) }
   rng
 }

@@ -1,4 +1,4 @@
-import ./plan { Bursts, HopPlan }
+import ./plan { Bursts, Spell }
 
 fn noisy_air(seed: Int, loss: Chance) -> Air {
   hop = HopPlan { channel: 1, rate: 1, queue_size: 1, loss }
@@ -76,4 +76,14 @@ test "an attempt is lost if any part of it is in a burst" (seed: Int, start: u8,
 
 test "a very long attempt doesn't visit every period" {
   expect bursty_air(1, 1, 2).loss(during(1, 1 << 60)) == :burst
+}
+
+test "interference and noise each take their share" {
+  hop = HopPlan { channel: 1, rate: 1, queue_size: 1, loss: certain / 2 }
+  air = Air.new(Plan {
+    hops: [hop],
+    spells: [Spell { channel: 1, from: 0, until: 1, loss: certain / 2 }],
+  })
+
+  expect 7327 <= losses(air).count(is_lost => is_lost) <= 7673
 }

@@ -1,5 +1,5 @@
 import ./helpers { byte_a_microsecond, carry, data_frame, fates, voice_frame }
-import ./plan { Channel, HopPlan, QueueSize, certain }
+import ./plan { Channel, HopPlan, QueueSize, Spell, certain }
 
 fn hop_on(channel: Channel, queue_size: QueueSize) -> HopPlan {
   HopPlan { channel, rate: byte_a_microsecond, queue_size }
@@ -118,4 +118,19 @@ test "each hop has its own retries, which save most frames" {
       expect report.at == report.frame.sent + 10 * (2 + report.losses)
     }
   }
+}
+
+test "interference spoils what overlaps it on its own channel" {
+  hops = [HopPlan { ..hop_on(1, 1), retries: 0 }, HopPlan { ..hop_on(2, 1), retries: 0 }]
+  plan = Plan { hops, spells: [Spell { channel: 2, from: 100, until: 200, loss: certain }] }
+  expect fates(plan, [data_frame(80, 10)]) == [(1, 100, :delivered)]
+  expect fates(plan, [data_frame(81, 10)]) == [(1, 101, :dropped(2, :lost(:interference)))]
+  expect fates(plan, [data_frame(189, 10)]) == [(1, 209, :dropped(2, :lost(:interference)))]
+  expect fates(plan, [data_frame(190, 10)]) == [(1, 210, :delivered)]
+}
+
+test "backoff can outlast a spell" {
+  hop = HopPlan { ..hop_on(1, 1), backoff: 40 }
+  plan = Plan { hops: [hop], spells: [Spell { channel: 1, from: 0, until: 100, loss: certain }] }
+  expect fates(plan, [data_frame(0, 10)]) == [(1, 150, :delivered)]
 }

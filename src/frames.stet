@@ -20,7 +20,7 @@ pub data Frame {
 }
 
 // Why an attempt didn't get through.
-pub type Loss = noise | burst
+pub type Loss = noise | burst | interference
 
 pub type DropReason =
   | queue_full

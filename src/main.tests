@@ -58,6 +58,8 @@ test "a chain's size is limited" with scenarios {
       "b",
       "hop channel=1 rate=8k queue=5000\n".repeat(2) + "hop channel=1 rate=8k queue=1\n",
     ) == ["error line 3: the queues may hold at most 10000 frames in all"]
+    expect last_lines("c", "interference channel=1 from=0 until=1\n".repeat(10_001))
+      == ["error line 10001: a test may have at most 10000 spells of interference"]
   })
 }
 

@@ -3,6 +3,7 @@ import ./frames { FrameSize, Micros, Timestamp }
 
 pub const max_hops = 64
 pub const max_queued_frames = 10_000  // This is for all of a chain's queues together.
+pub const max_spells = 10_000
 pub const max_channel = 255
 pub const max_rate = 100_000_000_000
 pub const max_delay = 10_000_000
@@ -38,4 +39,8 @@ pub fn HopPlan.airtime(self, size: FrameSize) -> Micros {
   @overhead + (size * 8 * 1_000_000).ceil_div(@rate)
 }
 
-pub data Plan { seed: Int = 0, hops: List<HopPlan> = [] }
+// A spell of interference, which spoils each attempt that it overlaps with the chance `loss`.
+pub data Spell { channel: Channel, from: Timestamp, until: Timestamp, loss: Chance }
+  where from < until
+
+pub data Plan { seed: Int = 0, hops: List<HopPlan> = [], spells: List<Spell> = [] }

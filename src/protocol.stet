@@ -3,15 +3,15 @@ import codec
 import ./fields { BadLine, Fields, bits_a_second, microseconds, read_number, whole_number }
 import ./frames { Class, DropReason, Frame, Report, Timestamp, max_frame_size, max_timestamp }
 import ./plan {
-  Bursts, HopPlan, default_retries, max_channel, max_delay, max_queued_frames, max_rate,
-  max_retries,
+  Bursts, HopPlan, Spell, certain, default_retries, max_channel, max_delay, max_queued_frames,
+  max_rate, max_retries,
 }
 
 pub const max_line_size = 2 * max_frame_size + 256
 
 // A test describes its chain first, and then acts on it.
 pub type Command = describe(Description) | act(Action)
-pub type Description = seed(Int) | hop(HopPlan)
+pub type Description = seed(Int) | hop(HopPlan) | spell(Spell)
 pub type Action = frame(Frame) | end
 
 // Returns none for a line that's blank, or is only a comment.
@@ -23,6 +23,7 @@ pub fn parse_line(line: [u8]) -> Command? fails BadLine {
     ["seed", seed] =>
       :describe(:seed(read_number("the seed", seed, whole_number, 0, Int.max_value())))
     ["hop", ..] => :describe(:hop(parse_hop(words[1..])))
+    ["interference", ..] => :describe(:spell(parse_spell(words[1..])))
     ["frame", ..] => :act(:frame(parse_frame(words[1..])))
     ["end"] => :act(:end)
     else => fail BadLine { message: "unknown command" }
@@ -49,6 +50,17 @@ fn parse_bursts(given: Fields) -> Bursts? {
   if not given.has("burst") and not given.has("every") { return none }
   period = given.required("every", microseconds, 1, max_timestamp)
   Bursts { length: given.required("burst", microseconds, 1, period), period }
+}
+
+fn parse_spell(words: [Str]) -> Spell {
+  given = Fields.read(words, ["channel", "from", "until", "loss"])
+  from = given.required("from", microseconds, 0, max_timestamp - 1)
+  Spell {
+    channel: given.required("channel", whole_number, 0, max_channel),
+    from,
+    until: given.required("until", microseconds, from + 1, max_timestamp),
+    loss: given.percent("loss") else certain,
+  }
 }
 
 fn parse_timestamp(text: Str) -> Timestamp {

@@ -91,3 +91,10 @@ test "bursts need a length, and a period that's at least as long" {
   expect complaint("hop channel=1 rate=1 queue=1 burst=6 every=5")
     == "burst must be from 1 to 5 microseconds, written like 1500, 1.5ms or 2s"
 }
+
+test "interference loses everything unless it says otherwise, and has to last" {
+  expect parse_line("interference channel=6 from=1s until=2s")
+    == :describe(:spell(Spell { channel: 6, from: 1_000_000, until: 2_000_000, loss: certain }))
+  expect parse_spell(["channel=6", "from=0", "until=1", "loss=40%"]).loss == 400_000
+  expect complaint("interference channel=6 from=5 until=5").starts_with("until must be from 6 to ")
+}

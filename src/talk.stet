@@ -5,7 +5,7 @@ import server/listener { Connection }
 import ./chain { Chain }
 import ./fields { BadLine }
 import ./frames { Micros, Report }
-import ./plan { Plan, max_hops, max_queued_frames }
+import ./plan { Plan, max_hops, max_queued_frames, max_spells }
 import ./protocol { Action, Command, Description, max_line_size }
 
 // Full queues of the largest frames take 41 MB.
@@ -81,6 +81,13 @@ fn add_to_plan(edit plan: Plan, description: Description) {
       }
 
       plan.hops.push(hop)
+    }
+    :spell(spell) => {
+      if plan.spells.size == max_spells {
+        fail BadLine { message: "a test may have at most {max_spells} spells of interference" }
+      }
+
+      plan.spells.push(spell)
     }
   }
 }
