@@ -80,3 +80,16 @@ test "a frame that runs out of retries is dropped where it was lost" with scenar
     ]
   })
 }
+
+test "a caller can advance the clock, and answer what has arrived" with scenarios {
+  with_server(() => {
+    expect send("a", "hop channel=1 rate=8k queue=1\nframe 0 data 01\nadvance 999\n")
+      == "time 999\n"
+    expect send("a", "advance 1ms\n")
+      == "delivered 1 class=data sent=0 at=1000 losses=0 bytes=01\ntime 1000\n"
+    expect last_lines("a", "frame 1ms data 02\nend\n") == [
+      "delivered 2 class=data sent=1000 at=2000 losses=0 bytes=02",
+      "done delivered=2 dropped=0",
+    ]
+  })
+}

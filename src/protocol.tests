@@ -98,3 +98,9 @@ test "interference loses everything unless it says otherwise, and has to last" {
   expect parse_spell(["channel=6", "from=0", "until=1", "loss=40%"]).loss == 400_000
   expect complaint("interference channel=6 from=5 until=5").starts_with("until must be from 6 to ")
 }
+
+test "seed and advance take one value" {
+  expect parse_line("advance 2s") == :act(:advance(2_000_000))
+  expect complaint(each("advance", "advance 1 2")) == "expected advance TIME"
+  expect complaint(each("seed", "seed 1 2")) == "expected seed NUMBER"
+}

@@ -44,6 +44,10 @@ fn Session.run_test(edit self, edit connection: Connection) {
         @move_clock(edit connection, frame.sent)
         if @chain.accept(frame) is some(report) { @send_report(edit connection, report) }
       }
+      :advance(time) => {
+        @move_clock(edit connection, time)
+        connection.send("time {time}\n")
+      }
       :end => return
     }
 
