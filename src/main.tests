@@ -1,5 +1,5 @@
 // These tests run the real main on a simulated network and clock.
-import server/scenarios { write_bytes }
+import server/scenarios { checkpoint, close, send_sigterm, wait, write_bytes }
 
 fn with_server(scenario: fn()) {
   scenarios.run(main, settings: ["--listen", "127.0.0.1:8090"], scenario)
@@ -91,5 +91,44 @@ test "a caller can advance the clock, and answer what has arrived" with scenario
       "delivered 2 class=data sent=1000 at=2000 losses=0 bytes=02",
       "done delivered=2 dropped=0",
     ]
+  })
+}
+
+const one_frame_waiting = "hop channel=1 rate=8k queue=1\nframe 0 data 01\n"
+const its_report = "delivered 1 class=data sent=0 at=1000 losses=0 bytes=01"
+
+test "frames are still reported after a bad line" with scenarios {
+  with_server(() => {
+    expect last_lines("a", "{one_frame_waiting}fly\n")
+      == [its_report, "error line 3: unknown command"]
+    expect last_lines("b", "{one_frame_waiting}frame 0 data {"0".repeat(9000)}\n")
+      == [its_report, "error line 3: a line may have at most 8448 bytes"]
+  })
+}
+
+test "frames are still reported to a caller who goes quiet" with scenarios {
+  with_server(() => {
+    expect send("a", one_frame_waiting + each("", "frame 5 da")) == ""
+    wait(60s)
+    expect last_lines("a", "") == [its_report, "error nothing came for too long"]
+  })
+}
+
+test "frames are still reported at a shutdown, which doesn't wait for the caller" with scenarios {
+  with_server(() => {
+    expect send("a", one_frame_waiting) == ""
+    since = checkpoint()
+    send_sigterm()
+    expect since.exit_codes() == [0]
+    expect checkpoint().at - since.at < 1000
+    expect last_lines("a", "") == [its_report, "error the server is shutting down"]
+  })
+}
+
+test "a caller who hangs up leaves nothing behind" with scenarios {
+  with_server(() => {
+    expect send("a", one_frame_waiting) == ""
+    close("a")
+    expect last_lines("a", "{one_frame_waiting}end\n") == [its_report, "done delivered=1 dropped=0"]
   })
 }

@@ -25,18 +25,47 @@ type Session {
   dropped: Int = 0,
 }
 
+// However a test ends, the frames that were accepted are carried to the end and reported.
 pub fn handle_connection(edit connection: Connection) {
   var session = Session {}
-  session.run_test(edit connection) catch BadLine(problem) {
-    return connection.send("error line {session.lines_read}: {problem.message}\n")
+  problem = session.run_test(edit connection)
+
+  // A shutdown cancels a session that's between lines, and this lets it go on for a few seconds.
+  as_cleanup(() => session.conclude(edit connection, problem))
+}
+
+fn Session.conclude(edit self, edit connection: Connection, problem: Text?) {
+  @run_until(edit connection, none)
+  connection.send(match problem {
+    some(message) => "error {message}\n"
+    none => "done delivered={@delivered} dropped={@dropped}\n"
+  })
+
+  connection.flush()
+  connection.mark_idle()  // Otherwise a shutdown takes the reply for unfinished, and resets it.
+}
+
+// Returns what stopped the test before its `end`, if anything did. It only fails if nothing more
+// can be sent.
+fn Session.run_test(edit self, edit connection: Connection) -> Text? {
+  @obey_lines(edit connection) catch e {
+    return match e {
+      BadLine(problem) => "line {@lines_read}: {problem.message}"
+      listener.EndReason(reason) => match reason {
+        :too_long => "line {@lines_read}: a line may have at most {max_line_size} bytes"
+        :closed => "the input stopped before end"
+        :idle => "nothing came for too long"
+        :draining => "the server is shutting down"
+        :full | :aborted | :stopped(_) => fail reason
+      }
+    }
   }
 
-  session.run_until(edit connection, none)
-  connection.send("done delivered={session.delivered} dropped={session.dropped}\n")
+  none
 }
 
 // Obeys the caller's lines, up to `end`.
-fn Session.run_test(edit self, edit connection: Connection) {
+fn Session.obey_lines(edit self, edit connection: Connection) {
   var action = @read_description(edit connection)
   loop {
     match take action {
@@ -139,6 +168,7 @@ fn Session.send_report(edit self, edit connection: Connection, report: Report) {
 pub fn send_goodbye(socket: net.Conn, reason: listener.EndReason) {
   match reason {
     :full => _ = Net.write(socket, "error the server is full\n")
-    :draining | :idle | :too_long | :stopped(_) | :closed | :aborted => {}
+    :draining => _ = Net.write(socket, "error the server is shutting down\n")
+    :idle | :too_long | :stopped(_) | :closed | :aborted => {}
   }
 }
