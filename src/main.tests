@@ -1,4 +1,5 @@
 // These tests run the real main on a simulated network and clock.
+import tasks
 import server/scenarios { checkpoint, close, send_sigterm, wait, write_bytes }
 
 fn with_server(scenario: fn()) {
@@ -130,5 +131,16 @@ test "a caller who hangs up leaves nothing behind" with scenarios {
     expect send("a", one_frame_waiting) == ""
     close("a")
     expect last_lines("a", "{one_frame_waiting}end\n") == [its_report, "done delivered=1 dropped=0"]
+  })
+}
+
+test "callers at the same time get what each would get alone" with scenarios {
+  with_server(() => {
+    chain = "hop channel=1 rate=8k queue=4 loss=50% burst=1ms every=5ms\n".repeat(2)
+    scripts = [1, 1, 2].map(seed => "seed {seed}\n{chain}{"frame 0 data 01\n".repeat(4)}end\n")
+    alone = tasks.map_index(3, max_tasks: 1, i => last_lines("alone-{i}", scripts[i]))
+    expect alone[0] == alone[1] and alone[1] != alone[2]
+    expect simulate(only: [], () => tasks.map_index(3, i => last_lines("together-{i}", scripts[i])))
+      == alone
   })
 }

@@ -8,8 +8,14 @@ import ./frames { Micros, Report }
 import ./plan { Plan, max_hops, max_queued_frames, max_spells }
 import ./protocol { Action, Command, Description, max_line_size }
 
-// Full queues of the largest frames take 41 MB.
-const memory_per_connection = 48 << 20
+// A simple caller sends its whole test before it reads. While a reply waits for it, we read on by
+// this much, or each side would wait for the other.
+const max_read_ahead = 16 << 20
+
+const batch_size = 64 << 10
+
+// Full queues of the largest frames take 45 MB, and the input's buffer triples as it grows.
+const memory_per_connection = (48 << 20) + 3 * max_read_ahead
 
 pub const options: listener.Options = listener.Options {
   files_per_connection: 0,
@@ -20,6 +26,7 @@ pub const options: listener.Options = listener.Options {
 
 type Session {
   chain: Chain = Chain.new(Plan {}),  // It has no hops until the description is complete.
+  unsent: Text = "",
   lines_read: Int = 0,
   delivered: Int = 0,
   dropped: Int = 0,
@@ -36,12 +43,12 @@ pub fn handle_connection(edit connection: Connection) {
 
 fn Session.conclude(edit self, edit connection: Connection, problem: Text?) {
   @run_until(edit connection, none)
-  connection.send(match problem {
+  @unsent.add(match problem {
     some(message) => "error {message}\n"
     none => "done delivered={@delivered} dropped={@dropped}\n"
   })
 
-  connection.flush()
+  @flush(edit connection)
   connection.mark_idle()  // Otherwise a shutdown takes the reply for unfinished, and resets it.
 }
 
@@ -75,7 +82,7 @@ fn Session.obey_lines(edit self, edit connection: Connection) {
       }
       :advance(time) => {
         @move_clock(edit connection, time)
-        connection.send("time {time}\n")
+        @send(edit connection, "time {time}\n")
       }
       :end => return
     }
@@ -127,6 +134,7 @@ fn add_to_plan(edit plan: Plan, description: Description) {
 
 fn Session.read_command(edit self, edit connection: Connection) -> Command {
   loop {
+    if not connection.buffered().has('\n') { @flush(edit connection) }
     connection.mark_idle()  // A shutdown doesn't wait for a caller who is between lines.
     @lines_read += 1
     if protocol.parse_line(connection.read_line(max_line_size)) is some(command) { return command }
@@ -161,7 +169,19 @@ fn Session.send_report(edit self, edit connection: Connection, report: Report) {
     :dropped(_, _) => @dropped += 1
   }
 
-  connection.send(protocol.report_line(report))
+  @send(edit connection, protocol.report_line(report))
+}
+
+// Replies go out in batches, and before any wait for the caller.
+fn Session.send(edit self, edit connection: Connection, line: Str) {
+  @unsent.add(line)
+  if @unsent.size >= batch_size { @flush(edit connection) }
+}
+
+fn Session.flush(edit self, edit connection: Connection) {
+  if @unsent.is_empty() { return }
+  connection.send_while_reading(@unsent, max_read_ahead)
+  @unsent.clear()
 }
 
 // The listener calls this whenever a connection ends, unless handle_connection returned normally.

@@ -3,6 +3,7 @@
 import exec
 import net
 import settings
+import tasks
 import unix
 
 fn main() {
@@ -13,15 +14,73 @@ fn main() {
     else panic("the server didn't start")
   if Exec.stream(server, :output)?.next() is none { panic("the server didn't start") }
 
-  if not rehearse(port, "frame 5 data 01\nend\n")
-      .starts_with("delivered 1 class=data sent=5 at=5 bytes=01\n") {
-    panic("the frame didn't return")
-  }
+  check_pouring(port)
+  check_largest_chain(port)
+  check_many_callers(port)
+  check_half_close(port)
 
   // On Windows, :term is a kill.
   stopped = exec.stop(server, :term, 10s)
   if stopped is not :exited(0) and Process.system() is not :windows {
     panic("the server didn't stop cleanly")
+  }
+}
+
+// Nearly 16 MiB goes each way, which is more than the sockets hold.
+fn check_pouring(port: net.Port) {
+  hex = "5a".repeat(4096)
+  var script = "hop channel=1 rate=32768 queue=1\n", expected = ""
+  for second in 0..2000 {
+    script.add("frame {second}s data {hex}\n")
+    times = "sent={second * 1_000_000} at={(second + 1) * 1_000_000}"
+    expected.add("delivered {second + 1} class=data {times} losses=0 bytes={hex}\n")
+  }
+
+  if rehearse(port, "{script}end\n") != "{expected}done delivered=2000 dropped=0\n" {
+    panic("the poured frames didn't all return")
+  }
+}
+
+// The most hops, full of the largest frames, at the slowest speed and the latest time.
+fn check_largest_chain(port: net.Port) {
+  slowest = "channel=1 rate=1 overhead=10s loss=50% retries=15 backoff=10s"
+  script = "hop queue=9937 {slowest}\n"
+    + "hop queue=1 {slowest}\n".repeat(63)
+    + "frame 10000000000s data {"5a".repeat(4096)}\n".repeat(10_000)
+    + "end\n"
+  check_each_reported_once(rehearse(port, script), 10_000)
+}
+
+fn check_many_callers(port: net.Port) {
+  var script = "seed 5\n" + "hop channel=1 rate=1M queue=8 loss=30% burst=9ms every=1s\n".repeat(3)
+  for i in 0..2000 {
+    script.add("frame {i}ms {if i % 5 == 0 { "voice" } else { "data" }} 00 size=50\n")
+  }
+
+  script.add("end\n")
+  alone = rehearse(port, script)
+  check_each_reported_once(alone, 2000)
+  if tasks.map_index(20, _ => rehearse(port, script)).any(reply => reply != alone) {
+    panic("the same test gave different results")
+  }
+}
+
+fn check_half_close(port: net.Port) {
+  socket = net.connect("127.0.0.1", port)
+  socket.add("hop channel=1 rate=8k queue=1\nframe 0 data 01\nframe 5 data 02".bytes)
+  Net.shutdown(socket)
+  report = "delivered 1 class=data sent=0 at=1000 losses=0 bytes=01"
+  if read_to_end(socket) != "{report}\nerror the input stopped before end\n" {
+    panic("a caller who stopped sending didn't get its report")
+  }
+}
+
+fn check_each_reported_once(reply: Str, frame_count: Size) {
+  lines = reply.lines()
+  if lines.last()?.starts_with("done ") != true { panic("the test didn't finish") }
+  numbers = lines[..lines.size - 1].filter_map(line => line.words().get(1)?.to_int())
+  if numbers.sorted() != List.filled_by(frame_count, i => i + 1) {
+    panic("a frame wasn't reported exactly once")
   }
 }
 
