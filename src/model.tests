@@ -1,0 +1,210 @@
+// Compares the chain with a slow model, which keeps one flat list of frames and visits every
+// microsecond. The two share only Air, which decides what's lost and has tests of its own.
+import random
+import ./air { Air, Attempt }
+import ./chain { Chain }
+import ./frames { Class, DropReason, Frame, Outcome, Report }
+import ./helpers { byte_a_microsecond, carry, run_until }
+import ./plan { Bursts, HopPlan, Plan, Spell, certain }
+
+type Traveler {
+  number: Int,
+  frame: Frame,
+  hop: Int = 0,
+  losses: Int = 0,
+  failures: Int = 0,
+  not_before: Int = 0,
+  on_air_since: Int? = none,
+}
+
+type Model {
+  plan: Plan,
+  air: Air,
+  now: Int = 0,
+  travelers: List<Traveler> = [],  // in the order that they reached their hops
+  quiet_since: List<Int>,
+  reports: List<Report> = [],
+}
+
+fn Model.report(edit self, traveler: Traveler, outcome: Outcome) {
+  Traveler { number, frame, losses, .. } = traveler
+  @reports.push(Report { number, frame, at: @now, losses, outcome })
+}
+
+fn Model.drop(edit self, traveler: Traveler, why: DropReason) {
+  @report(traveler, :dropped(traveler.hop + 1, why))
+}
+
+fn Model.arrive(edit self, take traveler: Traveler) {
+  hop = traveler.hop
+  if hop == @plan.hops.size { return @report(traveler, :delivered) }
+  if @travelers.count(other => other.hop == hop) == @plan.hops[hop].queue_size {
+    newest_data = @travelers.find_last_where(other => {
+      other.hop == hop and other.frame.class is :data and other.on_air_since is none
+    })
+
+    if traveler.frame.class is :data { return @drop(traveler, :queue_full) }
+    displaced = @travelers.remove(newest_data else return @drop(traveler, :queue_full))
+    @drop(displaced, :displaced)
+  }
+
+  @travelers.push(traveler)
+}
+
+fn Model.end_transmission(edit self, hop: Int) {
+  index =
+    @travelers.find_where(each => each.hop == hop and each.on_air_since is not none) else return
+  var traveler = copy @travelers[index]
+  start = traveler.on_air_since else panic("it's on the air")
+  plan = copy @plan.hops[hop]
+  if @now != start + plan.overhead + traveler.frame.size { return }
+
+  @quiet_since[hop] = @now
+  _ = @travelers.remove(index)
+  attempt = Attempt {
+    hop,
+    frame_number: traveler.number,
+    earlier_failures: traveler.failures,
+    start,
+    end: @now,
+  }
+
+  loss = @air.loss(attempt) else return @arrive(Traveler {
+    number: traveler.number,
+    frame: traveler.frame,
+    hop: hop + 1,
+    losses: traveler.losses,
+  })
+
+  traveler.losses += 1
+  traveler.failures += 1
+  if traveler.failures > plan.retries { return @drop(traveler, :lost(loss)) }
+  traveler.on_air_since = none
+  traveler.not_before = @now + plan.backoff * 2.pow(traveler.failures - 1)
+  @travelers.insert(index, traveler)
+}
+
+fn Model.start_transmission(edit self, channel: Int) {
+  if @travelers.any(
+    each => @plan.hops[each.hop].channel == channel and each.on_air_since is not none
+  ) {
+    return
+  }
+
+  var contenders = List<Int>()
+  for hop, plan in @plan.hops {
+    first = @travelers.find_where(each => each.hop == hop and each.frame.class is :voice)
+      else @travelers.find_where(each => each.hop == hop)
+    if plan.channel == channel and first is some(index) and @travelers[index].not_before <= @now {
+      contenders.push(index)
+    }
+  }
+
+  winner = copy contenders.min_by(index => {
+    traveler = @travelers[index]
+    (traveler.frame.class is :data, @quiet_since[traveler.hop], -traveler.hop)
+  }) else return
+
+  @travelers[winner].on_air_since = @now
+}
+
+const channel_count = 3
+
+fn model_reports(plan: Plan, frames: [Frame]) -> List<Report> {
+  var model = Model { plan, air: Air.new(plan), quiet_since: List.filled(plan.hops.size, 0) }
+  while model.reports.size < frames.size {
+    for hop in reverse 0..plan.hops.size { model.end_transmission(hop) }
+    for index, frame in frames {
+      if frame.sent == model.now { model.arrive(Traveler { number: index + 1, frame }) }
+    }
+
+    for channel in 0..channel_count { model.start_transmission(channel) }
+    model.now += 1
+  }
+
+  take model.reports
+}
+
+// Small numbers make for full queues and many ties.
+fn draw_test(seed: Int) -> (Plan, List<Frame>) {
+  var rng = random.new(seed), plan = Plan { seed }, frames = List<Frame>(), sent = 0
+  for _ in 0..rng.below(6) {
+    plan.hops.push(HopPlan {
+      channel: rng.below(channel_count),
+      rate: byte_a_microsecond,
+      queue_size: 1 + rng.below(4),
+      overhead: rng.below(2),
+      loss: rng.below(3) * certain / 5,
+      bursts: if rng.below(2) == 0 {
+        Bursts { length: 1 + rng.below(6), period: 30 }
+      } else {
+        none
+      },
+      retries: rng.below(4),
+      backoff: rng.below(4),
+    })
+  }
+
+  for _ in 0..rng.below(4) {
+    from = rng.below(100)
+    until = from + 1 + rng.below(20)
+    plan.spells.push(Spell {
+      channel: rng.below(channel_count),
+      from,
+      until,
+      loss: certain / (1 + rng.below(2)),
+    })
+  }
+
+  longest_gap = 1 + rng.below(12)
+  for index in 0..rng.below(40) {
+    sent += rng.below(longest_gap + 1)
+    class: Class = if rng.below(3) == 0 { :voice } else { :data }
+    frames.push(Frame { sent, class, size: 1 + rng.below(4), payload: [u8(index)] })
+  }
+
+  (plan, frames)
+}
+
+test "the chain agrees with the model" (seed: Int) {
+  (plan, frames) = draw_test(seed)
+  expect carry(plan, frames) == model_reports(plan, frames)
+}
+
+test "the drawn tests reach every outcome" {
+  var seen = Set<DropReason?>()
+  for seed in 0..30 {
+    (plan, frames) = draw_test(seed)
+    for report in carry(plan, frames) {
+      seen.add(if report.outcome is :dropped(_, why) { why } else { none })
+    }
+  }
+
+  expect seen.size == 6
+}
+
+test "pausing at every microsecond changes nothing" (seed: Int) {
+  (plan, frames) = draw_test(seed)
+  var chain = Chain.new(plan), reports = List<Report>()
+  for frame in frames {
+    for time in chain.now..=frame.sent { run_until(edit chain, time, edit reports) }
+    if chain.accept(frame) is some(report) { reports.push(report) }
+  }
+
+  for time in chain.now..chain.now + 50 { run_until(edit chain, time, edit reports) }
+  run_until(edit chain, none, edit reports)
+  expect reports == carry(plan, frames)
+}
+
+test "each frame returns once, as it was sent, and in order within its class" (seed: Int) {
+  (plan, frames) = draw_test(seed)
+  reports = carry(plan, frames)
+  expect reports.sorted_by(report => report.number).map(report => report.frame) == frames
+  expect reports.all(report => report.at >= report.frame.sent)
+  expect reports.map(report => report.at).is_sorted()
+  for class in Class.all {
+    delivered =
+      reports.filter(report => report.outcome is :delivered and report.frame.class == class)
+    expect delivered.map(report => report.number).is_sorted()
+  }
+}
