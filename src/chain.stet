@@ -5,7 +5,7 @@
 // 2. The caller's frames enter the first hop.
 // 3. Transmissions start.
 import ./air { Air, Attempt }
-import ./channels { Channels }
+import ./channels { Booking, Channels }
 import ./frames { Frame, Micros, Outcome, Report }
 import ./hop { Discard, Hop, Packet, Transmission }
 import ./plan { Plan }
@@ -16,6 +16,24 @@ pub type Chain {
   channels: Channels = Channels.new(),
   pub readonly now: Micros = 0,
   pub readonly accepted: Int = 0,  // The number of frames that it has been given.
+}
+  // Whatever is on the air has booked its channel, and the clock doesn't pass its end.
+  claim every hop in @hops {
+    if hop.on_air is some(sending) {
+      sending.start <= @now <= sending.end and @channels.history.has(booking_of(hop, sending))
+    }
+  }
+  // Two hops that share a channel never transmit at the same moment.
+  claim every j in 0..@hops.size {
+    every i in 0..j {
+      if @hops[i].on_air is not none and @hops[j].on_air is not none {
+        @hops[i].plan.channel != @hops[j].plan.channel
+      }
+    }
+  }
+
+spec fn booking_of(hop: Hop, sending: Transmission) -> Booking {
+  Booking { channel: hop.plan.channel, start: sending.start, end: sending.end }
 }
 
 pub type Step = reported(Report) | moved | paused
@@ -55,6 +73,16 @@ pub fn Chain.step(edit self, limit: Micros?) -> Step {
 // take turns, so it's the one that has been quiet longest. A tie goes to the one nearest the end,
 // which drains the chain.
 fn Chain.next_sender(self) -> Size? {
+  claim if result is some(index) { index < @hops.size and @can_start(@hops[index]) }
+  claim if result is none {
+    every hop in @hops { not @can_start(hop) }
+  }
+
+  // Data doesn't take a channel while any voice could start.
+  claim if result is some(index) and not @hops[index].has_voice() {
+    every hop in @hops { not (@can_start(hop) and hop.has_voice()) }
+  }
+
   var best: Size? = none
   for index, hop in @hops {
     if not @can_start(hop) { continue }
@@ -75,17 +103,31 @@ fn goes_before(a: Hop, b: Hop) -> Bool {
 
 // Returns the next time at which something is due, or `limit` if that's sooner.
 fn Chain.next_moment(self, limit: Micros?) -> Micros? {
+  claim if result is some(time) { time > @now or time == limit }
+  claim if limit is some(latest) { result is some(time) and time <= latest }
+  claim every hop in @hops { @is_in_time_for(result, hop) }
+
   var soonest = limit
-  for hop in @hops {
+  for index, hop in @hops {
+    invariant every earlier in @hops[..index] { @is_in_time_for(soonest, earlier) }
+
     // A hop that's ready already is waiting for its channel, so for another hop's end.
-    due = hop.on_air?.end else hop.ready_from()
-    if due is some(time) and time > @now { soonest = min(time, soonest else time) }
+    if hop.next_event() is some(time) and time > @now { soonest = min(time, soonest else time) }
   }
 
   soonest
 }
 
+// Says that moving the clock to `moment` skips nothing that the hop has to do.
+spec fn Chain.is_in_time_for(self, moment: Micros?, hop: Hop) -> Bool {
+  due = hop.next_event() else return true
+  due <= @now or (moment is some(time) and time <= due)
+}
+
 fn Chain.start_transmission(edit self, index: Size) {
+  proved require index < @hops.size and @can_start(@hops[index])
+  proved require every hop in @hops { hop.on_air?.end != @now }
+
   end = @hops[index].start(@now)
   @channels.book(@hops[index].plan.channel, @now, end)
 }

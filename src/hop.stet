@@ -19,6 +19,11 @@ pub type Hop {
   pub readonly on_air: Transmission? = none,
   pub readonly quiet_since: Micros = 0,  // When its last transmission ended.
 }
+  // No queue exceeds its size, even counting the frame that's on the air.
+  claim @voice.size + @data.size + (if @on_air is none { 0 } else { 1 }) <= @plan.queue_size
+  claim every entry in @voice { entry.packet.frame.class is :voice }
+  claim every entry in @data { entry.packet.frame.class is :data }
+  claim every method { @plan == old @plan }
 
 pub fn Hop.new(plan: HopPlan) -> Hop { Hop { plan } }
 
@@ -30,6 +35,10 @@ pub fn Hop.has_voice(self) -> Bool { not @voice.is_empty() }
 // Queues a packet. If there's no room, it returns the packet that has to go: the newest waiting
 // data if this one is voice, or else this one.
 pub fn Hop.admit(edit self, take packet: Packet) -> Discard? {
+  // A frame is dropped only if the queue is full, and voice only if no data is waiting.
+  claim (result is not none) == (old @load() == @plan.queue_size)
+  claim if result is some(discard) and discard.packet.frame.class is :voice { @data.is_empty() }
+
   if @load() < @plan.queue_size {
     edit lane = if packet.frame.class is :voice { @voice } else { @data }
     lane.push_back(Entry { packet })
@@ -51,9 +60,16 @@ pub fn Hop.ready_from(self) -> Micros? {
   if @has_voice() { @voice.first()?.not_before } else { @data.first()?.not_before }
 }
 
+// Returns when its transmission ends, or else when it could start one. That's none if it's empty.
+pub fn Hop.next_event(self) -> Micros? { @on_air?.end else @ready_from() }
+
 // Puts the next packet on the air, and returns when it will be off again.
 pub fn Hop.start(edit self, now: Micros) -> Micros {
   require @on_air is none
+
+  // Data doesn't go on the air while the hop holds voice.
+  claim @on_air is some(sending)
+    and (sending.entry.packet.frame.class is :voice) == old @has_voice()
 
   edit lane = if @has_voice() { @voice } else { @data }
   entry = lane.pop_front() else panic("a hop only starts if it has a packet")
