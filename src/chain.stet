@@ -7,8 +7,8 @@
 import ./air { Air, Attempt }
 import ./channels { Booking, Channels }
 import ./frames { Frame, Micros, Outcome, Report }
-import ./hop { Discard, Hop, Packet, Transmission }
-import ./plan { Plan }
+import ./hop { Discard, Hop, Identity, Packet, Transmission }
+import ./plan { Channel, Plan }
 
 pub type Chain {
   pub readonly hops: List<Hop>,
@@ -16,12 +16,26 @@ pub type Chain {
   channels: Channels = Channels.new(),
   pub readonly now: Micros = 0,
   pub readonly accepted: Int = 0,  // The number of frames that it has been given.
+  given: ProofOnly<List<Frame>> = proof_only([]),
+  reports: ProofOnly<List<Report>> = proof_only([]),
 }
+  claim @given.size == @accepted
+  // Each frame that was given is either in one place in the chain or has had one report, with its
+  // own number and bytes. Nothing else is held or reported.
+  claim every id: Identity {
+    held(@hops, id) + times_reported(@reports, id) == @times_given(id)
+  }
   // Whatever is on the air has booked its channel, and the clock doesn't pass its end.
   claim every hop in @hops {
     if hop.on_air is some(sending) {
       sending.start <= @now <= sending.end and @channels.history.has(booking_of(hop, sending))
     }
+  }
+  // A channel is only busy while a hop is using it, so no frame waits for it in vain.
+  claim every channel: Channel {
+    @channels.is_free(channel, @now) or @hops.any(hop => {
+      hop.plan.channel == channel and hop.on_air?.end == @channels.free_from[channel]
+    })
   }
   // Two hops that share a channel never transmit at the same moment.
   claim every j in 0..@hops.size {
@@ -32,29 +46,59 @@ pub type Chain {
     }
   }
 
+spec fn held(hops: [Hop], id: Identity) -> Int { hops.sum(hop => hop.copies(id)) }
+
+spec fn times_reported(reports: [Report], id: Identity) -> Int {
+  reports.count(each => each.number == id.number and each.frame == id.frame)
+}
+
+spec fn Chain.times_given(self, id: Identity) -> Int {
+  if 1 <= id.number <= @given.size and @given[id.number - 1] == id.frame { 1 } else { 0 }
+}
+
+spec fn listed(report: Report?) -> [Report] {
+  if report is some(only) { [only] } else { [] }
+}
+
 spec fn booking_of(hop: Hop, sending: Transmission) -> Booking {
   Booking { channel: hop.plan.channel, start: sending.start, end: sending.end }
 }
 
 pub type Step = reported(Report) | moved | paused
 
-pub fn Chain.new(plan: Plan) -> Chain {
+pub fn Chain.new(plan: Plan) -> Chain uses nothing {
+  claim result.accepted == 0 and result.reports.is_empty()
+
   Chain { hops: plan.hops.map(hop => Hop.new(hop)), air: Air.new(plan) }
 }
 
 // Takes a frame, once `step` has paused at that frame's time. Returns the report of any frame whose
 // journey that ends.
-pub fn Chain.accept(edit self, take frame: Frame) -> Report? {
+pub fn Chain.accept(edit self, take frame: Frame) -> Report? uses nothing {
   require frame.sent == @now
 
+  claim @given == old @given + [old frame] and @reports == old @reports + listed(result)
+
   @accepted += 1
-  arrive(edit @hops, 0, Packet { number: @accepted, frame }, @now)
+  @given = proof_only(@given + [frame])
+  made = arrive(edit @hops, 0, Packet { number: @accepted, frame }, @now)
+  @reports = proof_only(@reports + listed(made))
+  made
 }
 
 // Does the next thing. It pauses at `limit`, just where frames of that time would enter. With no
 // limit, it pauses once the chain is empty. The caller does the looping, so that it can send
 // reports and let other connections run.
-pub fn Chain.step(edit self, limit: Micros?) -> Step {
+pub fn Chain.step(edit self, limit: Micros?) -> Step uses nothing {
+  claim @given == old @given and @now >= old @now
+  claim @reports == if result is :reported(report) { old @reports + [report] } else { old @reports }
+  claim if result is :paused and limit is some(time) and time >= old @now { @now == time }
+
+  // By the end of a test, every frame has been reported exactly once.
+  claim if result is :paused and limit is none {
+    every id: Identity { times_reported(@reports, id) == @times_given(id) }
+  }
+
   if @hops.find_last_where(hop => hop.on_air?.end == @now) is some(index) {
     return if @end_transmission(index) is some(report) { :reported(report) } else { :moved }
   }
@@ -133,12 +177,19 @@ fn Chain.start_transmission(edit self, index: Size) {
 }
 
 fn Chain.end_transmission(edit self, index: Size) -> Report? {
-  if @air.loss(@attempt_at(index)) is some(loss) {
-    return report_drop(try @hops[index].lose(loss), index, @now)
+  // A transmission is never cut short.
+  proved require index < @hops.size and @hops[index].on_air?.end == @now
+  claim @given == old @given and @reports == old @reports + listed(result)
+
+  made = if @air.loss(@attempt_at(index)) is some(loss) {
+    @hops[index].lose(loss).map(discard => report_drop(discard, index, @now))
+  } else {
+    packet = @hops[index].pass_on()
+    arrive(edit @hops, index + 1, packet, @now)
   }
 
-  packet = @hops[index].pass_on()
-  arrive(edit @hops, index + 1, packet, @now)
+  @reports = proof_only(@reports + listed(made))
+  made
 }
 
 fn Chain.attempt_at(self, index: Size) -> Attempt {
@@ -154,6 +205,11 @@ fn Chain.attempt_at(self, index: Size) -> Attempt {
 
 // Hands a packet to the hop at `index`, or delivers it if it has passed them all.
 fn arrive(edit hops: [Hop], index: Size, take packet: Packet, now: Micros) -> Report? {
+  claim every id: Identity {
+    held(hops, id) + times_reported(listed(result), id)
+      == held(old hops, id) + (old packet).copies(id)
+  }
+
   if index == hops.size { return report(packet, now, :delivered) }
   report_drop(try hops[index].admit(packet), index, now)
 }

@@ -25,6 +25,28 @@ pub type Hop {
   claim every entry in @data { entry.packet.frame.class is :data }
   claim every method { @plan == old @plan }
 
+// A frame and its number, which is all of a packet that has to stay the same from end to end.
+pub data Identity { number: Int, frame: Frame }
+
+// Returns 1 if this packet is that frame, or else 0.
+pub spec fn Packet.copies(self, id: Identity) -> Int {
+  if @number == id.number and @frame == id.frame { 1 } else { 0 }
+}
+
+// Returns how many copies of a frame the hop holds.
+pub spec fn Hop.copies(self, id: Identity) -> Int {
+  sending = if @on_air is some(transmission) { transmission.entry.packet.copies(id) } else { 0 }
+  copies_in(@voice.items(), id) + copies_in(@data.items(), id) + sending
+}
+
+pub spec fn copies_in(lane: [Entry], id: Identity) -> Int {
+  lane.sum(entry => entry.packet.copies(id))
+}
+
+pub spec fn discarded(discard: Discard?, id: Identity) -> Int {
+  if discard is some(gone) { gone.packet.copies(id) } else { 0 }
+}
+
 pub fn Hop.new(plan: HopPlan) -> Hop { Hop { plan } }
 
 // Returns how many frames it holds.
@@ -35,6 +57,10 @@ pub fn Hop.has_voice(self) -> Bool { not @voice.is_empty() }
 // Queues a packet. If there's no room, it returns the packet that has to go: the newest waiting
 // data if this one is voice, or else this one.
 pub fn Hop.admit(edit self, take packet: Packet) -> Discard? {
+  claim every id: Identity {
+    @copies(id) + discarded(result, id) == (old self).copies(id) + (old packet).copies(id)
+  }
+
   // A frame is dropped only if the queue is full, and voice only if no data is waiting.
   claim (result is not none) == (old @load() == @plan.queue_size)
   claim if result is some(discard) and discard.packet.frame.class is :voice { @data.is_empty() }
@@ -67,6 +93,8 @@ pub fn Hop.next_event(self) -> Micros? { @on_air?.end else @ready_from() }
 pub fn Hop.start(edit self, now: Micros) -> Micros {
   require @on_air is none
 
+  claim every id: Identity { @copies(id) == (old self).copies(id) }
+
   // Data doesn't go on the air while the hop holds voice.
   claim @on_air is some(sending)
     and (sending.entry.packet.frame.class is :voice) == old @has_voice()
@@ -80,6 +108,8 @@ pub fn Hop.start(edit self, now: Micros) -> Micros {
 
 // Ends a transmission that got through, and returns its packet.
 pub fn Hop.pass_on(edit self) -> Packet {
+  claim every id: Identity { @copies(id) + result.copies(id) == (old self).copies(id) }
+
   entry = @take_off_air()
   take entry.packet
 }
@@ -87,6 +117,8 @@ pub fn Hop.pass_on(edit self) -> Packet {
 // Ends a transmission that was lost. The packet goes back to the front of its class, or is returned
 // if it has no retries left.
 pub fn Hop.lose(edit self, loss: Loss) -> Discard? {
+  claim every id: Identity { @copies(id) + discarded(result, id) == (old self).copies(id) }
+
   var entry = @take_off_air()
   entry.packet.losses += 1
   if entry.failures >= @plan.retries {
