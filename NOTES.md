@@ -4,6 +4,7 @@
 - Should a chain carry replies too? SPEC.md speaks only of frames that are poured in and return, so a chain runs one way.
 - Does a queue's size count the frame that is on the air? Here it does, so a frame that has to be retried always has a place.
 - How far does voice's priority go? Here voice goes first on its hop and on a shared channel, and takes the place of waiting data in a full queue. So enough voice can starve data.
+- May frames come out of order? Here an earlier timestamp ends the test with an error, since reports that were already sent might be wrong.
 
 ## Rules that must always hold
 1. Each frame that I send is reported exactly once, as delivered or dropped.
@@ -11,4 +12,17 @@
 3. No queue holds more frames than its size.
 4. The same seed and frames give me the same results, however they're split up on the way and whoever else is using the server.
 5. A frame comes back with the bytes that I sent, and never before I sent it.
-6. Data never takes a turn, or a place in a queue, that voice could have had.
+6. Data never takes a turn from voice that's ready to go, and never waits in a queue that turns voice away.
+
+## Other rules
+- An attempt takes the overhead plus the frame's bits over the rate, rounded up to a microsecond. A lost one takes just as long. Acknowledgments are never lost, so no frame is duplicated.
+- Within one microsecond, transmissions end (the last hop's first), then the caller's frames enter, and then transmissions start.
+- A free channel goes to a hop with voice, then to the hop that has been quiet longest, and then to the one nearest the end. Voice doesn't cut off a frame that's on the air.
+- Frames of one class are delivered in order. One that's waiting for a retry holds up the rest of its class on that hop, and if it's voice, the data too. Other hops may use the channel meanwhile.
+- Hops on different channels don't affect each other, so a relay can receive on one while it sends on another.
+- A spell includes `from` but not `until`. Where an attempt overlaps several, only the worst counts. A spell on a channel that no hop uses does nothing.
+- If several things spoil an attempt, a burst is named before interference, and interference before noise.
+- A seed gives a hop the same bursts whatever the traffic is. If `seed` is given twice, the later one counts.
+- A chain with no hops delivers each frame at once.
+- Times go up to 10^16 microseconds, rates up to 100G, and `overhead` and `backoff` up to 10s.
+- A shutdown gives a test a few seconds to finish its reports, and then resets its connection.

@@ -1,6 +1,92 @@
 # Bad Radio Link Rehearsal
 
-A TCP server that returns your frames as a chain of weak radio hops would deliver them.
+A TCP server that returns your frames as a chain of weak radio hops would deliver them, with queuing, bursts of loss and retries. Time is simulated, so an hour of traffic takes seconds, and the same seed and frames always give the same results.
+
+## Try it
 
     stet build
     tmp/main --listen 127.0.0.1:9000
+
+Then send it [examples/ridge.txt](examples/ridge.txt) from another terminal, with bash or any TCP client:
+
+    (cat examples/ridge.txt >&0; cat) <>/dev/tcp/127.0.0.1/9000
+
+The reply is:
+
+    dropped 5 class=data sent=0 at=0 losses=0 hop=1 why=queue_full
+    dropped 4 class=data sent=0 at=20000 losses=0 hop=1 why=displaced
+    delivered 1 class=data sent=0 at=91320 losses=0 bytes=d1
+    delivered 6 class=voice sent=20000 at=91800 losses=1 bytes=a1
+    delivered 7 class=voice sent=40000 at=93880 losses=0 bytes=a2
+    delivered 2 class=data sent=0 at=260600 losses=1 bytes=d2
+    delivered 3 class=data sent=0 at=300000 losses=0 bytes=d3
+    dropped 8 class=voice sent=400000 at=407760 losses=4 hop=3 why=interference
+    delivered 9 class=voice sent=500000 at=506320 losses=0 bytes=a4
+    done delivered=6 dropped=3
+
+The server saves nothing and has no sign-in, so listen only where you trust the callers.
+
+## The protocol
+
+A connection runs one test, in lines of text. `#` starts a comment. A time is whole microseconds, or has a unit, as in `1.5ms` or `2s`. Replies always use microseconds.
+
+First describe the chain. These lines get no reply.
+
+| Line | Meaning |
+|-|-|
+| `seed N` | Chooses the luck. It's 0 by default |
+| `hop channel=N rate=R queue=N …` | Adds the next hop. Hops are numbered from 1 |
+| `interference channel=N from=TIME until=TIME [loss=P%]` | An attempt on that channel that overlaps the spell is lost with this chance, by default 100% |
+
+| A hop's field | Meaning | Default |
+|-|-|-|
+| `channel=N` | From 0 to 255. Hops on the same channel take turns | required |
+| `rate=R` | Bits a second, as in `9600`, `250k` or `5.5M` | required |
+| `queue=N` | The frames that it can hold, counting the one on the air | required |
+| `overhead=TIME` | What each attempt takes besides its bytes | 0 |
+| `loss=P%` | The chance that noise spoils an attempt | 0% |
+| `burst=TIME every=TIME` | Once in each period of `every`, at a random moment, it loses everything for `burst` | none |
+| `retries=N` | Further attempts after a loss, up to 15 | 3 |
+| `backoff=TIME` | The wait before a frame's first retry, which doubles for each later one | 0 |
+
+Then run the test. Times mustn't go back.
+
+| Line | Meaning |
+|-|-|
+| `frame TIME CLASS HEX [size=N]` | Sends a frame, of class `voice` or `data`. With `size`, it takes N bytes on the air, though you only give the first few. Frames are numbered from 1 |
+| `advance TIME` | Runs the chain up to that time, and then replies `time TIME`. Use it if your software reacts to what arrives |
+| `end` | Runs the chain until it's empty, replies `done delivered=N dropped=N`, and closes |
+
+Each frame gets one `delivered` or `dropped` line, once your times have reached the moment `at` which that happens. `losses` counts its lost attempts on all hops. A drop names its `hop`, and says `why`:
+
+- `queue_full`: there was no room for it.
+- `displaced`: it was the newest waiting data, and voice took its place in a full queue.
+- `noise`, `burst` or `interference`: it ran out of retries, and this spoiled the last one.
+
+A bad line, a minute's silence, the end of your input or a shutdown also ends the test. The frames that were accepted are still reported, and the last line is then `error` and the reason, in place of `done`. If there's neither, the reports were cut short.
+
+A test may have 64 hops, queues of 10,000 frames in all, 10,000 spells, and any number of frames of up to 4,096 bytes. If you send more than 16 MiB, read the replies as you go, or the connection stalls and is reset.
+
+## What's proved and what's tested
+
+Proved of the simulation, for every chain and all frames:
+
+- When a test has run to its end, each frame has had exactly one report, with its own number and bytes, and there are no other reports. That a run gets to its end is only tested.
+- Two hops that share a channel never transmit at the same moment.
+- No queue holds more than its size, and a queue only turns a frame away when it's full.
+- A queue doesn't turn voice away while data waits in it, and a hop that holds voice doesn't start to send data. The hop that's picked to send next has voice if any hop with voice could start.
+
+The compiler checks that the simulation uses no clock, outside randomness or other input.
+
+Only tested:
+
+- Arrival times, turn-taking, retries and the reasons for drops, by examples and against a slow model.
+- Noise, bursts and interference.
+- That results don't change with `advance`, or with other callers.
+- Reading lines, sending the reports, and ending early. test/run.stet tries the built server with the largest chain and many callers.
+
+Arithmetic and indexes that aren't proved safe are checked as it runs, and a failure would end just that connection.
+
+## The code
+
+In src/, talk.stet runs a connection, and protocol.stet and fields.stet read its lines. chain.stet is the simulation, which moves frames between the queues of hop.stet, books the air in channels.stet, and asks air.stet what's lost. NOTES.md has the finer rules.
