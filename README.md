@@ -74,7 +74,7 @@ Proved of the simulation, for every chain and all frames:
 - When a test has run to its end, each frame has had exactly one report, with its own number and bytes, and there are no other reports. That a run gets to its end is only tested.
 - Two hops that share a channel never transmit at the same moment.
 - No queue holds more than its size, and a queue only turns a frame away when it's full.
-- A queue doesn't turn voice away while data waits in it, and a hop that holds voice doesn't start to send data. The hop that's picked to send next has voice if any hop with voice could start.
+- A queue doesn't turn voice away while data waits in it, and a hop that holds voice doesn't start to send data. The hop that's picked to send next has voice if any hop with voice could start. Working out when a hop could start is only tested.
 
 The compiler checks that the simulation uses no clock, outside randomness or other input.
 

@@ -20,10 +20,15 @@ pub type Hop {
   pub readonly quiet_since: Micros = 0,  // When its last transmission ended.
 }
   // No queue exceeds its size, even counting the frame that's on the air.
-  claim @voice.size + @data.size + (if @on_air is none { 0 } else { 1 }) <= @plan.queue_size
+  claim @frames_held() <= @plan.queue_size
   claim every entry in @voice { entry.packet.frame.class is :voice }
   claim every entry in @data { entry.packet.frame.class is :data }
   claim every method { @plan == old @plan }
+
+// The claims count for themselves, so that a slip in `load` can't hide from them.
+pub spec fn Hop.frames_held(self) -> Int {
+  @voice.size + @data.size + (if @on_air is none { 0 } else { 1 })
+}
 
 // A frame and its number, which is all of a packet that has to stay the same from end to end.
 pub data Identity { number: Int, frame: Frame }
@@ -50,9 +55,13 @@ pub spec fn discarded(discard: Discard?, id: Identity) -> Int {
 pub fn Hop.new(plan: HopPlan) -> Hop { Hop { plan } }
 
 // Returns how many frames it holds.
-pub fn Hop.load(self) -> Int { @voice.size + @data.size + Int(@on_air is not none) }
+fn Hop.load(self) -> Int { @voice.size + @data.size + Int(@on_air is not none) }
 
-pub fn Hop.has_voice(self) -> Bool { not @voice.is_empty() }
+pub fn Hop.has_voice(self) -> Bool {
+  claim result == (@voice.size > 0)
+
+  not @voice.is_empty()
+}
 
 // Queues a packet. If there's no room, it returns the packet that has to go: the newest waiting
 // data if this one is voice, or else this one.
@@ -62,7 +71,7 @@ pub fn Hop.admit(edit self, take packet: Packet) -> Discard? {
   }
 
   // A frame is dropped only if the queue is full, and voice only if no data is waiting.
-  claim (result is not none) == (old @load() == @plan.queue_size)
+  claim (result is not none) == ((old self).frames_held() == @plan.queue_size)
   claim if result is some(discard) and discard.packet.frame.class is :voice { @data.is_empty() }
 
   if @load() < @plan.queue_size {
