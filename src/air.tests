@@ -26,6 +26,7 @@ test "another seed, hop or retry has luck of its own" {
   first = losses(air)
   for other in [
     losses(noisy_air(2, certain / 2)),
+    losses(noisy_air(1 + (1 << 62), certain / 2)),
     losses(air, hop: 1),
     losses(air, earlier_failures: 1),
   ] {
@@ -33,6 +34,18 @@ test "another seed, hop or retry has luck of its own" {
     for index, is_lost in other { agreements += Int(is_lost == first[index]) }
     expect 4800 <= agreements <= 5200
   }
+}
+
+test "no two of a frame's attempts share their luck" {
+  air = noisy_air(1, certain / 2)
+  var patterns = Set<List<Bool>>()
+  for earlier_failures in 0..=15 {
+    patterns.add(List.filled_by(64, frame_number => {
+      air.loss(Attempt { hop: 0, frame_number, earlier_failures, start: 0, end: 1 }) is none
+    }))
+  }
+
+  expect patterns.size == 16
 }
 
 fn bursty_air(seed: Int, length: Int, period: Int) -> Air {
@@ -76,6 +89,30 @@ test "an attempt is lost if any part of it is in a burst" (seed: Int, start: u8,
 
 test "a very long attempt doesn't visit every period" {
   expect bursty_air(1, 1, 2).loss(during(1, 1 << 60)) == :burst
+}
+
+test "a spell only reaches its own channel" {
+  for channel in 0..256 {
+    others = List.filled_by(8, bit => channel ^ (1 << bit))
+    air = Air.new(Plan {
+      hops: ([channel] + others).map(each => HopPlan { channel: each, rate: 1, queue_size: 1 }),
+      spells: [Spell { channel, from: 0, until: 1, loss: certain }],
+    })
+
+    for hop in 0..=8 { expect (air.loss(during(0, 1, hop)) is none) == (hop > 0) }
+  }
+}
+
+test "a burst is named before interference, and interference before noise" {
+  noisy = HopPlan { channel: 1, rate: 1, queue_size: 1, loss: certain }
+  air = Air.new(Plan {
+    hops: [noisy, HopPlan { ..noisy, bursts: Bursts { length: 1, period: 1 } }],
+    spells: [Spell { channel: 1, from: 0, until: 1, loss: certain }],
+  })
+
+  expect air.loss(during(0, 1, hop: 1)) == :burst
+  expect air.loss(during(0, 1)) == :interference
+  expect air.loss(during(1, 2)) == :noise
 }
 
 test "interference and noise each take their share" {

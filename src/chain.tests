@@ -10,6 +10,13 @@ test "a frame takes its bits over the rate, rounded up, and the overhead" {
   expect fates(plan, [data_frame(1000, 100)]) == [(1, 1000 + 83_334 + 500, :delivered)]
 }
 
+test "the slowest and the fastest rates are exact" {
+  slowest = HopPlan { channel: 1, rate: 1, queue_size: 1, overhead: 10_000_000 }
+  expect fates(Plan { hops: [slowest] }, [data_frame(0, 4096)]) == [(1, 32_778_000_000, :delivered)]
+  fastest = HopPlan { channel: 1, rate: 100_000_000_000, queue_size: 1 }
+  expect fates(Plan { hops: [fastest] }, [data_frame(0, each(1, 4096))]) == [(1, 1, :delivered)]
+}
+
 test "frames wait their turn, and hops work side by side" {
   plan = Plan { hops: [hop_on(1, 2), hop_on(2, 2)] }
   expect fates(plan, [data_frame(0, 10), data_frame(1, 10), data_frame(500, 5)])
@@ -47,6 +54,16 @@ test "hops that aren't neighbors share a channel too" {
   plan = Plan { hops: [hop_on(1, 1), hop_on(2, 1), hop_on(1, 1)] }
   expect fates(plan, [data_frame(0, 10), data_frame(12, 100)])
     == [(1, 122, :delivered), (2, 312, :delivered)]
+}
+
+test "each of the 256 channels is shared only with itself" {
+  frames = List.filled(2, data_frame(0, 10))
+  for first in 0..256 {
+    for second in [first] + List.filled_by(8, bit => first ^ (1 << bit)) {
+      reports = carry(Plan { hops: [hop_on(first, 2), hop_on(second, 2)] }, frames)
+      expect reports[1].at == if first == second { 40 } else { 30 }
+    }
+  }
 }
 
 test "voice passes waiting data, but doesn't cut off what's on the air" {
@@ -93,6 +110,15 @@ fn dead_hop(queue_size: QueueSize) -> HopPlan {
 test "each retry waits twice as long, and later data doesn't pass it" {
   expect fates(Plan { hops: [dead_hop(2)] }, [data_frame(0, 10), data_frame(0, 10)])
     == [(1, 330, :dropped(1, :lost(:noise))), (2, 660, :dropped(1, :lost(:noise)))]
+}
+
+test "the wait goes on doubling, up to the fifteenth retry of the longest backoff" {
+  retries = each(0..=15)
+  backoff = each(1, 10_000_000)
+  plan = Plan { hops: [HopPlan { ..dead_hop(1), retries, backoff }] }
+  at = 10 * (retries + 1) + backoff * (2.pow(retries) - 1)
+  expect carry(plan, [data_frame(0, 10)]).map(report => (report.at, report.losses))
+    == [(at, retries + 1)]
 }
 
 test "voice passes data that's waiting for a retry, which then waits for all of voice's" {

@@ -1,11 +1,12 @@
 // Compares the chain with a slow model, which keeps one flat list of frames and visits every
-// microsecond. The two share only Air, which decides what's lost and has tests of its own.
+// microsecond in which something is on the air. The two share only Air, which decides what's lost
+// and has tests of its own.
 import random
 import ./air { Air, Attempt }
 import ./chain { Chain }
 import ./frames { Class, DropReason, Frame, Outcome, Report }
 import ./helpers { byte_a_microsecond, carry, run_until }
-import ./plan { Bursts, HopPlan, Plan, Spell, certain }
+import ./plan { Bursts, HopPlan, Plan, Spell, certain, max_channel, max_retries }
 
 type Traveler {
   number: Int,
@@ -57,7 +58,8 @@ fn Model.end_transmission(edit self, hop: Int) {
   var traveler = copy @travelers[index]
   start = traveler.on_air_since else panic("it's on the air")
   plan = copy @plan.hops[hop]
-  if @now != start + plan.overhead + traveler.frame.size { return }
+  bits_sent = (@now - start - plan.overhead) * plan.rate / 1_000_000
+  if bits_sent < traveler.frame.size * 8 { return }
 
   @quiet_since[hop] = @now
   _ = @travelers.remove(index)
@@ -108,7 +110,12 @@ fn Model.start_transmission(edit self, channel: Int) {
   @travelers[winner].on_air_since = @now
 }
 
-const channel_count = 3
+// With nothing on the air, the model skips to the next frame or retry, since a backoff can be long.
+fn Model.next_microsecond(self, frames: [Frame]) -> Int {
+  if @travelers.any(each => each.on_air_since is not none) { return @now + 1 }
+  times = frames.map(frame => Int(frame.sent)) + @travelers.map(each => each.not_before)
+  times.filter(time => time > @now).min() else @now + 1
+}
 
 fn model_reports(plan: Plan, frames: [Frame]) -> List<Report> {
   var model = Model { plan, air: Air.new(plan), quiet_since: List.filled(plan.hops.size, 0) }
@@ -118,38 +125,51 @@ fn model_reports(plan: Plan, frames: [Frame]) -> List<Report> {
       if frame.sent == model.now { model.arrive(Traveler { number: index + 1, frame }) }
     }
 
-    for channel in 0..channel_count { model.start_transmission(channel) }
-    model.now += 1
+    for hop in plan.hops { model.start_transmission(hop.channel) }
+    model.now = model.next_microsecond(frames)
   }
 
   take model.reports
 }
 
+// Returns three channels to choose from. Two differ in just one bit, so they're easily confused.
+fn draw_channels(edit rng: random.Rng) -> [Int; 3] {
+  first = rng.below(max_channel + 1)
+  [first, first ^ (1 << rng.below(8)), rng.below(max_channel + 1)]
+}
+
+fn draw_hop(edit rng: random.Rng, channel: Int) -> HopPlan {
+  var hop = HopPlan {
+    channel,
+    rate: byte_a_microsecond,
+    queue_size: 1 + rng.below(4),
+    overhead: rng.below(2),
+    loss: rng.below(3) * certain / 5,
+    bursts: if rng.below(2) == 0 { Bursts { length: 1 + rng.below(6), period: 30 } } else { none },
+    retries: rng.below(4),
+    backoff: rng.below(4),
+  }
+
+  if rng.below(3) == 0 { hop.rate = 3_000_000 + rng.below(40_000_000) }
+  if rng.below(5) == 0 {
+    // This one is bad enough to use many retries.
+    hop.loss = certain - rng.below(3) * certain / 10
+    hop.retries = max_retries - rng.below(2) * rng.below(12)
+  }
+
+  hop
+}
+
 // Small numbers make for full queues and many ties.
 fn draw_test(seed: Int) -> (Plan, List<Frame>) {
   var rng = random.new(seed), plan = Plan { seed }, frames = List<Frame>(), sent = 0
-  for _ in 0..rng.below(6) {
-    plan.hops.push(HopPlan {
-      channel: rng.below(channel_count),
-      rate: byte_a_microsecond,
-      queue_size: 1 + rng.below(4),
-      overhead: rng.below(2),
-      loss: rng.below(3) * certain / 5,
-      bursts: if rng.below(2) == 0 {
-        Bursts { length: 1 + rng.below(6), period: 30 }
-      } else {
-        none
-      },
-      retries: rng.below(4),
-      backoff: rng.below(4),
-    })
-  }
-
+  channels = draw_channels(edit rng)
+  for _ in 0..rng.below(6) { plan.hops.push(draw_hop(edit rng, channels[rng.below(3)])) }
   for _ in 0..rng.below(4) {
     from = rng.below(100)
     until = from + 1 + rng.below(20)
     plan.spells.push(Spell {
-      channel: rng.below(channel_count),
+      channel: channels[rng.below(3)],
       from,
       until,
       loss: certain / (1 + rng.below(2)),
@@ -181,6 +201,21 @@ test "the drawn tests reach every outcome" {
   }
 
   expect seen.size == 6
+}
+
+// These seeds are always tried, so that a slip in a late retry doesn't depend on luck to be found.
+test "the chain agrees with the model up to the last retry" {
+  var most_losses = 0
+  for seed in 0..30 {
+    (plan, frames) = draw_test(seed)
+    reports = carry(plan, frames)
+    expect reports == model_reports(plan, frames)
+    for report in reports {
+      if report.outcome is :dropped(1, _) { most_losses = max(most_losses, report.losses) }
+    }
+  }
+
+  expect most_losses == 16
 }
 
 test "pausing at every microsecond changes nothing" (seed: Int) {
