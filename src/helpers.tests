@@ -1,7 +1,8 @@
-// What the tests of the simulation share.
+// What the tests share.
+import codec
 import ./chain { Chain }
 import ./frames { Frame, FrameSize, Micros, Outcome, Report, Timestamp }
-import ./plan { Plan }
+import ./plan { Chance, HopPlan, Plan, Spell }
 
 pub const byte_a_microsecond = 8_000_000
 
@@ -39,4 +40,22 @@ pub fn carry(plan: Plan, frames: [Frame]) -> List<Report> {
 // The same, with just the number, time and outcome of each report.
 pub fn fates(plan: Plan, frames: [Frame]) -> List<(Int, Micros, Outcome)> {
   carry(plan, frames).map(report => (report.number, report.at, report.outcome))
+}
+
+fn percent(chance: Chance) -> Text { "{chance / 10_000}.{(chance % 10_000).zero_pad(4)}%" }
+
+// These three write a line as README.md describes it, without its ending.
+pub fn hop_line(hop: HopPlan) -> Text {
+  bursts = hop.bursts.map(each => " burst={each.length} every={each.period}") else ""
+  "hop channel={hop.channel} rate={hop.rate} queue={hop.queue_size} overhead={hop.overhead}"
+    + " loss={percent(hop.loss)} retries={hop.retries} backoff={hop.backoff}{bursts}"
+}
+
+pub fn spell_line(spell: Spell) -> Text {
+  Spell { channel, from, until, loss } = spell
+  "interference channel={channel} from={from} until={until} loss={percent(loss)}"
+}
+
+pub fn frame_line(frame: Frame) -> Text {
+  "frame {frame.sent} {frame.class.name} {codec.hex(frame.payload)} size={frame.size}"
 }

@@ -1,3 +1,5 @@
+import ./helpers { frame_line, hop_line, spell_line }
+
 // Returns what the caller is told about a line, or "" if it's accepted.
 fn complaint(line: [u8]) -> Text {
   _ = parse_line(line) catch e { return e.message }
@@ -55,9 +57,58 @@ test "a bad frame is refused with the reason" {
 
 test "any frame reads back" (frame: Frame) {
   if 1 <= frame.payload.size <= frame.size {
-    line = "frame {frame.sent} {frame.class.name} {codec.hex(frame.payload)} size={frame.size}"
-    expect parse_line(line) == :act(:frame(frame))
+    expect parse_line(frame_line(frame)) == :act(:frame(frame))
   }
+}
+
+test "any hop reads back" (hop: HopPlan) {
+  expect parse_line(hop_line(hop)) == :describe(:hop(hop))
+}
+
+test "any spell reads back" (spell: Spell) {
+  expect parse_line(spell_line(spell)) == :describe(:spell(spell))
+}
+
+test "every channel reads as itself" {
+  for channel in 0..256 {
+    expect parse_hop(["channel={channel}", "rate=1", "queue=1"]).channel == channel
+    expect parse_spell(["channel={channel}", "from=0", "until=1"]).channel == channel
+  }
+}
+
+test "a hop's defaults and limits are the ones that callers are told" {
+  expect parse_hop(["channel=0", "rate=1", "queue=1"]) == HopPlan {
+    channel: 0,
+    rate: 1,
+    queue_size: 1,
+    overhead: 0,
+    loss: 0,
+    bursts: none,
+    retries: 3,
+    backoff: 0,
+  }
+
+  largest = "hop channel=255 rate=100G queue=10000 overhead=10s loss=100% retries=15 backoff=10s"
+  expect parse_line(largest) == :describe(:hop(HopPlan {
+    channel: 255,
+    rate: 100_000_000_000,
+    queue_size: 10_000,
+    overhead: 10_000_000,
+    loss: 1_000_000,
+    retries: 15,
+    backoff: 10_000_000,
+  }))
+
+  for (name, value) in [("retries", 16), ("overhead", 10_000_001), ("backoff", 10_000_001)] {
+    expect complaint("hop channel=1 rate=1 queue=1 {name}={value}")
+      .starts_with("{name} must be from 0 to {value - 1}")
+  }
+}
+
+test "a seed keeps all of its bits" {
+  seed = each(0, 7, (1 << 32) + 7, Int.max_value())
+  expect parse_line("seed {seed}") == :describe(:seed(seed))
+  expect complaint("seed {each("-1", "9223372036854775808")}").starts_with("the seed must be")
 }
 
 test "a hop's fields come in any order" {
