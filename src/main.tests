@@ -1,6 +1,12 @@
 // These tests run the real main on a simulated network and clock.
+import codec
+import random
 import tasks
-import server/scenarios { checkpoint, close, send_sigterm, wait, write_bytes }
+import server/scenarios { checkpoint, close, send_sigterm, wait, write_bytes, write_bytes_until }
+import ./frames { Frame, Report }
+import ./helpers { frame_line, hop_line, spell_line }
+import ./model { draw_test, model_reports }
+import ./plan { Plan }
 
 fn with_server(scenario: fn()) {
   scenarios.run(main, settings: ["--listen", "127.0.0.1:8090"], scenario)
@@ -162,5 +168,133 @@ test "the example gives the reply that README.md shows" with scenarios {
       "delivered 9 class=voice sent=500000 at=506320 losses=0 bytes=a4",
       "done delivered=6 dropped=3",
     ]
+  })
+}
+
+fn script_for(plan: Plan, frames: [Frame]) -> Text {
+  lines = ["seed {plan.seed}"]
+    + plan.hops.map(hop_line)
+    + plan.spells.map(spell_line)
+    + frames.map(frame_line)
+  "{lines.join("\n")}\nend\n"
+}
+
+// Writes a report as README.md describes it.
+fn expected_line(report: Report) -> Text {
+  Report { number, frame, at, losses, outcome } = report
+  middle = "class={frame.class.name} sent={frame.sent} at={at} losses={losses}"
+  :dropped(hop, why) =
+    outcome else return "delivered {number} {middle} bytes={codec.hex(frame.payload)}"
+  reason = match why {
+    :queue_full => "queue_full"
+    :displaced => "displaced"
+    :lost(:noise) => "noise"
+    :lost(:burst) => "burst"
+    :lost(:interference) => "interference"
+  }
+
+  "dropped {number} {middle} hop={hop} why={reason}"
+}
+
+fn expected_reply(plan: Plan, frames: [Frame]) -> List<Text> {
+  lines = model_reports(plan, frames).map(expected_line)
+  delivered = lines.count(line => line.starts_with("delivered"))
+  lines + ["done delivered={delivered} dropped={frames.size - delivered}"]
+}
+
+// Sends a script in pieces of up to `longest` bytes, with a pause after each, and returns all the
+// lines that arrive before the server closes the connection.
+fn lines_for_pieces(connection: Str, script: [u8], longest: Size, seed: Int = 0) -> List<Text> {
+  var rng = random.new(seed), heard = List<u8>(), from = 0
+  loop {
+    until = min(from + 1 + rng.below(longest), script.size)
+    reply = if until < script.size {
+      write_bytes(connection, script[from..until], 1ms)
+    } else {
+      write_bytes_until(connection, script[from..], 10s, _ => false)
+    }
+
+    heard.extend(reply.bytes())
+    if reply.is_closed() { return heard.utf8_lossy().lines().map(line => "{line}") }
+    expect until < script.size
+    from = until
+  }
+}
+
+test "the server agrees with the model, whether a script comes whole or in pieces" (seed: u32)
+    with scenarios {
+  (plan, frames) = draw_test(seed)
+  script = script_for(plan, frames)
+  expected = expected_reply(plan, frames)
+  with_server(() => {
+    expect last_lines("whole", script) == expected
+    expect lines_for_pieces("pieces", script, 120, seed) == expected
+  })
+}
+
+// It has both line endings, blank lines, and a comment with characters of several bytes.
+const awkward_script = "seed 3\r\n# Hügel → Tal\r\n\r\nhop channel=1 rate=8k queue=2 loss=40%\n"
+  + "frame 10 data 0102\r\nframe 10 data 03\n\nframe 10 voice 04\nadvance 2500\r\n"
+  + "frame 2500 data 05 size=12\nframe 12ms data 06\n"
+
+test "a script gets the same reply wherever it's cut, and a byte at a time" with scenarios {
+  script = awkward_script + each("end\r\n", "frame 3 data 07\n")
+  with_server(() => {
+    whole = last_lines("whole", script)
+    expect whole.size == 7
+    expect lines_for_pieces("bytes", script, 1) == whole
+    for cut in 1..script.size {
+      first = write_bytes("cut-{cut}", script.bytes[..cut], 1ms)
+      second = write_bytes("cut-{cut}", script.bytes[cut..], 1s)
+      expect second.is_closed()
+      expect concat([first.bytes(), second.bytes()]) == "{whole.join("\n")}\n".bytes
+    }
+  })
+}
+
+test "a line at the limit is judged the same wherever its ending is cut" with scenarios {
+  size = each(8448, 8449)
+  line = "frame 0 data 01".pad_end(size) + each("\n", "\r\n")
+  expected = if size == 8448 {
+    "delivered 1 class=data sent=0 at=0 losses=0 bytes=01\ndone delivered=1 dropped=0\n"
+  } else {
+    "error line 1: a line may have at most 8448 bytes\n"
+  }
+
+  with_server(() => {
+    for cut in 8446..=line.size {
+      first = write_bytes("cut-{cut}", line[..cut], 1s)
+      rest = if first.is_closed() { "" } else { send("cut-{cut}", "{line[cut..]}end\n") }
+      expect first.bytes().utf8_lossy() + rest == expected
+    }
+  })
+}
+
+test "callers whose pieces are interleaved each get their own reports" with scenarios {
+  tests = [3, 5, 8].map(seed => draw_test(seed))
+  expect tests.all(((plan, frames)) => plan.hops.size > 0 and frames.size > 0)
+  expected = tests.map(((plan, frames)) => expected_reply(plan, frames))
+  with_server(() => {
+    replies = simulate(only: [], () => tasks.map_index(3, i => {
+      lines_for_pieces("caller-{i}", script_for(tests[i].0, tests[i].1), 300, i)
+    }))
+
+    expect replies == expected
+  })
+}
+
+// The replies fill several batches, both before `end` and after it.
+test "no report is lost or repeated between batches" with scenarios {
+  hex = "5a".repeat(1000)
+  script = "hop channel=1 rate=8M queue=200\n"
+    + "frame 0 data {hex}\n".repeat(200)
+    + "advance 100ms\nend\n"
+  reports = List.filled_by(200, i => {
+    "delivered {i + 1} class=data sent=0 at={(i + 1) * 1000} losses=0 bytes={hex}"
+  })
+
+  with_server(() => {
+    expect last_lines("a", script)
+      == reports[..100] + ["time 100000"] + reports[100..] + ["done delivered=200 dropped=0"]
   })
 }

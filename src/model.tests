@@ -117,7 +117,7 @@ fn Model.next_microsecond(self, frames: [Frame]) -> Int {
   times.filter(time => time > @now).min() else @now + 1
 }
 
-fn model_reports(plan: Plan, frames: [Frame]) -> List<Report> {
+pub fn model_reports(plan: Plan, frames: [Frame]) -> List<Report> {
   var model = Model { plan, air: Air.new(plan), quiet_since: List.filled(plan.hops.size, 0) }
   while model.reports.size < frames.size {
     for hop in reverse 0..plan.hops.size { model.end_transmission(hop) }
@@ -161,7 +161,7 @@ fn draw_hop(edit rng: random.Rng, channel: Int) -> HopPlan {
 }
 
 // Small numbers make for full queues and many ties.
-fn draw_test(seed: Int) -> (Plan, List<Frame>) {
+pub fn draw_test(seed: Int) -> (Plan, List<Frame>) {
   var rng = random.new(seed), plan = Plan { seed }, frames = List<Frame>(), sent = 0
   channels = draw_channels(edit rng)
   for _ in 0..rng.below(6) { plan.hops.push(draw_hop(edit rng, channels[rng.below(3)])) }
