@@ -16,9 +16,15 @@ pub data Attempt {
   end: Micros,  // the first microsecond after it
 } where start < end
 
-pub type Air { seed: Int, hops: List<HopPlan>, interference: Map<Channel, Interference> }
+pub type Air {
+  pub readonly seed: Int,
+  pub readonly hops: List<HopPlan>,
+  interference: Map<Channel, Interference>,
+}
 
 pub fn Air.new(plan: Plan) -> Air {
+  claim result.seed == plan.seed and result.hops == plan.hops
+
   var interference = Map<Channel, Interference>()
   for channel, spells in plan.spells.group_by(spell => spell.channel) {
     interference[channel] = Interference.new(spells)

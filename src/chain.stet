@@ -11,6 +11,7 @@ import ./hop { Discard, Hop, Identity, Packet, Transmission }
 import ./plan { Channel, Plan }
 
 pub type Chain {
+  pub readonly plan: ProofOnly<Plan>,
   pub readonly hops: List<Hop>,
   air: Air,
   channels: Channels = Channels.new(),
@@ -19,6 +20,13 @@ pub type Chain {
   given: ProofOnly<List<Frame>> = proof_only([]),
   reports: ProofOnly<List<Report>> = proof_only([]),
 }
+  // The hops are the plan's, in its order, and its seed decides their luck.
+  claim every method { @plan == old @plan }
+  claim @hops.size == @plan.hops.size
+  claim every index, hop in @hops { hop.plan == @plan.hops[index] }
+  claim @air.seed == @plan.seed and @air.hops == @plan.hops
+  // No queue exceeds the size that the plan gave it.
+  claim every index, hop in @hops { hop.frames_held() <= @plan.hops[index].queue_size }
   claim @given.size == @accepted
   // Each frame that was given is either in one place in the chain or has had one report, with its
   // own number and bytes. Nothing else is held or reported.
@@ -41,7 +49,7 @@ pub type Chain {
   claim every j in 0..@hops.size {
     every i in 0..j {
       if @hops[i].on_air is not none and @hops[j].on_air is not none {
-        @hops[i].plan.channel != @hops[j].plan.channel
+        @plan.hops[i].channel != @plan.hops[j].channel
       }
     }
   }
@@ -67,9 +75,9 @@ spec fn booking_of(hop: Hop, sending: Transmission) -> Booking {
 pub type Step = reported(Report) | moved | paused
 
 pub fn Chain.new(plan: Plan) -> Chain uses nothing {
-  claim result.accepted == 0 and result.reports.is_empty()
+  claim result.plan == plan and result.accepted == 0 and result.reports.is_empty()
 
-  Chain { hops: plan.hops.map(hop => Hop.new(hop)), air: Air.new(plan) }
+  Chain { plan: proof_only(plan), hops: plan.hops.map(hop => Hop.new(hop)), air: Air.new(plan) }
 }
 
 // Takes a frame, once `step` has paused at that frame's time. Returns the report of any frame whose
