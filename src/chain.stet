@@ -6,8 +6,9 @@
 // 3. Transmissions start.
 import ./air { Air, Attempt }
 import ./channels { Booking, Channels }
-import ./frames { Frame, Micros, Outcome, Report }
+import ./frames { Frame, Loss, Micros, Outcome, Report }
 import ./hop { Discard, Hop, Identity, Packet, Transmission }
+import ./journey { Route, one_more_crossing }
 import ./plan { Channel, Plan }
 
 pub type Chain {
@@ -19,6 +20,7 @@ pub type Chain {
   pub readonly accepted: Int = 0,  // The number of frames that it has been given.
   given: ProofOnly<List<Frame>> = proof_only([]),
   reports: ProofOnly<List<Report>> = proof_only([]),
+  crossings: ProofOnly<List<Attempt>> = proof_only([]),  // The attempts that got through.
 }
   // The hops are the plan's, in its order, and its seed decides their luck.
   claim every method { @plan == old @plan }
@@ -33,6 +35,10 @@ pub type Chain {
   claim every id: Identity {
     held(@hops, id) + times_reported(@reports, id) == @times_given(id)
   }
+  // A frame never comes back before it was sent, and never skips a hop.
+  claim every report in @reports { report.frame.sent <= report.at <= @now }
+  claim every report in @reports { @route().explains(report) }
+  claim @route().explains_hops(@hops, @now)
   // Whatever is on the air has booked its channel, and the clock doesn't pass its end.
   claim every hop in @hops {
     if hop.on_air is some(sending) {
@@ -53,6 +59,8 @@ pub type Chain {
       }
     }
   }
+
+spec fn Chain.route(self) -> Route { Route { hops: @plan.hops, crossings: @crossings } }
 
 spec fn held(hops: [Hop], id: Identity) -> Int { hops.sum(hop => hop.copies(id)) }
 
@@ -189,13 +197,45 @@ fn Chain.end_transmission(edit self, index: Size) -> Report? {
   proved require index < @hops.size and @hops[index].on_air?.end == @now
   claim @given == old @given and @reports == old @reports + listed(result)
 
-  made = if @air.loss(@attempt_at(index)) is some(loss) {
-    @hops[index].lose(loss).map(discard => report_drop(discard, index, @now))
+  // It counts as a crossing just if the air spared it.
+  claim if (old @air).loss((old self).attempt_at(index)) is none {
+    @crossings == old @crossings + [(old self).attempt_at(index)]
   } else {
-    packet = @hops[index].pass_on()
-    arrive(edit @hops, index + 1, packet, @now)
+    @crossings == old @crossings
   }
 
+  attempt = @attempt_at(index)
+  if @air.loss(attempt) is some(loss) { @lose(index, loss) } else { @pass_on(attempt) }
+}
+
+fn Chain.lose(edit self, index: Size, loss: Loss) -> Report? {
+  proved require index < @hops.size and @hops[index].on_air?.end == @now
+  claim @given == old @given and @reports == old @reports + listed(result)
+  claim @crossings == old @crossings
+
+  made = @hops[index].lose(loss).map(discard => report_drop(discard, index, @now))
+  prove if made is some(report) { @route().explains(report) }
+  @reports = proof_only(@reports + listed(made))
+  made
+}
+
+fn Chain.pass_on(edit self, attempt: Attempt) -> Report? {
+  proved require attempt.hop < @hops.size
+    and @hops[attempt.hop].on_air is some(sending)
+    and sending.end == @now
+    and sending.entry.packet.number == attempt.frame_number
+  claim @given == old @given and @reports == old @reports + listed(result)
+  claim @crossings == old @crossings + [attempt]
+
+  @crossings = proof_only(@crossings + [attempt])
+  proof one_more_crossing((old self).route(), @route(), attempt)
+  prove @route().explains_hops(@hops, @now)
+  prove every report in @reports { @route().explains(report) }
+  packet = @hops[attempt.hop].pass_on()
+  prove @route().has_brought(packet, attempt.hop + 1, @now)
+  prove @route().explains_hops(@hops, @now)
+  made = arrive(edit @hops, attempt.hop + 1, packet, @now)
+  prove if made is some(report) { @route().explains(report) }
   @reports = proof_only(@reports + listed(made))
   made
 }
@@ -216,6 +256,12 @@ fn arrive(edit hops: [Hop], index: Size, take packet: Packet, now: Micros) -> Re
   claim every id: Identity {
     held(hops, id) + times_reported(listed(result), id)
       == held(old hops, id) + (old packet).copies(id)
+  }
+
+  claim every route: Route {
+    if route.explains_hops(old hops, now) and route.has_brought(old packet, index, now) {
+      route.explains_hops(hops, now) and if result is some(made) { route.explains(made) }
+    }
   }
 
   if index == hops.size { return report(packet, now, :delivered) }

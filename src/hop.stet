@@ -23,6 +23,10 @@ pub type Hop {
   claim @frames_held() <= @plan.queue_size
   claim every entry in @voice { entry.packet.frame.class is :voice }
   claim every entry in @data { entry.packet.frame.class is :data }
+  // A transmission lasts as long as its frame needs.
+  claim if @on_air is some(sending) {
+    sending.end == sending.start + @plan.exact_airtime(sending.entry.packet.frame.size)
+  }
   claim every method { @plan == old @plan }
 
 // The claims count for themselves, so that a slip in `load` can't hide from them.

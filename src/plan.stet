@@ -34,9 +34,17 @@ pub data HopPlan {
 
 // Returns how long one attempt to send a frame takes.
 pub fn HopPlan.airtime(self, size: FrameSize) -> Micros {
-  claim result >= 1
+  claim result == @exact_airtime(size)
 
   @overhead + (size * 8 * 1_000_000).ceil_div(@rate)
+}
+
+pub spec fn HopPlan.exact_airtime(self, size: FrameSize) -> Int {
+  // After the overhead there's time for all of the bits, and a microsecond less wouldn't do.
+  claim result > @overhead
+  claim (result - @overhead - 1) * @rate < size * 8_000_000 <= (result - @overhead) * @rate
+
+  @overhead + (size * 8_000_000 - 1) / @rate + 1
 }
 
 // A spell of interference, which spoils each attempt that it overlaps with the chance `loss`.
