@@ -7,7 +7,7 @@
 import ./air { Air, Attempt }
 import ./channels { Booking, Channels }
 import ./frames { Frame, Loss, Micros, Outcome, Report }
-import ./hop { Discard, Hop, Identity, Packet, Transmission }
+import ./hop { Discard, Hop, Identity, Packet, Transmission, events_per_hop }
 import ./journey { Route, one_more_crossing }
 import ./plan { Channel, Plan }
 
@@ -80,6 +80,36 @@ spec fn booking_of(hop: Hop, sending: Transmission) -> Booking {
   Booking { channel: hop.plan.channel, start: sending.start, end: sending.end }
 }
 
+// Returns the most starts and ends of transmissions that are still to come, with no more frames.
+pub spec fn events_left(hops: [Hop]) -> Int {
+  claim result >= 0
+
+  if hops.size == 0 { 0 } else { hops[0].events_left(hops.size - 1) + events_left(hops[1..]) }
+}
+
+// Returns how many times the clock can move before a transmission starts or ends, or a run pauses.
+pub spec fn Chain.waits_left(self, limit: Micros?) -> Int {
+  claim result >= 0
+
+  @hops.count(hop => is_later(hop.next_event(), @now)) + if is_later(limit, @now) { 1 } else { 0 }
+}
+
+pub spec fn is_later(moment: Micros?, now: Int) -> Bool { moment is some(time) and time > now }
+
+proof fn one_hop_changes(before: [Hop], after: [Hop], index: Int) {
+  require 0 <= index < before.size and after.size == before.size
+  require every other in 0..before.size { other == index or after[other] == before[other] }
+
+  claim events_left(after) - after[index].events_left(after.size - 1 - index)
+    == events_left(before) - before[index].events_left(before.size - 1 - index)
+
+  if index == 0 {
+    prove after[1..] == before[1..]
+  } else {
+    one_hop_changes(before[1..], after[1..], index - 1)
+  }
+}
+
 pub type Step = reported(Report) | moved | paused
 
 pub fn Chain.new(plan: Plan) -> Chain uses nothing {
@@ -109,6 +139,12 @@ pub fn Chain.step(edit self, limit: Micros?) -> Step uses nothing {
   claim @given == old @given and @now >= old @now
   claim @reports == if result is :reported(report) { old @reports + [report] } else { old @reports }
   claim if result is :paused and limit is some(time) and time >= old @now { @now == time }
+
+  // Each step ends, and brings the pause nearer, so a run can't go on forever.
+  claim terminates
+  claim result is :paused
+    or events_left(@hops) < events_left(old @hops)
+    or (@hops == old @hops and @waits_left(limit) < (old self).waits_left(limit))
 
   // By the end of a test, every frame has been reported exactly once.
   claim if result is :paused and limit is none {
@@ -163,7 +199,10 @@ fn goes_before(a: Hop, b: Hop) -> Bool {
 
 // Returns the next time at which something is due, or `limit` if that's sooner.
 fn Chain.next_moment(self, limit: Micros?) -> Micros? {
-  claim if result is some(time) { time > @now or time == limit }
+  claim if result is some(time) {
+    time == limit or (time > @now and any hop in @hops { hop.next_event() == time })
+  }
+
   claim if limit is some(latest) { result is some(time) and time <= latest }
   claim every hop in @hops { @is_in_time_for(result, hop) }
 
@@ -187,8 +226,10 @@ spec fn Chain.is_in_time_for(self, moment: Micros?, hop: Hop) -> Bool {
 fn Chain.start_transmission(edit self, index: Size) {
   proved require index < @hops.size and @can_start(@hops[index])
   proved require every hop in @hops { hop.on_air?.end != @now }
+  claim events_left(@hops) < events_left(old @hops)
 
   end = @hops[index].start(@now)
+  proof one_hop_changes(old @hops, @hops, index)
   @channels.book(@hops[index].plan.channel, @now, end)
 }
 
@@ -196,6 +237,7 @@ fn Chain.end_transmission(edit self, index: Size) -> Report? {
   // A transmission is never cut short.
   proved require index < @hops.size and @hops[index].on_air?.end == @now
   claim @given == old @given and @reports == old @reports + listed(result)
+  claim events_left(@hops) < events_left(old @hops)
 
   // It counts as a crossing just if the air spared it.
   claim if (old @air).loss((old self).attempt_at(index)) is none {
@@ -211,9 +253,11 @@ fn Chain.end_transmission(edit self, index: Size) -> Report? {
 fn Chain.lose(edit self, index: Size, loss: Loss) -> Report? {
   proved require index < @hops.size and @hops[index].on_air?.end == @now
   claim @given == old @given and @reports == old @reports + listed(result)
+  claim events_left(@hops) < events_left(old @hops)
   claim @crossings == old @crossings
 
   made = @hops[index].lose(loss).map(discard => report_drop(discard, index, @now))
+  proof one_hop_changes(old @hops, @hops, index)
   prove if made is some(report) { @route().explains(report) }
   @reports = proof_only(@reports + listed(made))
   made
@@ -225,6 +269,7 @@ fn Chain.pass_on(edit self, attempt: Attempt) -> Report? {
     and sending.end == @now
     and sending.entry.packet.number == attempt.frame_number
   claim @given == old @given and @reports == old @reports + listed(result)
+  claim events_left(@hops) < events_left(old @hops)
   claim @crossings == old @crossings + [attempt]
 
   @crossings = proof_only(@crossings + [attempt])
@@ -232,6 +277,7 @@ fn Chain.pass_on(edit self, attempt: Attempt) -> Report? {
   prove @route().explains_hops(@hops, @now)
   prove every report in @reports { @route().explains(report) }
   packet = @hops[attempt.hop].pass_on()
+  proof one_hop_changes(old @hops, @hops, attempt.hop)
   prove @route().has_brought(packet, attempt.hop + 1, @now)
   prove @route().explains_hops(@hops, @now)
   made = arrive(edit @hops, attempt.hop + 1, packet, @now)
@@ -264,8 +310,12 @@ fn arrive(edit hops: [Hop], index: Size, take packet: Packet, now: Micros) -> Re
     }
   }
 
+  claim events_left(hops) <= events_left(old hops) + events_per_hop * (hops.size - index)
+
   if index == hops.size { return report(packet, now, :delivered) }
-  report_drop(try hops[index].admit(packet), index, now)
+  discard = hops[index].admit(packet)
+  proof one_hop_changes(old hops, hops, index)
+  report_drop(try discard, index, now)
 }
 
 fn report_drop(take discard: Discard, index: Size, at: Micros) -> Report {

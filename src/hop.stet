@@ -1,6 +1,6 @@
 // One hop's queue, and the frame that it has on the air.
 import ./frames { DropReason, Frame, Loss, Micros }
-import ./plan { HopPlan, Retries }
+import ./plan { HopPlan, Retries, max_retries }
 
 // A frame on its way through the chain.
 pub data Packet { number: Int, frame: Frame, losses: Int = 0 }
@@ -56,6 +56,30 @@ pub spec fn discarded(discard: Discard?, id: Identity) -> Int {
   if discard is some(gone) { gone.packet.copies(id) } else { 0 }
 }
 
+// Each attempt has a start and an end, so this is the most events that a frame can have on one hop.
+pub const events_per_hop = 2 * (max_retries + 1)
+
+// Returns the most starts and ends of transmissions that its frames can still have, here and on the
+// hops after it.
+pub spec fn Hop.events_left(self, hops_after: Int) -> Int {
+  @events_left_here() + events_per_hop * hops_after * @frames_held()
+}
+
+pub spec fn Hop.events_left_here(self) -> Int {
+  claim 0 <= result <= events_per_hop * @frames_held()
+
+  sending = if @on_air is some(transmission) { transmission.entry.events_left() - 1 } else { 0 }
+  events_in(@voice.items()) + events_in(@data.items()) + sending
+}
+
+pub spec fn events_in(lane: [Entry]) -> Int {
+  claim 0 <= result <= events_per_hop * lane.size
+
+  lane.sum(entry => entry.events_left())
+}
+
+pub spec fn Entry.events_left(self) -> Int { events_per_hop - 2 * @failures }
+
 pub fn Hop.new(plan: HopPlan) -> Hop { Hop { plan } }
 
 // Returns how many frames it holds.
@@ -73,6 +97,9 @@ pub fn Hop.admit(edit self, take packet: Packet) -> Discard? {
   claim every id: Identity {
     @copies(id) + discarded(result, id) == (old self).copies(id) + (old packet).copies(id)
   }
+
+  claim @events_left_here() <= (old self).events_left_here() + events_per_hop
+  claim @frames_held() <= (old self).frames_held() + 1
 
   // A frame is dropped only if the queue is full, and voice only if no data is waiting.
   claim (result is not none) == ((old self).frames_held() == @plan.queue_size)
@@ -107,6 +134,8 @@ pub fn Hop.start(edit self, now: Micros) -> Micros {
   require @on_air is none
 
   claim every id: Identity { @copies(id) == (old self).copies(id) }
+  claim @events_left_here() < (old self).events_left_here()
+  claim @frames_held() == (old self).frames_held()
 
   // Data doesn't go on the air while the hop holds voice.
   claim @on_air is some(sending)
@@ -122,6 +151,8 @@ pub fn Hop.start(edit self, now: Micros) -> Micros {
 // Ends a transmission that got through, and returns its packet.
 pub fn Hop.pass_on(edit self) -> Packet {
   claim every id: Identity { @copies(id) + result.copies(id) == (old self).copies(id) }
+  claim @events_left_here() < (old self).events_left_here()
+  claim @frames_held() == (old self).frames_held() - 1
 
   entry = @take_off_air()
   take entry.packet
@@ -131,6 +162,8 @@ pub fn Hop.pass_on(edit self) -> Packet {
 // if it has no retries left.
 pub fn Hop.lose(edit self, loss: Loss) -> Discard? {
   claim every id: Identity { @copies(id) + discarded(result, id) == (old self).copies(id) }
+  claim @events_left_here() < (old self).events_left_here()
+  claim @frames_held() <= (old self).frames_held()
 
   var entry = @take_off_air()
   entry.packet.losses += 1

@@ -2,7 +2,7 @@
 import net
 import tasks
 import server/listener { Connection }
-import ./chain { Chain }
+import ./chain { Chain, events_left }
 import ./fields { BadLine }
 import ./frames { Micros, Report }
 import ./plan { Plan, max_hops, max_queued_frames, max_spells }
@@ -152,6 +152,8 @@ fn Session.move_clock(edit self, edit connection: Connection, time: Micros) {
 // Runs the chain up to a time, or until it's empty, and sends its reports.
 fn Session.run_until(edit self, edit connection: Connection, limit: Micros?) {
   loop {
+    decreases (events_left(@chain.hops), @chain.waits_left(limit))
+
     match @chain.step(limit) {
       :reported(report) => @send_report(edit connection, report)
       :moved => {}
