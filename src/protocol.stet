@@ -1,7 +1,7 @@
-// Reads the caller's lines, and writes the server's.
+// Reads the caller's lines.
 import codec
 import ./fields { BadLine, Fields, bits_a_second, microseconds, read_number, whole_number }
-import ./frames { Class, DropReason, Frame, Report, Timestamp, max_frame_size, max_timestamp }
+import ./frames { Class, Frame, Timestamp, max_frame_size, max_timestamp }
 import ./plan {
   Bursts, HopPlan, Spell, certain, default_retries, max_channel, max_delay, max_queued_frames,
   max_rate, max_retries,
@@ -84,21 +84,4 @@ fn parse_frame(words: [Str]) -> Frame {
   size =
     Fields.read(words[3..], ["size"]).optional("size", whole_number, payload.size, max_frame_size)
   Frame { sent, class, size: size else payload.size, payload }
-}
-
-pub fn report_line(report: Report) -> Text {
-  Report { number, frame, at, losses, outcome } = report
-  about = "{number} class={frame.class.name} sent={frame.sent} at={at} losses={losses}"
-  match outcome {
-    :delivered => "delivered {about} bytes={codec.hex(frame.payload)}\n"
-    :dropped(hop, why) => "dropped {about} hop={hop} why={reason_name(why)}\n"
-  }
-}
-
-fn reason_name(why: DropReason) -> Str {
-  match why {
-    :queue_full => "queue_full"
-    :displaced => "displaced"
-    :lost(loss) => loss.name
-  }
 }

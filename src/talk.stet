@@ -4,15 +4,10 @@ import tasks
 import server/listener { Connection }
 import ./chain { Chain, events_left }
 import ./fields { BadLine }
-import ./frames { Micros, Report }
+import ./frames { Micros }
 import ./plan { Plan, max_hops, max_queued_frames, max_spells }
 import ./protocol { Action, Command, Description, max_line_size }
-
-// A simple caller sends its whole test before it reads. While a reply waits for it, we read on by
-// this much, or each side would wait for the other.
-const max_read_ahead = 16 << 20
-
-const batch_size = 64 << 10
+import ./replies { Outbox, max_read_ahead }
 
 // Full queues of the largest frames take 45 MB, and the input's buffer triples as it grows.
 const memory_per_connection = (48 << 20) + 3 * max_read_ahead
@@ -26,15 +21,13 @@ pub const options: listener.Options = listener.Options {
 
 type Session {
   chain: Chain = Chain.new(Plan {}),  // It has no hops until the description is complete.
-  unsent: Text = "",
+  outbox: Outbox,
   lines_read: Int = 0,
-  delivered: Int = 0,
-  dropped: Int = 0,
 }
 
 // However a test ends, the frames that were accepted are carried to the end and reported.
 pub fn handle_connection(edit connection: Connection) {
-  var session = Session {}
+  var session = Session { outbox: Outbox.new() }
   problem = session.run_test(edit connection)
 
   // A shutdown cancels a session that's between lines, and this lets it go on for a few seconds.
@@ -43,12 +36,12 @@ pub fn handle_connection(edit connection: Connection) {
 
 fn Session.conclude(edit self, edit connection: Connection, problem: Text?) {
   @run_until(edit connection, none)
-  @unsent.add(match problem {
-    some(message) => "error {message}\n"
-    none => "done delivered={@delivered} dropped={@dropped}\n"
+  @outbox.send(edit connection, match problem {
+    some(message) => :error(message)
+    none => :done(@outbox.delivered, @outbox.dropped)
   })
 
-  @flush(edit connection)
+  @outbox.flush(edit connection)
   connection.mark_idle()  // Otherwise a shutdown takes the reply for unfinished, and resets it.
 }
 
@@ -78,11 +71,11 @@ fn Session.obey_lines(edit self, edit connection: Connection) {
     match take action {
       :frame(frame) => {
         @move_clock(edit connection, frame.sent)
-        if @chain.accept(frame) is some(report) { @send_report(edit connection, report) }
+        if @chain.accept(frame) is some(report) { @outbox.send(edit connection, :report(report)) }
       }
       :advance(time) => {
         @move_clock(edit connection, time)
-        @send(edit connection, "time {time}\n")
+        @outbox.send(edit connection, :time(time))
       }
       :end => return
     }
@@ -134,7 +127,8 @@ fn add_to_plan(edit plan: Plan, description: Description) {
 
 fn Session.read_command(edit self, edit connection: Connection) -> Command {
   loop {
-    if not connection.buffered().has('\n') { @flush(edit connection) }
+    // The replies so far go out before any wait for the caller.
+    if not connection.buffered().has('\n') { @outbox.flush(edit connection) }
     connection.mark_idle()  // A shutdown doesn't wait for a caller who is between lines.
     @lines_read += 1
     if protocol.parse_line(connection.read_line(max_line_size)) is some(command) { return command }
@@ -155,7 +149,7 @@ fn Session.run_until(edit self, edit connection: Connection, limit: Micros?) {
     decreases (events_left(@chain.hops), @chain.waits_left(limit))
 
     match @chain.step(limit) {
-      :reported(report) => @send_report(edit connection, report)
+      :reported(report) => @outbox.send(edit connection, :report(report))
       :moved => {}
       :paused => return
     }
@@ -163,27 +157,6 @@ fn Session.run_until(edit self, edit connection: Connection, limit: Micros?) {
     // A long chain can take seconds to empty, and mustn't hold up other callers.
     if not tasks.yield_now() { fail listener.EndReason.aborted }
   }
-}
-
-fn Session.send_report(edit self, edit connection: Connection, report: Report) {
-  match report.outcome {
-    :delivered => @delivered += 1
-    :dropped(_, _) => @dropped += 1
-  }
-
-  @send(edit connection, protocol.report_line(report))
-}
-
-// Replies go out in batches, and before any wait for the caller.
-fn Session.send(edit self, edit connection: Connection, line: Str) {
-  @unsent.add(line)
-  if @unsent.size >= batch_size { @flush(edit connection) }
-}
-
-fn Session.flush(edit self, edit connection: Connection) {
-  if @unsent.is_empty() { return }
-  connection.send_while_reading(@unsent, max_read_ahead)
-  @unsent.clear()
 }
 
 // The listener calls this whenever a connection ends, unless handle_connection returned normally.

@@ -1,0 +1,129 @@
+// The server's lines, and the outbox that they all go through.
+import codec
+import server/listener { Connection }
+import ./frames { DropReason, Micros, Report }
+
+pub type Reply = report(Report) | time(Micros) | done(delivered: Int, dropped: Int) | error(Text)
+
+// A simple caller sends its whole test before it reads. While a reply waits for it, we read on by
+// this much, or each side would wait for the other.
+pub const max_read_ahead = 16 << 20
+
+const batch_size = 64 << 10
+
+// Replies go out in batches. An outbox is unique, since a copy could send its batch again.
+pub unique type Outbox {
+  unsent: Text = "",
+  pub readonly delivered: Int = 0,
+  pub readonly dropped: Int = 0,
+  pub readonly replies: ProofOnly<List<Reply>> = proof_only([]),
+  pub readonly sent: ProofOnly<List<u8>> = proof_only([]),  // All that the connection has taken.
+}
+  // Each reply is spelled once and in order, and nothing else is sent.
+  claim @sent + @unsent.bytes == transcript(@replies)
+  claim @delivered == reports_in(@replies).count(report => report.outcome is :delivered)
+  claim @dropped == reports_in(@replies).count(report => report.outcome is :dropped(_, _))
+
+pub spec fn reports_in(replies: [Reply]) -> [Report] {
+  replies.flat_map(reply => if reply is :report(report) { [report] } else { [] })
+}
+
+pub spec fn transcript(replies: [Reply]) -> [u8] { replies.flat_map(reply => spelling(reply)) }
+
+// A reply's line, as README.md describes it.
+pub spec fn spelling(reply: Reply) -> [u8] {
+  match reply {
+    :report(report) => match report.outcome {
+      :delivered => "delivered {details(report)} bytes={codec.hex_of(report.frame.payload)}\n".bytes
+      :dropped(hop, why) => "dropped {details(report)} hop={hop} why={word(why)}\n".bytes
+    }
+    :time(time) => "time {time}\n".bytes
+    :done(delivered, dropped) => "done delivered={delivered} dropped={dropped}\n".bytes
+    :error(message) => "error {message}\n".bytes
+  }
+}
+
+pub spec fn details(report: Report) -> Text {
+  Report { number, frame, at, losses, .. } = report
+  class = if frame.class is :voice { "voice" } else { "data" }
+  "{number} class={class} sent={frame.sent} at={at} losses={losses}"
+}
+
+pub spec fn word(why: DropReason) -> Text {
+  match why {
+    :queue_full => "queue_full"
+    :displaced => "displaced"
+    :lost(:noise) => "noise"
+    :lost(:burst) => "burst"
+    :lost(:interference) => "interference"
+  }
+}
+
+pub fn Outbox.new() -> Outbox {
+  claim result.replies.is_empty()
+
+  Outbox {}
+}
+
+// Adds a reply to the batch, and sends the batch if that fills it.
+pub fn Outbox.send(edit self, edit connection: Connection, reply: Reply) {
+  claim @replies == old @replies + [reply]
+
+  if reply is :report(report) {
+    match report.outcome {
+      :delivered => @delivered += 1
+      :dropped(_, _) => @dropped += 1
+    }
+  }
+
+  @unsent.add(reply_line(reply))
+  @replies = proof_only(@replies + [reply])
+  if @unsent.size >= batch_size { @flush(edit connection) }
+}
+
+pub fn Outbox.flush(edit self, edit connection: Connection) {
+  claim @replies == old @replies
+  claim if succeeds { @sent == transcript(@replies) }
+
+  // `sent` grows by just what the connection takes.
+  claim Connection.send_while_reading.calls.size <= 1
+  claim before Connection.send_while_reading(_, bytes, _) { bytes == (old @unsent).bytes }
+  claim if Connection.send_while_reading returned _ {
+    @sent == old @sent + (old @unsent).bytes
+  } else {
+    @sent == old @sent
+  }
+
+  if @unsent.is_empty() { return }
+  connection.send_while_reading(@unsent, max_read_ahead)
+  @sent = proof_only(@sent + @unsent.bytes)
+  @unsent.clear()
+}
+
+fn reply_line(reply: Reply) -> Text {
+  claim result.bytes == spelling(reply)
+
+  match reply {
+    :report(report) => report_line(report)
+    :time(time) => "time {time}\n"
+    :done(delivered, dropped) => "done delivered={delivered} dropped={dropped}\n"
+    :error(message) => "error {message}\n"
+  }
+}
+
+fn report_line(report: Report) -> Text {
+  Report { number, frame, at, losses, outcome } = report
+  about = "{number} class={frame.class.name} sent={frame.sent} at={at} losses={losses}"
+  match outcome {
+    :delivered => "delivered {about} bytes={codec.hex(frame.payload)}\n"
+    :dropped(hop, why) => "dropped {about} hop={hop} why={reason_name(why)}\n"
+  }
+}
+
+fn reason_name(why: DropReason) -> Str {
+  match why {
+    :queue_full => "queue_full"
+    :displaced => "displaced"
+    :lost(loss) => loss.name
+  }
+}
