@@ -18,8 +18,8 @@ pub type Chain {
   channels: Channels = Channels.new(),
   pub readonly now: Micros = 0,
   pub readonly accepted: Int = 0,  // The number of frames that it has been given.
-  given: ProofOnly<List<Frame>> = proof_only([]),
-  reports: ProofOnly<List<Report>> = proof_only([]),
+  pub readonly given: ProofOnly<List<Frame>> = proof_only([]),
+  pub readonly reports: ProofOnly<List<Report>> = proof_only([]),
   crossings: ProofOnly<List<Attempt>> = proof_only([]),  // The attempts that got through.
 }
   // The hops are the plan's, in its order, and its seed decides their luck.
@@ -35,6 +35,7 @@ pub type Chain {
   claim every id: Identity {
     held(@hops, id) + times_reported(@reports, id) == @times_given(id)
   }
+  claim load(@hops) + @reports.size == @accepted
   // A frame never comes back before it was sent, and never skips a hop.
   claim every report in @reports { report.frame.sent <= report.at <= @now }
   claim every report in @reports { @route().explains(report) }
@@ -62,17 +63,19 @@ pub type Chain {
 
 spec fn Chain.route(self) -> Route { Route { hops: @plan.hops, crossings: @crossings } }
 
+spec fn load(hops: [Hop]) -> Int { hops.sum(hop => hop.frames_held()) }
+
 spec fn held(hops: [Hop], id: Identity) -> Int { hops.sum(hop => hop.copies(id)) }
 
-spec fn times_reported(reports: [Report], id: Identity) -> Int {
+pub spec fn times_reported(reports: [Report], id: Identity) -> Int {
   reports.count(each => each.number == id.number and each.frame == id.frame)
 }
 
-spec fn Chain.times_given(self, id: Identity) -> Int {
+pub spec fn Chain.times_given(self, id: Identity) -> Int {
   if 1 <= id.number <= @given.size and @given[id.number - 1] == id.frame { 1 } else { 0 }
 }
 
-spec fn listed(report: Report?) -> [Report] {
+pub spec fn listed(report: Report?) -> [Report] {
   if report is some(only) { [only] } else { [] }
 }
 
@@ -148,7 +151,8 @@ pub fn Chain.step(edit self, limit: Micros?) -> Step uses nothing {
 
   // By the end of a test, every frame has been reported exactly once.
   claim if result is :paused and limit is none {
-    every id: Identity { times_reported(@reports, id) == @times_given(id) }
+    @reports.size == @given.size
+      and every id: Identity { times_reported(@reports, id) == @times_given(id) }
   }
 
   if @hops.find_last_where(hop => hop.on_air?.end == @now) is some(index) {
@@ -310,6 +314,7 @@ fn arrive(edit hops: [Hop], index: Size, take packet: Packet, now: Micros) -> Re
     }
   }
 
+  claim load(hops) + listed(result).size == load(old hops) + 1
   claim events_left(hops) <= events_left(old hops) + events_per_hop * (hops.size - index)
 
   if index == hops.size { return report(packet, now, :delivered) }

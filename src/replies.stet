@@ -1,6 +1,6 @@
 // The server's lines, and the outbox that they all go through.
 import codec
-import server/listener { Connection }
+import server/listener { Connection, EndReason }
 import ./frames { DropReason, Micros, Report }
 
 pub type Reply = report(Report) | time(Micros) | done(delivered: Int, dropped: Int) | error(Text)
@@ -14,6 +14,7 @@ const batch_size = 64 << 10
 // Replies go out in batches. An outbox is unique, since a copy could send its batch again.
 pub unique type Outbox {
   unsent: Text = "",
+  is_broken: Bool = false,  // A write has failed.
   pub readonly delivered: Int = 0,
   pub readonly dropped: Int = 0,
   pub readonly replies: ProofOnly<List<Reply>> = proof_only([]),
@@ -23,10 +24,15 @@ pub unique type Outbox {
   claim @sent + @unsent.bytes == transcript(@replies)
   claim @delivered == reports_in(@replies).count(report => report.outcome is :delivered)
   claim @dropped == reports_in(@replies).count(report => report.outcome is :dropped(_, _))
+  claim every method {
+    if old @is_broken { @is_broken }
+  }
 
 pub spec fn reports_in(replies: [Reply]) -> [Report] {
   replies.flat_map(reply => if reply is :report(report) { [report] } else { [] })
 }
+
+pub spec fn is_last_word(reply: Reply) -> Bool { reply is :done(_, _) | :error(_) }
 
 pub spec fn transcript(replies: [Reply]) -> [u8] { replies.flat_map(reply => spelling(reply)) }
 
@@ -94,8 +100,17 @@ pub fn Outbox.flush(edit self, edit connection: Connection) {
     @sent == old @sent
   }
 
+  // A write that failed may have sent part of its batch, so nothing follows it.
+  claim if Connection.send_while_reading failed _ { @is_broken }
+  claim if old @is_broken { Connection.send_while_reading never called }
+
   if @unsent.is_empty() { return }
-  connection.send_while_reading(@unsent, max_read_ahead)
+  if @is_broken { fail EndReason.aborted }
+  connection.send_while_reading(@unsent, max_read_ahead) catch e {
+    @is_broken = true
+    fail e
+  }
+
   @sent = proof_only(@sent + @unsent.bytes)
   @unsent.clear()
 }

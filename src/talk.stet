@@ -2,12 +2,13 @@
 import net
 import tasks
 import server/listener { Connection }
-import ./chain { Chain, events_left }
+import ./chain { Chain, events_left, times_reported }
 import ./fields { BadLine }
 import ./frames { Micros }
+import ./hop { Identity }
 import ./plan { Plan, max_hops, max_queued_frames, max_spells }
 import ./protocol { Action, Command, Description, max_line_size }
-import ./replies { Outbox, max_read_ahead }
+import ./replies { Outbox, is_last_word, max_read_ahead, reports_in, transcript }
 
 // Full queues of the largest frames take 45 MB, and the input's buffer triples as it grows.
 const memory_per_connection = (48 << 20) + 3 * max_read_ahead
@@ -24,17 +25,56 @@ type Session {
   outbox: Outbox,
   lines_read: Int = 0,
 }
+  // The caller is told of each report that the chain makes, in order, and of no others.
+  claim reports_in(@outbox.replies) == @chain.reports
+
+spec fn Session.is_open(self) -> Bool {
+  every reply in @outbox.replies { not is_last_word(reply) }
+}
+
+// Says that the connection has taken a whole answer: a line for each frame, and then one last line.
+spec fn Session.is_answered(self) -> Bool {
+  replies = @outbox.replies
+  reports = reports_in(replies)
+  last = replies.last() else return false
+  @outbox.sent == transcript(replies)
+    and (every id: Identity { times_reported(reports, id) == @chain.times_given(id) })
+    and (every reply in replies[..replies.size - 1] { not is_last_word(reply) })
+    and match last {
+      :done(delivered, dropped) => delivered == reports.count(each => each.outcome is :delivered)
+        and delivered + dropped == @chain.given.size
+      :error(_) => true
+      :report(_) | :time(_) => false
+    }
+}
+
+pub fn handle_connection(edit connection: Connection) {
+  // One outbox does all of the writing.
+  claim Outbox.new.calls.size <= 1
+  claim never uses Connection.send_while_reading except [Outbox.flush]
+  claim never uses network except [Outbox.flush, Connection.read_line]
+  claim never uses Connection.send except [Outbox.flush]
+  claim if succeeds { Session.serve returned _ }
+
+  var session = Session { outbox: Outbox.new() }
+  session.serve(edit connection)
+}
 
 // However a test ends, the frames that were accepted are carried to the end and reported.
-pub fn handle_connection(edit connection: Connection) {
-  var session = Session { outbox: Outbox.new() }
-  problem = session.run_test(edit connection)
+fn Session.serve(edit self, edit connection: Connection) {
+  proved require @outbox.replies.is_empty()
+  claim if succeeds { @is_answered() }
+
+  problem = @run_test(edit connection)
 
   // A shutdown cancels a session that's between lines, and this lets it go on for a few seconds.
-  as_cleanup(() => session.conclude(edit connection, problem))
+  as_cleanup(() => @conclude(edit connection, problem))
 }
 
 fn Session.conclude(edit self, edit connection: Connection, problem: Text?) {
+  proved require @is_open()
+  claim if succeeds { @is_answered() }
+
   @run_until(edit connection, none)
   @outbox.send(edit connection, match problem {
     some(message) => :error(message)
@@ -48,6 +88,9 @@ fn Session.conclude(edit self, edit connection: Connection, problem: Text?) {
 // Returns what stopped the test before its `end`, if anything did. It only fails if nothing more
 // can be sent.
 fn Session.run_test(edit self, edit connection: Connection) -> Text? {
+  proved require @outbox.replies.is_empty()
+  claim @is_open()
+
   @obey_lines(edit connection) catch e {
     return match e {
       BadLine(problem) => "line {@lines_read}: {problem.message}"
@@ -66,6 +109,9 @@ fn Session.run_test(edit self, edit connection: Connection) -> Text? {
 
 // Obeys the caller's lines, up to `end`.
 fn Session.obey_lines(edit self, edit connection: Connection) {
+  proved require @outbox.replies.is_empty()
+  claim @is_open()
+
   var action = @read_description(edit connection)
   loop {
     match take action {
@@ -89,6 +135,9 @@ fn Session.obey_lines(edit self, edit connection: Connection) {
 
 // Builds the chain that the caller describes, and returns the action that follows.
 fn Session.read_description(edit self, edit connection: Connection) -> Action {
+  proved require @outbox.replies.is_empty()
+  claim @outbox.replies.is_empty()
+
   var plan = Plan {}
   loop {
     match take @read_command(edit connection) {
@@ -126,6 +175,8 @@ fn add_to_plan(edit plan: Plan, description: Description) {
 }
 
 fn Session.read_command(edit self, edit connection: Connection) -> Command {
+  claim @outbox.replies == old @outbox.replies
+
   loop {
     // The replies so far go out before any wait for the caller.
     if not connection.buffered().has('\n') { @outbox.flush(edit connection) }
@@ -136,6 +187,8 @@ fn Session.read_command(edit self, edit connection: Connection) -> Command {
 }
 
 fn Session.move_clock(edit self, edit connection: Connection, time: Micros) {
+  claim if old @is_open() { @is_open() }
+
   if time < @chain.now {
     fail BadLine { message: "the time can't go back from {@chain.now} to {time}" }
   }
@@ -145,6 +198,13 @@ fn Session.move_clock(edit self, edit connection: Connection, time: Micros) {
 
 // Runs the chain up to a time, or until it's empty, and sends its reports.
 fn Session.run_until(edit self, edit connection: Connection, limit: Micros?) {
+  claim if old @is_open() { @is_open() }
+  claim @chain.given == old @chain.given
+  claim if succeeds and limit is none {
+    @chain.reports.size == @chain.given.size
+      and every id: Identity { times_reported(@chain.reports, id) == @chain.times_given(id) }
+  }
+
   loop {
     decreases (events_left(@chain.hops), @chain.waits_left(limit))
 
