@@ -9,6 +9,7 @@ import ./hop { Identity }
 import ./plan { Plan, max_hops, max_queued_frames, max_spells }
 import ./protocol { Action, Command, Description, max_line_size }
 import ./replies { Outbox, is_last_word, max_read_ahead, reports_in, transcript }
+import ./script { describe, frames_in }
 
 // Full queues of the largest frames take 45 MB, and the input's buffer triples as it grows.
 const memory_per_connection = (48 << 20) + 3 * max_read_ahead
@@ -24,9 +25,35 @@ type Session {
   chain: Chain = Chain.new(Plan {}),  // It has no hops until the description is complete.
   outbox: Outbox,
   lines_read: Int = 0,
+  commands: ProofOnly<List<Command>> = proof_only([]),  // All that have been read.
 }
   // The caller is told of each report that the chain makes, in order, and of no others.
   claim reports_in(@outbox.replies) == @chain.reports
+
+spec fn Session.is_new(self) -> Bool {
+  @commands.is_empty() and @outbox.replies.is_empty() and @chain.given.is_empty()
+}
+
+// Says that the chain was given just these commands' frames, and is the one that they describe.
+spec fn Session.has_obeyed(self, commands: [Command]) -> Bool {
+  @chain.given == frames_in(commands)
+    and (@chain.given.is_empty() or describe(commands, @chain.plan))
+}
+
+// A test that ends early may do so without obeying its last command.
+spec fn Session.has_obeyed_until_stopped(self) -> Bool {
+  @has_obeyed(@commands) or (@commands.size > 0 and @has_obeyed(@commands[..@commands.size - 1]))
+}
+
+spec fn Session.has_obeyed_to_end(self) -> Bool {
+  @has_obeyed(@commands) and @commands.last() is some(:act(:end))
+}
+
+spec fn Session.is_same_test(self, before: Session) -> Bool {
+  @commands == before.commands
+    and @chain.given == before.chain.given
+    and @chain.plan == before.chain.plan
+}
 
 spec fn Session.is_open(self) -> Bool {
   every reply in @outbox.replies { not is_last_word(reply) }
@@ -54,6 +81,7 @@ pub fn handle_connection(edit connection: Connection) {
   claim never uses Connection.send_while_reading except [Outbox.flush]
   claim never uses network except [Outbox.flush, Connection.read_line]
   claim never uses Connection.send except [Outbox.flush]
+  claim never uses Connection.read_line except [Session.read_command]
   claim if succeeds { Session.serve returned _ }
 
   var session = Session { outbox: Outbox.new() }
@@ -62,8 +90,10 @@ pub fn handle_connection(edit connection: Connection) {
 
 // However a test ends, the frames that were accepted are carried to the end and reported.
 fn Session.serve(edit self, edit connection: Connection) {
-  proved require @outbox.replies.is_empty()
+  proved require @is_new()
   claim if succeeds { @is_answered() }
+  claim @has_obeyed_until_stopped()
+  claim if succeeds and @outbox.replies.last() is some(:done(_, _)) { @has_obeyed_to_end() }
 
   problem = @run_test(edit connection)
 
@@ -74,6 +104,11 @@ fn Session.serve(edit self, edit connection: Connection) {
 fn Session.conclude(edit self, edit connection: Connection, problem: Text?) {
   proved require @is_open()
   claim if succeeds { @is_answered() }
+  claim if succeeds {
+    (@outbox.replies.last() is some(:done(_, _))) == (problem is none)
+  }
+
+  claim @is_same_test(old self)
 
   @run_until(edit connection, none)
   @outbox.send(edit connection, match problem {
@@ -88,8 +123,9 @@ fn Session.conclude(edit self, edit connection: Connection, problem: Text?) {
 // Returns what stopped the test before its `end`, if anything did. It only fails if nothing more
 // can be sent.
 fn Session.run_test(edit self, edit connection: Connection) -> Text? {
-  proved require @outbox.replies.is_empty()
-  claim @is_open()
+  proved require @is_new()
+  claim @is_open() and @has_obeyed_until_stopped()
+  claim if succeeds and result is none { @has_obeyed_to_end() }
 
   @obey_lines(edit connection) catch e {
     return match e {
@@ -109,11 +145,16 @@ fn Session.run_test(edit self, edit connection: Connection) -> Text? {
 
 // Obeys the caller's lines, up to `end`.
 fn Session.obey_lines(edit self, edit connection: Connection) {
-  proved require @outbox.replies.is_empty()
-  claim @is_open()
+  proved require @is_new()
+  claim @is_open() and @has_obeyed_until_stopped()
+  claim if succeeds { @has_obeyed_to_end() }
 
   var action = @read_description(edit connection)
   loop {
+    invariant @is_open() and @commands.last() == some(:act(action))
+    invariant @chain.given == frames_in(@commands[..@commands.size - 1])
+    invariant describe(@commands[..@commands.size - 1], @chain.plan)
+
     match take action {
       :frame(frame) => {
         @move_clock(edit connection, frame.sent)
@@ -135,11 +176,20 @@ fn Session.obey_lines(edit self, edit connection: Connection) {
 
 // Builds the chain that the caller describes, and returns the action that follows.
 fn Session.read_description(edit self, edit connection: Connection) -> Action {
-  proved require @outbox.replies.is_empty()
-  claim @outbox.replies.is_empty()
+  proved require @is_new()
+  claim @outbox.replies.is_empty() and @chain.given.is_empty()
+  claim if fails { frames_in(@commands).is_empty() }
+  claim if succeeds {
+    @commands.last() == some(:act(result))
+      and frames_in(@commands[..@commands.size - 1]).is_empty()
+      and describe(@commands[..@commands.size - 1], @chain.plan)
+  }
 
   var plan = Plan {}
   loop {
+    invariant describe(@commands, plan) and frames_in(@commands).is_empty()
+    invariant @outbox.replies.is_empty() and @chain.given.is_empty()
+
     match take @read_command(edit connection) {
       :describe(description) => add_to_plan(edit plan, description)
       :act(action) => {
@@ -176,18 +226,33 @@ fn add_to_plan(edit plan: Plan, description: Description) {
 
 fn Session.read_command(edit self, edit connection: Connection) -> Command {
   claim @outbox.replies == old @outbox.replies
+  claim @chain.given == old @chain.given and @chain.plan == old @chain.plan
+  claim if succeeds { @commands == old @commands + [result] } else { @commands == old @commands }
+
+  // Each line is parsed as it was read, and the first that holds a command gives the result.
+  claim before protocol.parse_line(line) { last Connection.read_line returned line }
+  claim before Connection.read_line(_, _) {
+    Connection.read_line.calls.size == protocol.parse_line.calls.size
+      and protocol.parse_line never returned some(_)
+  }
+
+  claim if succeeds { last protocol.parse_line returned some(result) }
 
   loop {
     // The replies so far go out before any wait for the caller.
     if not connection.buffered().has('\n') { @outbox.flush(edit connection) }
     connection.mark_idle()  // A shutdown doesn't wait for a caller who is between lines.
     @lines_read += 1
-    if protocol.parse_line(connection.read_line(max_line_size)) is some(command) { return command }
+    if protocol.parse_line(connection.read_line(max_line_size)) is some(command) {
+      @commands = proof_only(@commands + [command])
+      return command
+    }
   }
 }
 
 fn Session.move_clock(edit self, edit connection: Connection, time: Micros) {
   claim if old @is_open() { @is_open() }
+  claim @is_same_test(old self)
 
   if time < @chain.now {
     fail BadLine { message: "the time can't go back from {@chain.now} to {time}" }
@@ -199,7 +264,7 @@ fn Session.move_clock(edit self, edit connection: Connection, time: Micros) {
 // Runs the chain up to a time, or until it's empty, and sends its reports.
 fn Session.run_until(edit self, edit connection: Connection, limit: Micros?) {
   claim if old @is_open() { @is_open() }
-  claim @chain.given == old @chain.given
+  claim @is_same_test(old self)
   claim if succeeds and limit is none {
     @chain.reports.size == @chain.given.size
       and every id: Identity { times_reported(@chain.reports, id) == @chain.times_given(id) }

@@ -1,0 +1,27 @@
+// What the claims take a caller's commands to ask for.
+import ./frames { Frame }
+import ./plan { HopPlan, Plan, Spell }
+import ./protocol { Command }
+
+pub spec fn frames_in(commands: [Command]) -> [Frame] {
+  commands.flat_map(command => if command is :act(:frame(frame)) { [frame] } else { [] })
+}
+
+pub spec fn describe(commands: [Command], plan: Plan) -> Bool {
+  plan.hops == hops_in(commands)
+    and plan.spells == spells_in(commands)
+    and plan.seed == seed_in(commands)
+}
+
+pub spec fn hops_in(commands: [Command]) -> [HopPlan] {
+  commands.flat_map(command => if command is :describe(:hop(hop)) { [hop] } else { [] })
+}
+
+pub spec fn spells_in(commands: [Command]) -> [Spell] {
+  commands.flat_map(command => if command is :describe(:spell(spell)) { [spell] } else { [] })
+}
+
+pub spec fn seed_in(commands: [Command]) -> Int {
+  last = commands.last() else return 0
+  if last is :describe(:seed(seed)) { seed } else { seed_in(commands[..commands.size - 1]) }
+}
