@@ -99,6 +99,11 @@ pub spec fn Chain.waits_left(self, limit: Micros?) -> Int {
 
 pub spec fn is_later(moment: Micros?, now: Int) -> Bool { moment is some(time) and time > now }
 
+spec fn starts_nothing(before: [Hop], after: [Hop]) -> Bool {
+  after.size == before.size
+    and every index, hop in after { hop.on_air is none or before[index].on_air is not none }
+}
+
 proof fn one_hop_changes(before: [Hop], after: [Hop], index: Int) {
   require 0 <= index < before.size and after.size == before.size
   require every other in 0..before.size { other == index or after[other] == before[other] }
@@ -141,7 +146,28 @@ pub fn Chain.accept(edit self, take frame: Frame) -> Report? uses nothing {
 pub fn Chain.step(edit self, limit: Micros?) -> Step uses nothing {
   claim @given == old @given and @now >= old @now
   claim @reports == if result is :reported(report) { old @reports + [report] } else { old @reports }
+  claim if result is :reported(report) { report.at == @now }
   claim if result is :paused and limit is some(time) and time >= old @now { @now == time }
+
+  // Data never takes a turn from voice that's ready to go, on its own hop or any on its channel.
+  claim every index, hop in @hops {
+    if (old @hops)[index].on_air is none and hop.on_air?.entry.packet.frame.class == :data {
+      every other in old @hops {
+        other.plan.channel != hop.plan.channel or not other.has_ready_voice(@now)
+      }
+    }
+  }
+
+  // Nor is voice left waiting while its channel is silent.
+  claim if @now > old @now {
+    every hop in @hops {
+      if hop.has_ready_voice(@now - 1) {
+        any other in @hops {
+          other.plan.channel == hop.plan.channel and other.on_air is not none
+        }
+      }
+    }
+  }
 
   // Each step ends, and brings the pause nearer, so a run can't go on forever.
   claim terminates
@@ -242,6 +268,7 @@ fn Chain.end_transmission(edit self, index: Size) -> Report? {
   proved require index < @hops.size and @hops[index].on_air?.end == @now
   claim @given == old @given and @reports == old @reports + listed(result)
   claim events_left(@hops) < events_left(old @hops)
+  claim starts_nothing(old @hops, @hops)
 
   // It counts as a crossing just if the air spared it.
   claim if (old @air).loss((old self).attempt_at(index)) is none {
@@ -258,6 +285,7 @@ fn Chain.lose(edit self, index: Size, loss: Loss) -> Report? {
   proved require index < @hops.size and @hops[index].on_air?.end == @now
   claim @given == old @given and @reports == old @reports + listed(result)
   claim events_left(@hops) < events_left(old @hops)
+  claim starts_nothing(old @hops, @hops)
   claim @crossings == old @crossings
 
   made = @hops[index].lose(loss).map(discard => report_drop(discard, index, @now))
@@ -274,6 +302,7 @@ fn Chain.pass_on(edit self, attempt: Attempt) -> Report? {
     and sending.entry.packet.number == attempt.frame_number
   claim @given == old @given and @reports == old @reports + listed(result)
   claim events_left(@hops) < events_left(old @hops)
+  claim starts_nothing(old @hops, @hops)
   claim @crossings == old @crossings + [attempt]
 
   @crossings = proof_only(@crossings + [attempt])
@@ -314,6 +343,7 @@ fn arrive(edit hops: [Hop], index: Size, take packet: Packet, now: Micros) -> Re
     }
   }
 
+  claim starts_nothing(old hops, hops)
   claim load(hops) + listed(result).size == load(old hops) + 1
   claim events_left(hops) <= events_left(old hops) + events_per_hop * (hops.size - index)
 

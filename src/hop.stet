@@ -126,6 +126,11 @@ pub fn Hop.ready_from(self) -> Micros? {
   if @has_voice() { @voice.first()?.not_before } else { @data.first()?.not_before }
 }
 
+// The claims' own word for voice that's at the front of its queue, with no retry to wait for.
+pub spec fn Hop.has_ready_voice(self, now: Int) -> Bool {
+  @voice.first() is some(entry) and entry.not_before <= now
+}
+
 // Returns when its transmission ends, or else when it could start one. That's none if it's empty.
 pub fn Hop.next_event(self) -> Micros? { @on_air?.end else @ready_from() }
 
@@ -164,6 +169,20 @@ pub fn Hop.lose(edit self, loss: Loss) -> Discard? {
   claim every id: Identity { @copies(id) + discarded(result, id) == (old self).copies(id) }
   claim @events_left_here() < (old self).events_left_here()
   claim @frames_held() <= (old self).frames_held()
+
+  // A frame is only given up when it has no retries left, and each wait is twice the one before.
+  claim if old @on_air is some(Transmission { entry, end, .. }) {
+    lane = if entry.packet.frame.class is :voice { @voice } else { @data }
+    if entry.failures >= @plan.retries {
+      result is some(discard) and discard.why == :lost(loss)
+    } else {
+      result is none
+        and lane.first() is some(retry)
+        and retry.packet.number == entry.packet.number
+        and retry.failures == entry.failures + 1
+        and retry.not_before == end + @plan.backoff * 2.power(entry.failures)
+    }
+  }
 
   var entry = @take_off_air()
   entry.packet.losses += 1
