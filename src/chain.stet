@@ -6,10 +6,10 @@
 // 3. Transmissions start.
 import ./air { Air, Attempt }
 import ./channels { Booking, Channels }
-import ./frames { Frame, Loss, Micros, Outcome, Report }
-import ./hop { Discard, Hop, Identity, Packet, Transmission, events_per_hop }
+import ./frames { Frame, Loss, Micros, Outcome, Report, Timestamp, max_timestamp }
+import ./hop { Discard, Hop, Identity, Packet, Transmission, events_per_hop, longest_wait }
 import ./journey { Route, one_more_crossing }
-import ./plan { Channel, Plan }
+import ./plan { Channel, HopPlan, Plan, max_hops, max_queued_frames }
 
 pub type Chain {
   pub readonly plan: ProofOnly<Plan>,
@@ -40,6 +40,12 @@ pub type Chain {
   claim every report in @reports { report.frame.sent <= report.at <= @now }
   claim every report in @reports { @route().explains(report) }
   claim @route().explains_hops(@hops, @now)
+  // The clock never overflows.
+  claim @plan.is_within_limits() and events_left(@hops) <= most_events
+  claim @now <= horizon(@hops)
+  claim every hop in @hops {
+    hop.is_due_by(@now + longest_wait) and hop.is_due_by(horizon(@hops))
+  }
   // Whatever is on the air has booked its channel, and the clock doesn't pass its end.
   claim every hop in @hops {
     if hop.on_air is some(sending) {
@@ -99,6 +105,25 @@ pub spec fn Chain.waits_left(self, limit: Micros?) -> Int {
 
 pub spec fn is_later(moment: Micros?, now: Int) -> Bool { moment is some(time) and time > now }
 
+const most_events = events_per_hop * max_hops * max_queued_frames
+
+// Returns a time that the clock can't pass before the next event. Each event moves it on by a wait.
+spec fn horizon(hops: [Hop]) -> Int {
+  max_timestamp + (most_events - events_left(hops) + 1) * longest_wait
+}
+
+proof fn events_are_limited(hops: [Hop], plans: [HopPlan]) {
+  require hops.size == plans.size and hops.size <= max_hops
+  require every index, hop in hops { hop.frames_held() <= plans[index].queue_size }
+
+  claim events_left(hops) <= events_per_hop * max_hops * plans.sum(plan => plan.queue_size)
+
+  if hops.size > 0 {
+    events_are_limited(hops[1..], plans[1..])
+    prove hops[0].events_left(hops.size - 1) <= events_per_hop * max_hops * hops[0].frames_held()
+  }
+}
+
 spec fn starts_nothing(before: [Hop], after: [Hop]) -> Bool {
   after.size == before.size
     and every index, hop in after { hop.on_air is none or before[index].on_air is not none }
@@ -121,21 +146,26 @@ proof fn one_hop_changes(before: [Hop], after: [Hop], index: Int) {
 pub type Step = reported(Report) | moved | paused
 
 pub fn Chain.new(plan: Plan) -> Chain uses nothing {
+  proved require plan.is_within_limits()
   claim result.plan == plan and result.accepted == 0 and result.reports.is_empty()
 
-  Chain { plan: proof_only(plan), hops: plan.hops.map(hop => Hop.new(hop)), air: Air.new(plan) }
+  hops = plan.hops.map(hop => Hop.new(hop))
+  proof events_are_limited(hops, plan.hops)
+  Chain { plan: proof_only(plan), hops, air: Air.new(plan) }
 }
 
 // Takes a frame, once `step` has paused at that frame's time. Returns the report of any frame whose
 // journey that ends.
 pub fn Chain.accept(edit self, take frame: Frame) -> Report? uses nothing {
   require frame.sent == @now
+  proved require frame.sent == @now
 
   claim @given == old @given + [old frame] and @reports == old @reports + listed(result)
 
   @accepted += 1
   @given = proof_only(@given + [frame])
   made = arrive(edit @hops, 0, Packet { number: @accepted, frame }, @now)
+  proof events_are_limited(@hops, @plan.hops)
   @reports = proof_only(@reports + listed(made))
   made
 }
@@ -143,11 +173,12 @@ pub fn Chain.accept(edit self, take frame: Frame) -> Report? uses nothing {
 // Does the next thing. It pauses at `limit`, just where frames of that time would enter. With no
 // limit, it pauses once the chain is empty. The caller does the looping, so that it can send
 // reports and let other connections run.
-pub fn Chain.step(edit self, limit: Micros?) -> Step uses nothing {
+pub fn Chain.step(edit self, limit: Timestamp?) -> Step uses nothing {
   claim @given == old @given and @now >= old @now
   claim @reports == if result is :reported(report) { old @reports + [report] } else { old @reports }
   claim if result is :reported(report) { report.at == @now }
   claim if result is :paused and limit is some(time) and time >= old @now { @now == time }
+  claim if limit is some(time) and time >= old @now { @now <= time }
 
   // Data never takes a turn from voice that's ready to go, on its own hop or any on its channel.
   claim every index, hop in @hops {
@@ -171,6 +202,7 @@ pub fn Chain.step(edit self, limit: Micros?) -> Step uses nothing {
 
   // Each step ends, and brings the pause nearer, so a run can't go on forever.
   claim terminates
+  claim never panics
   claim result is :paused
     or events_left(@hops) < events_left(old @hops)
     or (@hops == old @hops and @waits_left(limit) < (old self).waits_left(limit))
@@ -344,6 +376,12 @@ fn arrive(edit hops: [Hop], index: Size, take packet: Packet, now: Micros) -> Re
   }
 
   claim starts_nothing(old hops, hops)
+  claim every at, hop in hops {
+    every time: Int {
+      if time >= 0 and (old hops)[at].is_due_by(time) { hop.is_due_by(time) }
+    }
+  }
+
   claim load(hops) + listed(result).size == load(old hops) + 1
   claim events_left(hops) <= events_left(old hops) + events_per_hop * (hops.size - index)
 

@@ -15,7 +15,7 @@ pub fn voice_frame(sent: Timestamp, size: FrameSize) -> Frame {
 }
 
 // Steps the chain until it pauses.
-pub fn run_until(edit chain: Chain, limit: Micros?, edit reports: List<Report>) {
+pub fn run_until(edit chain: Chain, limit: Timestamp?, edit reports: List<Report>) {
   loop {
     match chain.step(limit) {
       :reported(report) => reports.push(report)

@@ -1,6 +1,6 @@
 // One hop's queue, and the frame that it has on the air.
 import ./frames { DropReason, Frame, Loss, Micros }
-import ./plan { HopPlan, Retries, max_retries }
+import ./plan { HopPlan, Retries, max_delay, max_retries }
 
 // A frame on its way through the chain.
 pub data Packet { number: Int, frame: Frame, losses: Int = 0 }
@@ -80,6 +80,16 @@ pub spec fn events_in(lane: [Entry]) -> Int {
 
 pub spec fn Entry.events_left(self) -> Int { events_per_hop - 2 * @failures }
 
+// The last retry's backoff, at its longest. No attempt takes as long as this.
+pub const longest_wait = max_delay << (max_retries - 1)
+
+// Says that by `time` its transmission will have ended, and every backoff will be over.
+pub spec fn Hop.is_due_by(self, time: Int) -> Bool {
+  (every entry in @voice { entry.not_before <= time })
+    and (every entry in @data { entry.not_before <= time })
+    and if @on_air is some(sending) { sending.end <= time }
+}
+
 pub fn Hop.new(plan: HopPlan) -> Hop { Hop { plan } }
 
 // Returns how many frames it holds.
@@ -142,6 +152,10 @@ pub fn Hop.start(edit self, now: Micros) -> Micros {
   claim @events_left_here() < (old self).events_left_here()
   claim @frames_held() == (old self).frames_held()
 
+  claim every time: Int {
+    if (old self).is_due_by(time) and now + longest_wait <= time { @is_due_by(time) }
+  }
+
   // Data doesn't go on the air while the hop holds voice.
   claim @on_air is some(sending)
     and (sending.entry.packet.frame.class is :voice) == old @has_voice()
@@ -169,6 +183,12 @@ pub fn Hop.lose(edit self, loss: Loss) -> Discard? {
   claim every id: Identity { @copies(id) + discarded(result, id) == (old self).copies(id) }
   claim @events_left_here() < (old self).events_left_here()
   claim @frames_held() <= (old self).frames_held()
+
+  claim if old @on_air is some(sending) {
+    every time: Int {
+      if (old self).is_due_by(time) and sending.end + longest_wait <= time { @is_due_by(time) }
+    }
+  }
 
   // A frame is only given up when it has no retries left, and each wait is twice the one before.
   claim if old @on_air is some(Transmission { entry, end, .. }) {

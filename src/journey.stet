@@ -35,6 +35,7 @@ pub spec fn Route.explains_hop(self, hop: Hop, index: Int, now: Int) -> Bool {
 pub spec fn Route.has_brought(self, packet: Packet, passed: Int, time: Int) -> Bool {
   @has_crossed(packet.number, passed)
     and packet.frame.sent + @least_time(packet.frame.size, passed) <= time
+    and packet.losses <= time
 }
 
 pub spec fn Route.has_crossed(self, number: Int, passed: Int) -> Bool {

@@ -52,3 +52,7 @@ pub data Spell { channel: Channel, from: Timestamp, until: Timestamp, loss: Chan
   where from < until
 
 pub data Plan { seed: Int = 0, hops: List<HopPlan> = [], spells: List<Spell> = [] }
+
+pub spec fn Plan.is_within_limits(self) -> Bool {
+  @hops.size <= max_hops and @hops.sum(hop => hop.queue_size) <= max_queued_frames
+}

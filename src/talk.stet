@@ -4,7 +4,7 @@ import tasks
 import server/listener { Connection }
 import ./chain { Chain, events_left, times_reported }
 import ./fields { BadLine }
-import ./frames { Micros }
+import ./frames { Timestamp }
 import ./hop { Identity }
 import ./plan { Plan, max_hops, max_queued_frames, max_spells }
 import ./protocol { Action, Command, Description, max_line_size }
@@ -187,6 +187,7 @@ fn Session.read_description(edit self, edit connection: Connection) -> Action {
 
   var plan = Plan {}
   loop {
+    invariant plan.is_within_limits()
     invariant describe(@commands, plan) and frames_in(@commands).is_empty()
     invariant @outbox.replies.is_empty() and @chain.given.is_empty()
 
@@ -250,9 +251,10 @@ fn Session.read_command(edit self, edit connection: Connection) -> Command {
   }
 }
 
-fn Session.move_clock(edit self, edit connection: Connection, time: Micros) {
+fn Session.move_clock(edit self, edit connection: Connection, time: Timestamp) {
   claim if old @is_open() { @is_open() }
   claim @is_same_test(old self)
+  claim if succeeds { @chain.now == time }
 
   if time < @chain.now {
     fail BadLine { message: "the time can't go back from {@chain.now} to {time}" }
@@ -262,9 +264,10 @@ fn Session.move_clock(edit self, edit connection: Connection, time: Micros) {
 }
 
 // Runs the chain up to a time, or until it's empty, and sends its reports.
-fn Session.run_until(edit self, edit connection: Connection, limit: Micros?) {
+fn Session.run_until(edit self, edit connection: Connection, limit: Timestamp?) {
   claim if old @is_open() { @is_open() }
   claim @is_same_test(old self)
+  claim if succeeds and limit is some(time) and time >= old @chain.now { @chain.now == time }
   claim if succeeds and limit is none {
     @chain.reports.size == @chain.given.size
       and every id: Identity { times_reported(@chain.reports, id) == @chain.times_given(id) }
