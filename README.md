@@ -63,7 +63,7 @@ Each frame gets one `delivered` or `dropped` line, once your times have reached 
 - `displaced`: it was the newest waiting data, and voice took its place in a full queue.
 - `noise`, `burst` or `interference`: it ran out of retries, and this spoiled the last one.
 
-A bad line, a minute's silence, the end of your input or a shutdown also ends the test. The frames that were accepted are still reported, and the last line is then `error` and the reason, in place of `done`. If there's neither, the reports were cut short.
+A bad line, a minute's silence, the end of your input or a shutdown also ends the test, and so may a line that takes over a minute to arrive while the server is full. The frames that were accepted are still reported, and the last line is then `error` and the reason, in place of `done`. If there's neither, the reports were cut short.
 
 A test may have 64 hops, queues of 10,000 frames in all, 10,000 spells, and any number of frames of up to 4,096 bytes. If you send more than 16 MiB, read the replies as you go, or the connection stalls and is reset.
 

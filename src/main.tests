@@ -298,3 +298,38 @@ test "no report is lost or repeated between batches" with scenarios {
       == reports[..100] + ["time 100000"] + reports[100..] + ["done delivered=200 dropped=0"]
   })
 }
+
+// The real server, with room for just one caller.
+fn crowded_main() -> u8 {
+  options = listener.Options { ..talk.options, max_connections: 1 }
+  _ = listener.serve(
+    "127.0.0.1",
+    8090,
+    options,
+    port => Console.line("listening on 127.0.0.1:{port}"),
+    connection => talk.handle_connection(edit connection),
+    talk.send_goodbye,
+  )
+  0
+}
+
+test "a caller who finds the server full is told so" with scenarios {
+  scenarios.run(crowded_main, () => {
+    expect send("a", one_frame_waiting) == ""
+    expect lines_for_pieces("b", "\n", 1) == ["error the server is full"]
+    expect last_lines("a", "end\n") == [its_report, "done delivered=1 dropped=0"]
+  })
+}
+
+test "frames are still reported to a slow caller who loses its place" with scenarios {
+  scenarios.run(crowded_main, () => {
+    expect send("a", "{one_frame_waiting}frame 5 data ") == ""
+    for _ in 0..8 {
+      wait(10s)
+      expect send("a", "0") == ""
+    }
+
+    expect lines_for_pieces("b", "end\n", 4) == ["done delivered=0 dropped=0"]
+    expect last_lines("a", "") == [its_report, "error the server is full"]
+  })
+}

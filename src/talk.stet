@@ -84,8 +84,12 @@ pub fn handle_connection(edit connection: Connection) {
   claim never uses Connection.read_line except [Session.read_command]
   claim if succeeds { Session.serve returned _ }
 
+  // Reports that were cut short end in a reset. With another reason, send_goodbye might add an
+  // `error` line, which would tell the caller that it had them all.
+  claim if fails { fails :aborted }
+
   var session = Session { outbox: Outbox.new() }
-  session.serve(edit connection)
+  session.serve(edit connection) catch _ { fail listener.EndReason.aborted }
 }
 
 // However a test ends, the frames that were accepted are carried to the end and reported.
@@ -135,7 +139,8 @@ fn Session.run_test(edit self, edit connection: Connection) -> Text? {
         :closed => "the input stopped before end"
         :idle => "nothing came for too long"
         :draining => "the server is shutting down"
-        :full | :aborted | :stopped(_) => fail reason
+        :full => "the server is full"
+        :aborted | :stopped(_) => fail reason
       }
     }
   }
