@@ -283,19 +283,42 @@ test "callers whose pieces are interleaved each get their own reports" with scen
   })
 }
 
-// The replies fill several batches, both before `end` and after it.
-test "no report is lost or repeated between batches" with scenarios {
-  hex = "5a".repeat(1000)
-  script = "hop channel=1 rate=8M queue=200\n"
-    + "frame 0 data {hex}\n".repeat(200)
-    + "advance 100ms\nend\n"
-  reports = List.filled_by(200, i => {
-    "delivered {i + 1} class=data sent=0 at={(i + 1) * 1000} losses=0 bytes={hex}"
-  })
+// Their reports fill several batches, and more than a socket holds.
+const big_payload: Text = "5a".repeat(1000)
 
+const big_frames: Text =
+  "hop channel=1 rate=8M queue=200\n" + "frame 0 data {big_payload}\n".repeat(200)
+
+fn big_reports() -> List<Text> {
+  List.filled_by(200, i => {
+    "delivered {i + 1} class=data sent=0 at={(i + 1) * 1000} losses=0 bytes={big_payload}"
+  })
+}
+
+test "no report is lost or repeated between batches" with scenarios {
+  reports = big_reports()
   with_server(() => {
-    expect last_lines("a", script)
+    expect last_lines("a", "{big_frames}advance 100ms\nend\n")
       == reports[..100] + ["time 100000"] + reports[100..] + ["done delivered=200 dropped=0"]
+  })
+}
+
+test "a caller who stops reading gets every report, or else no last line" with scenarios {
+  pause = each(30s, 2m)
+  whole = "{big_reports().join("\n")}\ntime 1000000\ndone delivered=200 dropped=0\n"
+  with_server(() => {
+    socket = net.connect("127.0.0.1", 8090)
+    socket.add("{big_frames}advance 1s\nend\n".bytes)
+    wait(pause)
+    var heard = List<u8>()
+    {
+      while socket.next() is some(bytes) { heard.extend(bytes) }
+    } catch _ {
+      expect pause == 2m
+    }
+
+    expect whole.bytes.starts_with(heard)
+    expect (heard.size == whole.size) == (pause == 30s)
   })
 }
 

@@ -18,6 +18,7 @@ fn main() {
   check_largest_chain(port)
   check_many_callers(port)
   check_half_close(port)
+  check_pouring_past_bad_line(port)
 
   // On Windows, :term is a kill.
   stopped = exec.stop(server, :term, 10s)
@@ -60,6 +61,13 @@ fn check_many_callers(port: net.Port) {
   script.add("end\n")
   alone = rehearse(port, script)
   check_each_reported_once(alone, 2000)
+
+  // The first sends its script whole, and each of the others cuts it in different places.
+  replies = tasks.map_index(20, i => rehearse_in_pieces(port, script, script.size / (1 + 7 * i)))
+  if replies.any(reply => reply != alone) {
+    panic("the same test in pieces gave different results")
+  }
+
   if tasks.map_index(20, _ => rehearse(port, script)).any(reply => reply != alone) {
     panic("the same test gave different results")
   }
@@ -72,6 +80,16 @@ fn check_half_close(port: net.Port) {
   report = "delivered 1 class=data sent=0 at=1000 losses=0 bytes=01"
   if read_to_end(socket) != "{report}\nerror the input stopped before end\n" {
     panic("a caller who stopped sending didn't get its report")
+  }
+}
+
+// Closing a socket with unread input resets it, which could destroy reports on their way back.
+fn check_pouring_past_bad_line(port: net.Port) {
+  frames = "frame 0 data {"5a".repeat(1000)}\n".repeat(1000)
+  reply = rehearse(port, "hop channel=1 rate=8k queue=1000\n{frames}fly\n{frames.repeat(3)}")
+  lines = reply.lines()
+  if lines.size != 1001 or lines.last() != "error line 1002: unknown command" {
+    panic("a caller who sent on after a bad line didn't get its reports")
   }
 }
 
@@ -88,6 +106,16 @@ fn check_each_reported_once(reply: Str, frame_count: Size) {
 fn rehearse(port: net.Port, script: Str) -> Text {
   socket = net.connect("127.0.0.1", port)
   socket.add(script.bytes)
+  read_to_end(socket)
+}
+
+fn rehearse_in_pieces(port: net.Port, script: Str, piece_size: Int) -> Text {
+  socket = net.connect("127.0.0.1", port)
+  for piece in script.bytes.chunks(piece_size) {
+    socket.add(piece)
+    _ = tasks.sleep(1ms)
+  }
+
   read_to_end(socket)
 }
 
