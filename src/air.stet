@@ -59,6 +59,10 @@ fn Air.meets_burst(self, attempt: Attempt) -> Bool {
 fn Attempt.overlaps(self, from: Int, until: Int) -> Bool { from < @end and @start < until }
 
 fn Air.is_unlucky(self, attempt: Attempt, kind: Loss, chance: Chance) -> Bool {
+  // A test would need a million draws to see a slip at either end.
+  claim if chance == 0 { not result }
+  claim if chance == certain { result }
+
   var luck = @dice(kind, [attempt.hop, attempt.frame_number, attempt.earlier_failures])
   luck.below(certain) < chance
 }

@@ -81,6 +81,41 @@ test "another seed or hop has bursts of its own" {
   expect bad_moments(bursty_air(1, 4, 10), 0, 200, hop: 1) != moments
 }
 
+test "luck doesn't repeat in a long run, or along a long chain" {
+  hop = HopPlan { channel: 1, rate: 1, queue_size: 1, loss: certain / 2 }
+  noisy = Air.new(Plan { hops: List.filled(64, hop) })
+  bursty_hop = HopPlan { ..hop, loss: 0, bursts: Bursts { length: 1, period: 2 } }
+  bursty = Air.new(Plan { hops: List.filled(64, bursty_hop) })
+
+  // Each is a hop, and where its 64 frames or periods begin.
+  samples = List.filled_by(64, index => (index, 0)) + List.filled_by(45, bit => (0, 64 << bit))
+  var patterns = Set<List<Bool>>()
+  for (index, first) in samples {
+    patterns.add(List.filled_by(64, i => {
+      noisy.loss(Attempt { ..during(0, 1, index), frame_number: first + i }) is none
+    }))
+
+    patterns.add(List.filled_by(64, i => {
+      bursty.loss(during(2 * (first + i), 2 * (first + i) + 1, index)) is none
+    }))
+  }
+
+  expect patterns.size == 2 * samples.size
+}
+
+test "each of the most spells that a test may have takes effect" {
+  spells =
+    List.filled_by(10_000, i => Spell { channel: 1, from: 2 * i, until: 2 * i + 1, loss: certain })
+  air = Air.new(Plan {
+    hops: [HopPlan { channel: 1, rate: 1, queue_size: 1 }],
+    spells: spells.reversed(),
+  })
+
+  for time in 0..20_000 {
+    expect (air.loss(during(time, time + 1)) is none) == (time % 2 == 1)
+  }
+}
+
 test "an attempt is lost if any part of it is in a burst" (seed: Int, start: u8, length: u8) {
   air = bursty_air(seed, 3, 40)
   end = Int(start) + length % 90 + 1

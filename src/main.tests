@@ -101,6 +101,13 @@ test "a caller can advance the clock, and answer what has arrived" with scenario
   })
 }
 
+test "a reply doesn't wait for the rest of the next line" with scenarios {
+  with_server(() => {
+    expect send("a", "advance 5\nadv") == "time 5\n"
+    expect send("a", "ance 10000000000s\n# a comment\n") == "time 10000000000000000\n"
+  })
+}
+
 const one_frame_waiting = "hop channel=1 rate=8k queue=1\nframe 0 data 01\n"
 const its_report = "delivered 1 class=data sent=0 at=1000 losses=0 bytes=01"
 
