@@ -6,10 +6,13 @@
 // 3. Transmissions start.
 import ./air { Air, Attempt }
 import ./channels { Booking, Channels }
-import ./frames { Frame, Loss, Micros, Outcome, Report, Timestamp, max_timestamp }
+import ./frames { Frame, Loss, Micros, Outcome, Report, Timestamp }
 import ./hop { Discard, Hop, Identity, Packet, Transmission, events_per_hop, longest_wait }
 import ./journey { Route, one_more_crossing }
-import ./plan { Channel, HopPlan, Plan, max_hops, max_queued_frames }
+import ./plan { Channel, Plan }
+import ./progress {
+  events_are_limited, events_left, horizon, most_events, one_hop_changes, waits_left,
+}
 
 pub type Chain {
   pub readonly plan: ProofOnly<Plan>,
@@ -89,58 +92,9 @@ spec fn booking_of(hop: Hop, sending: Transmission) -> Booking {
   Booking { channel: hop.plan.channel, start: sending.start, end: sending.end }
 }
 
-// Returns the most starts and ends of transmissions that are still to come, with no more frames.
-pub spec fn events_left(hops: [Hop]) -> Int {
-  claim result >= 0
-
-  if hops.size == 0 { 0 } else { hops[0].events_left(hops.size - 1) + events_left(hops[1..]) }
-}
-
-// Returns how many times the clock can move before a transmission starts or ends, or a run pauses.
-pub spec fn Chain.waits_left(self, limit: Micros?) -> Int {
-  claim result >= 0
-
-  @hops.count(hop => is_later(hop.next_event(), @now)) + if is_later(limit, @now) { 1 } else { 0 }
-}
-
-pub spec fn is_later(moment: Micros?, now: Int) -> Bool { moment is some(time) and time > now }
-
-const most_events = events_per_hop * max_hops * max_queued_frames
-
-// Returns a time that the clock can't pass before the next event. Each event moves it on by a wait.
-spec fn horizon(hops: [Hop]) -> Int {
-  max_timestamp + (most_events - events_left(hops) + 1) * longest_wait
-}
-
-proof fn events_are_limited(hops: [Hop], plans: [HopPlan]) {
-  require hops.size == plans.size and hops.size <= max_hops
-  require every index, hop in hops { hop.frames_held() <= plans[index].queue_size }
-
-  claim events_left(hops) <= events_per_hop * max_hops * plans.sum(plan => plan.queue_size)
-
-  if hops.size > 0 {
-    events_are_limited(hops[1..], plans[1..])
-    prove hops[0].events_left(hops.size - 1) <= events_per_hop * max_hops * hops[0].frames_held()
-  }
-}
-
 spec fn starts_nothing(before: [Hop], after: [Hop]) -> Bool {
   after.size == before.size
     and every index, hop in after { hop.on_air is none or before[index].on_air is not none }
-}
-
-proof fn one_hop_changes(before: [Hop], after: [Hop], index: Int) {
-  require 0 <= index < before.size and after.size == before.size
-  require every other in 0..before.size { other == index or after[other] == before[other] }
-
-  claim events_left(after) - after[index].events_left(after.size - 1 - index)
-    == events_left(before) - before[index].events_left(before.size - 1 - index)
-
-  if index == 0 {
-    prove after[1..] == before[1..]
-  } else {
-    one_hop_changes(before[1..], after[1..], index - 1)
-  }
 }
 
 pub type Step = reported(Report) | moved | paused
@@ -200,12 +154,12 @@ pub fn Chain.step(edit self, limit: Timestamp?) -> Step uses nothing {
     }
   }
 
-  // Each step ends, and brings the pause nearer, so a run can't go on forever.
+  // Each step returns, and brings the pause nearer, so a run can't go on forever.
   claim terminates
   claim never panics
   claim result is :paused
     or events_left(@hops) < events_left(old @hops)
-    or (@hops == old @hops and @waits_left(limit) < (old self).waits_left(limit))
+    or (@hops == old @hops and waits_left(@hops, @now, limit) < waits_left(@hops, old @now, limit))
 
   // By the end of a test, every frame has been reported exactly once.
   claim if result is :paused and limit is none {

@@ -31,7 +31,8 @@ pub spec fn Route.explains_hop(self, hop: Hop, index: Int, now: Int) -> Bool {
     and if hop.on_air is some(sending) { @has_brought(sending.entry.packet, index, sending.start) }
 }
 
-// Says that a packet has crossed the first `passed` hops, and could have done so by `time`.
+// Says that a packet has crossed the first `passed` hops, and could have done so by `time`. Each of
+// its losses took at least a microsecond, which is why their count can't overflow.
 pub spec fn Route.has_brought(self, packet: Packet, passed: Int, time: Int) -> Bool {
   @has_crossed(packet.number, passed)
     and packet.frame.sent + @least_time(packet.frame.size, passed) <= time

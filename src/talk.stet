@@ -2,11 +2,12 @@
 import net
 import tasks
 import server/listener { Connection }
-import ./chain { Chain, events_left, times_reported }
+import ./chain { Chain, times_reported }
 import ./fields { BadLine }
 import ./frames { Timestamp }
 import ./hop { Identity }
 import ./plan { Plan, max_hops, max_queued_frames, max_spells }
+import ./progress { events_left, waits_left }
 import ./protocol { Action, Command, Description, max_line_size }
 import ./replies { Outbox, is_last_word, max_read_ahead, reports_in, transcript }
 import ./script { describe, frames_in }
@@ -279,7 +280,8 @@ fn Session.run_until(edit self, edit connection: Connection, limit: Timestamp?) 
   }
 
   loop {
-    decreases (events_left(@chain.hops), @chain.waits_left(limit))
+    // This is the proof that a run ends.
+    decreases (events_left(@chain.hops), waits_left(@chain.hops, @chain.now, limit))
 
     match @chain.step(limit) {
       :reported(report) => @outbox.send(edit connection, :report(report))
