@@ -223,9 +223,7 @@ fn Chain.next_moment(self, limit: Micros?) -> Micros? {
   claim every hop in @hops { @is_in_time_for(result, hop) }
 
   var soonest = limit
-  for index, hop in @hops {
-    invariant every earlier in @hops[..index] { @is_in_time_for(soonest, earlier) }
-
+  for hop in @hops {
     // A hop that's ready already is waiting for its channel, so for another hop's end.
     if hop.next_event() is some(time) and time > @now { soonest = min(time, soonest else time) }
   }

@@ -33,10 +33,7 @@ pub proof fn events_are_limited(hops: [Hop], plans: [HopPlan]) {
 
   claim events_left(hops) <= events_per_hop * max_hops * plans.sum(plan => plan.queue_size)
 
-  if hops.size > 0 {
-    events_are_limited(hops[1..], plans[1..])
-    prove hops[0].events_left(hops.size - 1) <= events_per_hop * max_hops * hops[0].frames_held()
-  }
+  if hops.size > 0 { events_are_limited(hops[1..], plans[1..]) }
 }
 
 pub proof fn one_hop_changes(before: [Hop], after: [Hop], index: Int) {

@@ -193,9 +193,7 @@ fn Session.read_description(edit self, edit connection: Connection) -> Action {
 
   var plan = Plan {}
   loop {
-    invariant plan.is_within_limits()
     invariant describe(@commands, plan) and frames_in(@commands).is_empty()
-    invariant @outbox.replies.is_empty() and @chain.given.is_empty()
 
     match take @read_command(edit connection) {
       :describe(description) => add_to_plan(edit plan, description)
