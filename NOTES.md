@@ -26,3 +26,4 @@
 - A chain with no hops delivers each frame at once.
 - Times go up to 10^16 microseconds, rates up to 100G, and `overhead` and `backoff` up to 10s.
 - A shutdown gives a test a few seconds to finish its reports, and then resets its connection.
+- A caller who finds no room gets only `error the server is full`. One who loses its place gets that line after its frames' reports.

@@ -69,24 +69,37 @@ A test may have 64 hops, queues of 10,000 frames in all, 10,000 spells, and any 
 
 ## What's proved and what's tested
 
-Proved of the simulation, for every chain and all frames:
+Proved of what you're sent, from the commands that your lines were read as, to the bytes that are handed to the connection:
 
-- When a test has run to its end, each frame has had exactly one report, with its own number and bytes, and there are no other reports. That a run gets to its end is only tested.
-- Two hops that share a channel never transmit at the same moment.
-- No queue holds more than its size, and a queue only turns a frame away when it's full.
-- A queue doesn't turn voice away while data waits in it, and a hop that holds voice doesn't start to send data. The hop that's picked to send next has voice if any hop with voice could start. Working out when a hop could start is only tested.
+- If the reply ends in `done`, each frame that you sent has had exactly one line, with its own number, class and time, and its bytes if it was delivered. No other frame is reported, and the two counts are right.
+- The same goes for a test that ends early with `error`, except that it has no counts, and your last command may not have been obeyed.
+- No line that's read is skipped, and your frames go through the hops that you described, in that order.
+- After a write has failed, the session writes nothing more, so a report can't be sent twice.
+
+Proved of the simulation, for every chain within the limits and all frames:
+
+- A run comes to an end, and no step of it panics or overflows the clock.
+- A frame never comes back before it was sent. A delivered frame has got through every hop, and a dropped one through every hop before the one that's named. Its time leaves room for each of those transmissions.
+- A transmission takes the hop's overhead plus its bits over the rate, rounded up.
+- Two hops that you put on one channel never transmit at the same moment.
+- No queue holds more than the size that you gave it, and a queue only drops a frame for lack of room when it's full.
+- A queue doesn't turn voice away while data waits in it. Data never starts while any hop on its channel has voice that's ready to go, and ready voice never waits on a silent channel.
+- A lost frame is only given up when it has no retries left, and otherwise its next retry is set for twice the last wait. That it isn't tried sooner is only tested.
 
 The compiler checks that the simulation uses no clock, outside randomness or other input.
 
+The proofs stop at the parser and at Stet's listener, which is trusted to split the lines and to send the bytes. They would also allow a server that refused every test, or reset every connection. And a real one is reset if you stop reading, or if it outlasts a shutdown.
+
 Only tested:
 
-- Arrival times, turn-taking, retries and the reasons for drops, by examples and against a slow model.
-- Noise, bursts and interference.
-- That results don't change with `advance`, or with other callers.
-- Reading lines, sending the reports, and ending early. test/run.stet tries the built server with the largest chain and many callers.
+- That each line is read as the command that it spells, and that a valid test is run to its end.
+- Exact arrival times, turn-taking, the order of frames, `losses` and the reasons for drops. There are examples, and both the chain and the whole server are compared with a slow model, with up to 15 retries and with channels and rates that vary.
+- Noise, bursts and interference. The model shares that code, so it has tests of its own.
+- That results don't change with `advance`, with where a script is cut into pieces, or with other callers.
+- When replies are sent, the replies to `advance`, and ending early on a bad line, silence, a shutdown or a full server. test/run.stet tries the built server with the largest chain and many callers.
 
-Arithmetic and indexes that aren't proved safe are checked as it runs, and a failure would end just that connection.
+Outside the simulation's steps, arithmetic and indexes that aren't proved safe are checked as it runs, and a failure would end just that connection. So would running out of memory.
 
 ## The code
 
-In src/, talk.stet runs a connection, and protocol.stet and fields.stet read its lines. chain.stet is the simulation, which moves frames between the queues of hop.stet, books the air in channels.stet, and asks air.stet what's lost. NOTES.md has the finer rules.
+In src/, talk.stet runs a connection, protocol.stet and fields.stet read its lines, and replies.stet writes the server's. chain.stet is the simulation, which moves frames between the queues of hop.stet, books the air in channels.stet, and asks air.stet what's lost. script.stet, journey.stet and progress.stet only define terms and lemmas for the claims. NOTES.md has the finer rules.
