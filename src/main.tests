@@ -329,6 +329,40 @@ test "a caller who stops reading gets every report, or else no last line" with s
   })
 }
 
+// Returns the lines that arrive before the server closes, pausing for each 10 KB that it reads.
+fn read_lines(socket: net.Conn, pause: Duration = 0s) -> List<Text> {
+  var heard = List<u8>()
+  loop {
+    match Net.read(socket, edit heard, 10_000) {
+      :ok(_) => _ = tasks.sleep(pause)
+      :closed => return heard.utf8_lossy().lines().map(line => "{line}")
+      :malformed | :timed_out | :canceled => panic("the connection was reset")
+    }
+  }
+}
+
+// Each frame has left the chain by the time that the next is sent.
+fn spaced_frames(count: Size) -> Text {
+  lines = List.filled_by(count, i => "frame {i}s data {big_payload}\n")
+  "hop channel=1 rate=8M queue=1\n{lines.join("")}"
+}
+
+fn spaced_reports(count: Size) -> List<Text> {
+  List.filled_by(count, i => {
+    times = "sent={i * 1_000_000} at={i * 1_000_000 + 1000}"
+    "delivered {i + 1} class=data {times} losses=0 bytes={big_payload}"
+  })
+}
+
+test "a shutdown stops a long script in time to report its frames" with scenarios {
+  with_server(() => {
+    socket = net.connect("127.0.0.1", 8090)
+    socket.add("{spaced_frames(1000)}end\n".bytes)
+    (_, lines) = tasks.all(() => send_sigterm(), () => read_lines(socket, 50ms))
+    expect lines == spaced_reports(lines.size - 1) + ["error the server is shutting down"]
+  })
+}
+
 // The real server, with room for just one caller.
 fn crowded_main() -> u8 {
   options = listener.Options { ..talk.options, max_connections: 1 }
