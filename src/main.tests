@@ -363,6 +363,35 @@ test "a shutdown stops a long script in time to report its frames" with scenario
   })
 }
 
+table Ending | text: Str {
+  end        | "end\n"
+  silence    | ""
+  part_line  | "frame 5"
+}
+
+type Percent = Int where 0 <= it <= 100
+
+test "whenever a shutdown comes, a caller who keeps reading gets a whole answer" (
+  moment: Percent,
+  slowness: Percent,
+  ending: Ending,
+) with scenarios {
+  with_server(() => {
+    socket = net.connect("127.0.0.1", 8090)
+    socket.add("{spaced_frames(500)}{ending.text}".bytes)
+    (_, lines) = tasks.all(
+      () => {
+        wait(50ms * moment)
+        send_sigterm()
+      },
+      () => read_lines(socket, 1ms * slowness),
+    )
+
+    expect lines == spaced_reports(lines.size - 1) + ["error the server is shutting down"]
+      or (ending is :end and lines == spaced_reports(500) + ["done delivered=500 dropped=0"])
+  })
+}
+
 // The real server, with room for just one caller.
 fn crowded_main() -> u8 {
   options = listener.Options { ..talk.options, max_connections: 1 }

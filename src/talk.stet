@@ -243,6 +243,12 @@ fn Session.read_command(edit self, edit connection: Connection) -> Command {
 
   claim if succeeds { last protocol.parse_line returned some(result) }
 
+  // A shutdown's time is kept for the frames that were already accepted.
+  claim before Connection.read_line(_, _) {
+    listener.is_draining.calls.size > Connection.read_line.calls.size
+      and last listener.is_draining returned false
+  }
+
   loop {
     // The replies so far go out before any wait for the caller.
     if not connection.buffered().has('\n') { @outbox.flush(edit connection) }
