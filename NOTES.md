@@ -25,5 +25,5 @@
 - A seed gives a hop the same bursts whatever the traffic is. If `seed` is given twice, the later one counts.
 - A chain with no hops delivers each frame at once.
 - Times go up to 10^16 microseconds, rates up to 100G, and `overhead` and `backoff` up to 10s.
-- A shutdown gives a test a few seconds to finish its reports, and then resets its connection.
+- A shutdown stops a test at its next line, even if more have arrived. The test has a few seconds to finish its reports, and then its connection is reset.
 - A caller who finds no room gets only `error the server is full`. One who loses its place gets that line after its frames' reports.

@@ -253,6 +253,9 @@ fn Session.read_command(edit self, edit connection: Connection) -> Command {
     // The replies so far go out before any wait for the caller.
     if not connection.buffered().has('\n') { @outbox.flush(edit connection) }
     connection.mark_idle()  // A shutdown doesn't wait for a caller who is between lines.
+
+    // The listener would go on returning lines that have arrived, until the time was all gone.
+    if listener.is_draining() { fail listener.EndReason.draining }
     @lines_read += 1
     if protocol.parse_line(connection.read_line(max_line_size)) is some(command) {
       @commands = proof_only(@commands + [command])
