@@ -392,6 +392,31 @@ test "whenever a shutdown comes, a caller who keeps reading gets a whole answer"
   })
 }
 
+// Sends a whole script before it reads anything, with a pause after each 50 KB.
+fn pour_slowly(script: Str, pause: Duration) -> List<Text> {
+  socket = net.connect("127.0.0.1", 8090)
+  for piece in script.bytes.chunks(50_000) {
+    socket.add(piece)
+    _ = tasks.sleep(pause)
+  }
+
+  read_lines(socket)
+}
+
+test "a caller on a slow link can send its whole script before it reads" with scenarios {
+  with_server(() => {
+    expect pour_slowly("{spaced_frames(500)}end\n", 5s)
+      == spaced_reports(500) + ["done delivered=500 dropped=0"]
+  })
+}
+
+test "a caller on a slow link is told of a bad line, however much follows it" with scenarios {
+  with_server(() => {
+    expect pour_slowly("{one_frame_waiting}fly\n{spaced_frames(500)}end\n", 5s)
+      == [its_report, "error line 3: unknown command"]
+  })
+}
+
 // The real server, with room for just one caller.
 fn crowded_main() -> u8 {
   options = listener.Options { ..talk.options, max_connections: 1 }
