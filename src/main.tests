@@ -417,6 +417,32 @@ test "a caller on a slow link is told of a bad line, however much follows it" wi
   })
 }
 
+type FrameCount = Int where 0 <= it <= 300
+type UnderAMinute = Int where 0 <= it < 60  // seconds
+type LastLine = end | unknown | too_long
+
+test "a caller who keeps sending gets a whole answer, whatever its pace and its last line" (
+  frames: FrameCount,
+  last_line: LastLine,
+  ignored_frames: FrameCount,
+  pause: UnderAMinute,
+) with scenarios {
+  ignored = spaced_frames(ignored_frames)
+  (rest, answer) = match last_line {
+    :end => ("end\n", "done delivered={frames} dropped=0")
+    :unknown => ("fly\n{ignored}", "error line {frames + 2}: unknown command")
+    :too_long => (
+      "{"#".repeat(9000)}\n{ignored}",
+      "error line {frames + 2}: a line may have at most 8448 bytes",
+    )
+  }
+
+  with_server(() => {
+    expect pour_slowly(spaced_frames(frames) + rest, 1s * pause)
+      == spaced_reports(frames) + [answer]
+  })
+}
+
 // The real server, with room for just one caller.
 fn crowded_main() -> u8 {
   options = listener.Options { ..talk.options, max_connections: 1 }
