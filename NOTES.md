@@ -27,3 +27,4 @@
 - Times go up to 10^16 microseconds, rates up to 100G, and `overhead` and `backoff` up to 10s.
 - A shutdown stops a test at its next line, even if more have arrived. The test has a few seconds to finish its reports, and then its connection is reset.
 - A caller who finds no room gets only `error the server is full`. One who loses its place gets that line after its frames' reports.
+- After a bad line, the server takes and ignores up to 16 MiB more, so that a caller can finish sending before it reads.

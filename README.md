@@ -65,7 +65,7 @@ Each frame gets one `delivered` or `dropped` line, once your times have reached 
 
 A bad line, a minute's silence, the end of your input or a shutdown also ends the test, and so may a line that takes over a minute to arrive while the server is full. The frames that were accepted are still reported, and the last line is then `error` and the reason, in place of `done`. If there's neither, the reports were cut short.
 
-A test may have 64 hops, queues of 10,000 frames in all, 10,000 spells, and any number of frames of up to 4,096 bytes. If you send more than 16 MiB, read the replies as you go, or the connection stalls and is reset.
+A test may have 64 hops, queues of 10,000 frames in all, 10,000 spells, and any number of frames of up to 4,096 bytes. If you send more than 16 MiB, read the replies as you go, or the connection stalls and is reset. Below that you may send it all first, however slow your link is.
 
 ## What's proved and what's tested
 
@@ -88,7 +88,7 @@ Proved of the simulation, for every chain within the limits and all frames:
 
 The compiler checks that the simulation uses no clock, outside randomness or other input.
 
-The proofs stop at the parser and at Stet's listener, which is trusted to split the lines and to send the bytes. They would also allow a server that refused every test, or reset every connection. And a real one is reset if you stop reading, or if it outlasts a shutdown.
+The proofs stop at the parser and at Stet's libraries, which are trusted to split the lines and to send the bytes. They would also allow a server that refused every test, or reset every connection. And a real one is reset if you neither send nor read for a minute while a reply waits, or if it outlasts a shutdown.
 
 Only tested:
 
@@ -96,10 +96,11 @@ Only tested:
 - Exact arrival times, turn-taking, the order of frames, `losses` and the reasons for drops. There are examples, and both the chain and the whole server are compared with a slow model, with up to 15 retries and with channels and rates that vary.
 - Noise, bursts and interference. The model shares that code, so it has tests of its own.
 - That results don't change with `advance`, with where a script is cut into pieces, or with other callers.
+- That a caller who sends or reads slowly still gets its whole answer.
 - When replies are sent, the replies to `advance`, and ending early on a bad line, silence, a shutdown or a full server. test/run.stet tries the built server with the largest chain and many callers.
 
 Outside the simulation's steps, arithmetic and indexes that aren't proved safe are checked as it runs, and a failure would end just that connection. So would running out of memory.
 
 ## The code
 
-In src/, talk.stet runs a connection, protocol.stet and fields.stet read its lines, and replies.stet writes the server's. chain.stet is the simulation, which moves frames between the queues of hop.stet, books the air in channels.stet, and asks air.stet what's lost. script.stet, journey.stet and progress.stet only define terms and lemmas for the claims. NOTES.md has the finer rules.
+In src/, talk.stet runs a connection, protocol.stet and fields.stet read its lines, and replies.stet writes the server's. caller.stet sends them, and waits for a caller who isn't reading yet. chain.stet is the simulation, which moves frames between the queues of hop.stet, books the air in channels.stet, and asks air.stet what's lost. script.stet, journey.stet and progress.stet only define terms and lemmas for the claims. NOTES.md has the finer rules.

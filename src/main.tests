@@ -443,6 +443,44 @@ test "a caller who keeps sending gets a whole answer, whatever its pace and its 
   })
 }
 
+test "a caller who reads slowly gets every report, even if it has ended its input" with scenarios {
+  with_server(() => {
+    socket = net.connect("127.0.0.1", 8090)
+    socket.add("{spaced_frames(200)}end\n".bytes)
+    if each(false, true) { Net.shutdown(socket) }
+    expect read_lines(socket, 5s) == spaced_reports(200) + ["done delivered=200 dropped=0"]
+  })
+}
+
+test "a caller may send 16 MiB before it reads, but can't go on and on" with scenarios {
+  start = each(spaced_frames(200), "fly\n")
+  script = start + "{"#".repeat(1023)}\n".repeat(20 << 10)
+  with_server(() => {
+    socket = net.connect("127.0.0.1", 8090)
+    var megabytes_taken = 0
+    for piece in script.bytes.chunks(1 << 20) {
+      socket.add(piece) catch _ { break }
+      megabytes_taken += 1
+      wait(10s)
+    }
+
+    // The listener may take one more as it closes, and a closed socket takes one before it resets.
+    expect 16 <= megabytes_taken <= 18
+  })
+}
+
+test "a shutdown doesn't wait for a caller who was told of a bad line" with scenarios {
+  with_server(() => {
+    socket = net.connect("127.0.0.1", 8090)
+    socket.add("fly\nend".bytes)
+    wait(1s)
+    since = checkpoint()
+    send_sigterm()
+    expect checkpoint().at - since.at < 1000
+    expect read_lines(socket) == ["error line 1: unknown command"]
+  })
+}
+
 // The real server, with room for just one caller.
 fn crowded_main() -> u8 {
   options = listener.Options { ..talk.options, max_connections: 1 }
@@ -475,5 +513,15 @@ test "frames are still reported to a slow caller who loses its place" with scena
 
     expect lines_for_pieces("b", "end\n", 4) == ["done delivered=0 dropped=0"]
     expect last_lines("a", "") == [its_report, "error the server is full"]
+  })
+}
+
+test "a caller who stays on after a bad line gives up its place" with scenarios {
+  scenarios.run(crowded_main, () => {
+    socket = net.connect("127.0.0.1", 8090)
+    socket.add("fly\n".bytes)
+    wait(10s)
+    expect lines_for_pieces("b", "end\n", 4) == ["done delivered=0 dropped=0"]
+    expect read_lines(socket) == ["error line 1: unknown command"]
   })
 }

@@ -1,13 +1,10 @@
 // The server's lines, and the outbox that they all go through.
 import codec
 import server/listener { Connection, EndReason }
+import ./caller
 import ./frames { DropReason, Micros, Report }
 
 pub type Reply = report(Report) | time(Micros) | done(delivered: Int, dropped: Int) | error(Text)
-
-// A simple caller sends its whole test before it reads. While a reply waits for it, we read on by
-// this much, or each side would wait for the other.
-pub const max_read_ahead = 16 << 20
 
 const batch_size = 64 << 10
 
@@ -92,21 +89,21 @@ pub fn Outbox.flush(edit self, edit connection: Connection) {
   claim if succeeds { @sent == transcript(@replies) }
 
   // `sent` grows by just what the connection takes.
-  claim Connection.send_while_reading.calls.size <= 1
-  claim before Connection.send_while_reading(_, bytes, _) { bytes == (old @unsent).bytes }
-  claim if Connection.send_while_reading returned _ {
+  claim caller.write.calls.size <= 1
+  claim before caller.write(_, bytes) { bytes == (old @unsent).bytes }
+  claim if caller.write returned _ {
     @sent == old @sent + (old @unsent).bytes
   } else {
     @sent == old @sent
   }
 
   // A write that failed may have sent part of its batch, so nothing follows it.
-  claim if Connection.send_while_reading failed _ { @is_broken }
-  claim if old @is_broken { Connection.send_while_reading never called }
+  claim if caller.write failed _ { @is_broken }
+  claim if old @is_broken { caller.write never called }
 
   if @unsent.is_empty() { return }
   if @is_broken { fail EndReason.aborted }
-  connection.send_while_reading(@unsent, max_read_ahead) catch e {
+  caller.write(edit connection, @unsent) catch e {
     @is_broken = true
     fail e
   }

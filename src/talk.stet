@@ -2,6 +2,7 @@
 import net
 import tasks
 import server/listener { Connection }
+import ./caller { max_read_ahead }
 import ./chain { Chain, times_reported }
 import ./fields { BadLine }
 import ./frames { Timestamp }
@@ -9,7 +10,7 @@ import ./hop { Identity }
 import ./plan { Plan, max_hops, max_queued_frames, max_spells }
 import ./progress { events_left, waits_left }
 import ./protocol { Action, Command, Description, max_line_size }
-import ./replies { Outbox, is_last_word, max_read_ahead, reports_in, transcript }
+import ./replies { Outbox, is_last_word, reports_in, transcript }
 import ./script { describe, frames_in }
 
 // Full queues of the largest frames take 45 MB, and the input's buffer triples as it grows.
@@ -18,9 +19,13 @@ const memory_per_connection = (48 << 20) + 3 * max_read_ahead
 pub const options: listener.Options = listener.Options {
   files_per_connection: 0,
   memory_per_connection,
+  idle_timeout: caller.patience,
   shutdown_timeout: 4s,
   limits: tasks.Limits { cpu: :per_slice(10s), memory: 2 * memory_per_connection },
 }
+
+// What stopped a test before its `end`.
+type Problem { message: Text, is_bad_line: Bool = false }
 
 type Session {
   chain: Chain = Chain.new(Plan {}),  // It has no hops until the description is complete.
@@ -79,9 +84,9 @@ spec fn Session.is_answered(self) -> Bool {
 pub fn handle_connection(edit connection: Connection) {
   // One outbox does all of the writing.
   claim Outbox.new.calls.size <= 1
-  claim never uses Connection.send_while_reading except [Outbox.flush]
-  claim never uses network except [Outbox.flush, Connection.read_line]
-  claim never uses Connection.send except [Outbox.flush]
+  claim never uses caller.write except [Outbox.flush]
+  claim never uses network except [caller.write, caller.discard_input, Connection.read_line]
+  claim never uses Connection.send
   claim never uses Connection.read_line except [Session.read_command]
   claim if succeeds { Session.serve returned _ }
 
@@ -100,13 +105,17 @@ fn Session.serve(edit self, edit connection: Connection) {
   claim @has_obeyed_until_stopped()
   claim if succeeds and @outbox.replies.last() is some(:done(_, _)) { @has_obeyed_to_end() }
 
+  // No input is thrown away until the answer is complete.
+  claim before caller.discard_input(_) { Session.conclude returned _ }
+
   problem = @run_test(edit connection)
 
   // A shutdown cancels a session that's between lines, and this lets it go on for a few seconds.
   as_cleanup(() => @conclude(edit connection, problem))
+  if problem?.is_bad_line == true { caller.discard_input(edit connection) }
 }
 
-fn Session.conclude(edit self, edit connection: Connection, problem: Text?) {
+fn Session.conclude(edit self, edit connection: Connection, problem: Problem?) {
   proved require @is_open()
   claim if succeeds { @is_answered() }
   claim if succeeds {
@@ -117,7 +126,7 @@ fn Session.conclude(edit self, edit connection: Connection, problem: Text?) {
 
   @run_until(edit connection, none)
   @outbox.send(edit connection, match problem {
-    some(message) => :error(message)
+    some(Problem { message, .. }) => :error(message)
     none => :done(@outbox.delivered, @outbox.dropped)
   })
 
@@ -127,26 +136,30 @@ fn Session.conclude(edit self, edit connection: Connection, problem: Text?) {
 
 // Returns what stopped the test before its `end`, if anything did. It only fails if nothing more
 // can be sent.
-fn Session.run_test(edit self, edit connection: Connection) -> Text? {
+fn Session.run_test(edit self, edit connection: Connection) -> Problem? {
   proved require @is_new()
   claim @is_open() and @has_obeyed_until_stopped()
   claim if succeeds and result is none { @has_obeyed_to_end() }
 
   @obey_lines(edit connection) catch e {
     return match e {
-      BadLine(problem) => "line {@lines_read}: {problem.message}"
+      BadLine(complaint) => @bad_line(complaint.message)
       listener.EndReason(reason) => match reason {
-        :too_long => "line {@lines_read}: a line may have at most {max_line_size} bytes"
-        :closed => "the input stopped before end"
-        :idle => "nothing came for too long"
-        :draining => "the server is shutting down"
-        :full => "the server is full"
+        :too_long => @bad_line("a line may have at most {max_line_size} bytes")
+        :closed => Problem { message: "the input stopped before end" }
+        :idle => Problem { message: "nothing came for too long" }
+        :draining => Problem { message: "the server is shutting down" }
+        :full => Problem { message: "the server is full" }
         :aborted | :stopped(_) => fail reason
       }
     }
   }
 
   none
+}
+
+fn Session.bad_line(self, complaint: Str) -> Problem {
+  Problem { message: "line {@lines_read}: {complaint}", is_bad_line: true }
 }
 
 // Obeys the caller's lines, up to `end`.

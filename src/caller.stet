@@ -1,0 +1,83 @@
+// Keeps a connection going for a simple caller, which sends its whole test before it reads. That
+// can take minutes on a slow link. The listener's own writes and its close give up on a caller who
+// isn't reading, even one who's still sending.
+import net
+import tasks
+import server/listener { Connection, EndReason }
+
+// We read on by this much for a caller who isn't reading, or each side would wait for the other.
+pub const max_read_ahead = 16 << 20
+
+// The first read after some input was consumed moves all of the rest, so we don't top up in sips.
+const extra_read_ahead = 1 << 20
+
+// How long a caller may go without either sending or reading.
+pub const patience = 60s
+
+// Writes all of `bytes`. Input that arrives meanwhile is kept for the connection's next read.
+pub fn write(edit connection: Connection, bytes: [u8]) fails EndReason {
+  claim connection.consumed == old connection.consumed
+
+  // Each write begins where the last one stopped, and together they take it all.
+  claim before Net.write_some(_, rest) {
+    rest == bytes[Net.write_some.calls.sum(call => bytes_taken(call.result))..]
+  }
+
+  claim if succeeds {
+    Net.write_some.calls.sum(call => bytes_taken(call.result)) == bytes.size
+  }
+
+  claim never uses network except [
+    Net.write_some,
+    Net.peek,
+    Net.wait_for_any,
+    Connection.fill_buffer,
+  ]
+
+  socket = connection.socket
+  var written = 0, last_progress = Clock.monotonic()
+  var wants_input = connection.buffered_size() < max_read_ahead
+  loop {
+    invariant written == Net.write_some.calls.sum(call => bytes_taken(call.result))
+
+    :sent(count) = Net.write_some(socket, bytes[written..]) else fail EndReason.aborted
+    written += count
+    if written == bytes.size { return }
+    if count > 0 { last_progress = Clock.monotonic() }
+
+    may_read = wants_input and connection.buffered_size() < max_read_ahead + extra_read_ahead
+    if may_read and Net.peek(socket) is :has_input {
+      // The session finds out why the input ended once it has read that far.
+      connection.fill_buffer() catch _ { wants_input = false }
+      last_progress = Clock.monotonic()
+    } else {
+      // A slow reader makes room long before the system says that there is some.
+      _ = tasks.limit_waits(1s, () => {
+        Net.wait_for_any(if may_read { [socket] } else { [] }, [socket])
+      })
+    }
+
+    if tasks.is_canceled() or Clock.monotonic() - last_progress > patience {
+      fail EndReason.aborted
+    }
+  }
+}
+
+spec fn bytes_taken(outcome: Net.write_some?) -> Int {
+  if outcome is some(:sent(count)) { count } else { 0 }
+}
+
+// Ends the reply, and lets the caller finish sending a test that won't be run. Closing now would
+// reset the connection before it had read the reply.
+pub fn discard_input(edit connection: Connection) {
+  claim never uses network except [Net.shutdown, Connection.read_some]
+
+  Net.shutdown(connection.socket)
+  connection.evict_when_full = :any_idle
+  var discarded = 0
+  while discarded < max_read_ahead and not listener.is_draining() {
+    bytes = connection.read_some(64 << 10) catch _ { return }
+    discarded += bytes.size
+    connection.mark_idle()
+  }
+}
