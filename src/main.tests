@@ -39,6 +39,19 @@ test "a bad line ends the test" with scenarios {
   })
 }
 
+test "a first comment is only a comment, even if it looks like HTTP" with scenarios {
+  with_server(() => {
+    expect last_lines("a", "# over HTTP/1.1\nend\n") == ["done delivered=0 dropped=0"]
+  })
+}
+
+test "a browser's request can't run a test" with scenarios {
+  with_server(() => {
+    expect last_lines("a", "POST / HTTP/1.1\r\nHost: a\r\n\r\nframe 0 data 01\nend\n")
+      == ["error line 1: unknown command"]
+  })
+}
+
 test "frames return with arrival times, or as notices" with scenarios {
   with_server(() => {
     expect send("a", "hop channel=1 rate=8k queue=1\nframe 0 data 0102\nframe 1ms data 03\n")
