@@ -19,6 +19,7 @@ const memory_per_connection = (48 << 20) + 3 * max_read_ahead
 pub const options: listener.Options = listener.Options {
   files_per_connection: 0,
   memory_per_connection,
+  http: true,  // A comment can look like HTTP. A real request ends the test as a bad line.
   idle_timeout: caller.patience,
   shutdown_timeout: 4s,
   limits: tasks.Limits { cpu: :per_slice(10s), memory: 2 * memory_per_connection },
