@@ -17,3 +17,11 @@ test "a lookup agrees with a search of every spell" (
 
   expect Interference.new(spells).worst(start, end) == expected
 }
+
+// Going through all of the spells each time would take 10^11 steps, and run out of the test's time.
+test "a long spell doesn't make each lookup visit the short ones within it" {
+  short = List.filled_by(9999, i => Spell { channel: 1, from: i, until: i + 1, loss: 2 })
+  all_day = Spell { channel: 1, from: 0, until: 1 << 40, loss: 1 }
+  interference = Interference.new([all_day] + short)
+  for time in 10_000..10_000_000 { expect interference.worst(time, time + 1) == 1 }
+}
