@@ -85,6 +85,7 @@ Proved of the simulation, for every chain within the limits and all frames:
 - No queue holds more than the size that you gave it, and a queue only drops a frame for lack of room when it's full.
 - A queue doesn't turn voice away while data waits in it. Data never starts while any hop on its channel has voice that's ready to go, and ready voice never waits on a silent channel.
 - A lost frame is only given up when it has no retries left, and otherwise its next retry is set for twice the last wait. That it isn't tried sooner is only tested.
+- The work of looking up an attempt's interference is limited by the attempt's length, however many spells there are.
 
 The compiler checks that the simulation uses no clock, outside randomness or other input.
 

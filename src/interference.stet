@@ -1,30 +1,45 @@
 // Finds the interference that a transmission meets on one channel. A long test may have thousands
-// of spells, so they're sorted, and a lookup skips those that are over or haven't begun.
+// of spells, which can overlap, so they're flattened into a timeline that a lookup can search.
 import cost
 import ./frames { Micros, Timestamp }
 import ./plan { Chance, Spell }
 
-pub type Interference {
-  spells: List<Spell>,       // in the order that they begin
-  over_by: List<Timestamp>,  // For each spell, the time by which it and all before it have ended.
-} where over_by.size == spells.size
+// From this time until the next stretch, the worst spell has this loss.
+type Stretch { from: Timestamp, loss: Chance }
+
+pub type Interference { timeline: List<Stretch> }
+  claim every i in 1..@timeline.size { @timeline[i - 1].from < @timeline[i].from }
 
 pub fn Interference.new(take spells: List<Spell>) -> Interference {
-  spells.sort_by(spell => spell.from)
-  var over_by = List<Timestamp>()
-  for spell in spells { over_by.push(max(spell.until, over_by.last() else 0)) }
-  Interference { spells, over_by }
+  var edges = spells.flat_map(spell => [spell.from, spell.until]).sorted()
+  edges.dedup()
+  spells.sort_by(spell => -spell.from)
+
+  var timeline = List<Stretch>(), begun = Heap<Spell>()
+  for from in edges {
+    while spells.last()?.from == from and spells.pop() is some(spell) {
+      begun.push(spell, is_worse)
+    }
+
+    while begun.peek() is some(spell) and spell.until <= from { begun.pop(is_worse) }
+    timeline.push(Stretch { from, loss: begun.peek()?.loss else 0 })
+  }
+
+  Interference { timeline }
 }
+
+fn is_worse(a: Spell, b: Spell) -> Bool { a.loss > b.loss }
 
 // Returns the loss of the worst spell that overlaps a transmission, or 0 if none does.
 pub fn Interference.worst(self, start: Micros, end: Micros) -> Chance {
   // However many spells there are, it only pays for a search and for the time that it asks about.
   claim if start <= end { cost.steps() <= 200 + 2 * (end - start) }
 
-  var worst: Chance = 0
-  for spell in @spells[@over_by.partition_point(time => time <= start)..] {
-    if spell.from >= end { break }
-    if spell.until > start { worst = max(worst, spell.loss) }
+  next = @timeline.partition_point(stretch => stretch.from <= start)
+  var worst: Chance = @timeline[..next].last()?.loss else 0
+  for stretch in @timeline[next..] {
+    if stretch.from >= end { break }
+    worst = max(worst, stretch.loss)
   }
 
   worst
