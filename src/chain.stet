@@ -8,7 +8,7 @@ import ./air { Air, Attempt }
 import ./channels { Booking, Channels }
 import ./frames { Frame, Loss, Micros, Outcome, Report, Timestamp }
 import ./hop { Discard, Hop, Identity, Packet, Transmission, events_per_hop, longest_wait }
-import ./journey { Route, one_more_crossing }
+import ./journey { Route, is_justified, one_more_crossing }
 import ./plan { Channel, Plan }
 import ./progress {
   events_are_limited, events_left, horizon, most_events, one_hop_changes, waits_left,
@@ -115,6 +115,7 @@ pub fn Chain.accept(edit self, take frame: Frame) -> Report? uses nothing {
   proved require frame.sent == @now
 
   claim @given == old @given + [old frame] and @reports == old @reports + listed(result)
+  claim if result is some(report) { is_justified(report, old @hops) }
 
   @accepted += 1
   @given = proof_only(@given + [frame])
@@ -133,6 +134,9 @@ pub fn Chain.step(edit self, limit: Timestamp?) -> Step uses nothing {
   claim if result is :reported(report) { report.at == @now }
   claim if result is :paused and limit is some(time) and time >= old @now { @now == time }
   claim if limit is some(time) and time >= old @now { @now <= time }
+
+  // No frame is dropped without cause.
+  claim if result is :reported(report) { is_justified(report, old @hops) }
 
   // Data never takes a turn from voice that's ready to go, on its own hop or any on its channel.
   claim every index, hop in @hops {
@@ -253,6 +257,7 @@ fn Chain.end_transmission(edit self, index: Size) -> Report? {
   claim @given == old @given and @reports == old @reports + listed(result)
   claim events_left(@hops) < events_left(old @hops)
   claim starts_nothing(old @hops, @hops)
+  claim if result is some(report) { is_justified(report, old @hops) }
 
   // It counts as a crossing just if the air spared it.
   claim if (old @air).loss((old self).attempt_at(index)) is none {
@@ -271,6 +276,7 @@ fn Chain.lose(edit self, index: Size, loss: Loss) -> Report? {
   claim events_left(@hops) < events_left(old @hops)
   claim starts_nothing(old @hops, @hops)
   claim @crossings == old @crossings
+  claim if result is some(report) { is_justified(report, old @hops) }
 
   made = @hops[index].lose(loss).map(discard => report_drop(discard, index, @now))
   proof one_hop_changes(old @hops, @hops, index)
@@ -288,6 +294,7 @@ fn Chain.pass_on(edit self, attempt: Attempt) -> Report? {
   claim events_left(@hops) < events_left(old @hops)
   claim starts_nothing(old @hops, @hops)
   claim @crossings == old @crossings + [attempt]
+  claim if result is some(report) { is_justified(report, old @hops) }
 
   @crossings = proof_only(@crossings + [attempt])
   proof one_more_crossing((old self).route(), @route(), attempt)
@@ -325,6 +332,10 @@ fn arrive(edit hops: [Hop], index: Size, take packet: Packet, now: Micros) -> Re
     if route.explains_hops(old hops, now) and route.has_brought(old packet, index, now) {
       route.explains_hops(hops, now) and if result is some(made) { route.explains(made) }
     }
+  }
+
+  claim if result is some(made) {
+    is_justified(made, old hops) and if made.outcome is :dropped(hop, _) { hop == index + 1 }
   }
 
   claim starts_nothing(old hops, hops)

@@ -57,6 +57,21 @@ pub spec fn Route.least_time(self, size: FrameSize, passed: Int) -> Int {
   if 0 <= passed <= @hops.size { @hops[..passed].sum(hop => hop.exact_airtime(size)) } else { 0 }
 }
 
+// Says that if a report is of a drop, then the hop that it names had that reason to drop the frame.
+// `hops` are as they were just before.
+pub spec fn is_justified(report: Report, hops: [Hop]) -> Bool {
+  :dropped(number, why) = report.outcome else return true
+  hop = hops.get(number - 1) else return false
+  is_full = hop.frames_held() == hop.plan.queue_size
+  match why {
+    :queue_full => is_full and (report.frame.class is :data or hop.data.is_empty())
+    :displaced => is_full and hop.data.last()?.packet.number == report.number
+    :lost(_) => hop.on_air is some(sending)
+      and sending.entry.packet.number == report.number
+      and sending.entry.failures >= hop.plan.retries
+  }
+}
+
 // Another crossing takes its frame one hop further, and takes nothing from the others.
 pub proof fn one_more_crossing(before: Route, after: Route, crossing: Attempt) {
   require after.hops == before.hops and after.crossings == before.crossings + [crossing]
