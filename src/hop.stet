@@ -27,12 +27,17 @@ pub type Hop {
   claim if @on_air is some(sending) {
     sending.end == sending.start + @plan.exact_airtime(sending.entry.packet.frame.size)
   }
+  // A retry isn't tried before its wait is over.
+  claim if @on_air is some(sending) { sending.entry.not_before <= sending.start }
   claim every method { @plan == old @plan }
 
 // The claims count for themselves, so that a slip in `load` can't hide from them.
 pub spec fn Hop.frames_held(self) -> Int {
   @voice.size + @data.size + (if @on_air is none { 0 } else { 1 })
 }
+
+// The entries that aren't on the air, in the order that they would go.
+pub spec fn Hop.waiting(self) -> [Entry] { @voice.items() + @data.items() }
 
 // A frame and its number, which is all of a packet that has to stay the same from end to end.
 pub data Identity { number: Int, frame: Frame }
@@ -115,6 +120,12 @@ pub fn Hop.admit(edit self, take packet: Packet) -> Discard? {
   claim (result is not none) == ((old self).frames_held() == @plan.queue_size)
   claim if result is some(discard) and discard.packet.frame.class is :voice { @data.is_empty() }
 
+  // A frame comes to each hop with all of its retries, and leaves the others' as they were.
+  claim @on_air == old @on_air
+  claim every entry in @waiting() {
+    (old self).waiting().has(entry) or (entry.packet == old packet and entry.failures == 0)
+  }
+
   if @load() < @plan.queue_size {
     edit lane = if packet.frame.class is :voice { @voice } else { @data }
     lane.push_back(Entry { packet })
@@ -147,6 +158,7 @@ pub fn Hop.next_event(self) -> Micros? { @on_air?.end else @ready_from() }
 // Puts the next packet on the air, and returns when it will be off again.
 pub fn Hop.start(edit self, now: Micros) -> Micros {
   require @on_air is none
+  proved require @waiting().first() is some(entry) and entry.not_before <= now
 
   claim every id: Identity { @copies(id) == (old self).copies(id) }
   claim @events_left_here() < (old self).events_left_here()
@@ -160,6 +172,9 @@ pub fn Hop.start(edit self, now: Micros) -> Micros {
   claim @on_air is some(sending)
     and (sending.entry.packet.frame.class is :voice) == old @has_voice()
 
+  // The first in line goes, with its count of failures and its wait as they were.
+  claim @on_air is some(sending) and (old self).waiting() == [sending.entry] + @waiting()
+
   edit lane = if @has_voice() { @voice } else { @data }
   entry = lane.pop_front() else panic("a hop only starts if it has a packet")
   end = now + @plan.airtime(entry.packet.frame.size)
@@ -172,6 +187,7 @@ pub fn Hop.pass_on(edit self) -> Packet {
   claim every id: Identity { @copies(id) + result.copies(id) == (old self).copies(id) }
   claim @events_left_here() < (old self).events_left_here()
   claim @frames_held() == (old self).frames_held() - 1
+  claim @waiting() == (old self).waiting()
 
   entry = @take_off_air()
   take entry.packet
@@ -202,6 +218,11 @@ pub fn Hop.lose(edit self, loss: Loss) -> Discard? {
         and retry.failures == entry.failures + 1
         and retry.not_before == end + @plan.backoff * 2.power(entry.failures)
     }
+  }
+
+  // No other frame is charged with the failure.
+  claim every entry in @waiting() {
+    (old self).waiting().has(entry) or entry.packet.number == (old @on_air)?.entry.packet.number
   }
 
   var entry = @take_off_air()
