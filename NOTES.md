@@ -5,6 +5,8 @@
 - Does a queue's size count the frame that is on the air? Here it does, so a frame that has to be retried always has a place.
 - How far does voice's priority go? Here voice goes first on its hop and on a shared channel, and takes the place of waiting data in a full queue. So enough voice can starve data.
 - May frames come out of order? Here an earlier timestamp ends the test with an error, since reports that were already sent might be wrong.
+- Does a last line need its newline? Here it does, since a frame that was cut off could pass for a whole one. So a script that ends in a bare `end` gets its reports and then `error`, after a minute if the caller doesn't close its side. The alternative is to accept just `end` there, once the input is closed.
+- How long may a shutdown take? Here a test has about 3.5 s to finish the line in hand, and up to 5 s more to empty its chain. A slow reader with full queues is reset with reports missing. Waiting for every caller would keep rule 1, but one of them could hold up a restart for hours.
 
 ## Rules that must always hold
 1. Each frame that I send is reported exactly once, as delivered or dropped.
