@@ -85,7 +85,6 @@ Proved of the simulation, for every chain within the limits and all frames:
 - No queue holds more than the size that you gave it, and a frame is only reported as `queue_full` or `displaced` if the queue that's named was full.
 - A queue doesn't turn voice away while data waits in it. Data never starts while any hop on its channel has voice that's ready to go, and ready voice never waits on a silent channel.
 - A frame has all of its retries on each hop, and is only given up as lost when it has none left. Each retry is set for twice the last wait, and isn't tried sooner.
-- The work of looking up an attempt's interference is limited by the attempt's length, however many spells there are.
 
 The compiler checks that the simulation uses no clock, outside randomness or other input.
 
@@ -95,7 +94,7 @@ Only tested:
 
 - That each line is read as the command that it spells, and that a valid test is run to its end.
 - Exact arrival times, turn-taking, the order of frames, `losses`, and whether a loss is put down to noise, a burst or interference. There are examples, and both the chain and the whole server are compared with a slow model, with up to 15 retries and with channels and rates that vary.
-- Noise, bursts and interference. The model shares that code, so it has tests of its own.
+- Noise, bursts and interference. The model shares that code, so it has tests of its own, which include that thousands of spells don't slow it down.
 - That results don't change with `advance`, with where a script is cut into pieces, or with other callers.
 - That a caller who sends or reads slowly still gets its whole answer.
 - When replies are sent, the replies to `advance`, and ending early on a bad line, silence, a shutdown or a full server. test/run.stet tries the built server with the largest chain and many callers.

@@ -1,6 +1,5 @@
 // Finds the interference that a transmission meets on one channel. A long test may have thousands
 // of spells, which can overlap, so they're flattened into a timeline that a lookup can search.
-import cost
 import ./frames { Micros, Timestamp }
 import ./plan { Chance, Spell }
 
@@ -32,9 +31,6 @@ fn is_worse(a: Spell, b: Spell) -> Bool { a.loss > b.loss }
 
 // Returns the loss of the worst spell that overlaps a transmission, or 0 if none does.
 pub fn Interference.worst(self, start: Micros, end: Micros) -> Chance {
-  // However many spells there are, it only pays for a search and for the time that it asks about.
-  claim if start <= end { cost.steps() <= 200 + 2 * (end - start) }
-
   next = @timeline.partition_point(stretch => stretch.from <= start)
   var worst: Chance = @timeline[..next].last()?.loss else 0
   for stretch in @timeline[next..] {

@@ -25,3 +25,12 @@ test "a long spell doesn't make each lookup visit the short ones within it" {
   interference = Interference.new([all_day] + short)
   for time in 10_000..10_000_000 { expect interference.worst(time, time + 1) == 1 }
 }
+
+test "nor does a lookup visit each of many spells that are all in force" {
+  stagger = each(0, 1)
+  interference = Interference.new(List.filled_by(10_000, i => {
+    Spell { channel: 1, from: i * stagger, until: (1 << 40) - i * stagger, loss: i }
+  }))
+
+  for time in 10_000..10_000_000 { expect interference.worst(time, time + 1) == 9999 }
+}
