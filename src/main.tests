@@ -5,7 +5,7 @@ import tasks
 import server/scenarios { checkpoint, close, send_sigterm, wait, write_bytes, write_bytes_until }
 import ./frames { Frame, Report }
 import ./helpers { frame_line, hop_line, spell_line }
-import ./model { draw_test, model_reports }
+import ./model { Model, draw_test, model_reports }
 import ./plan { Plan }
 
 fn with_server(scenario: fn()) {
@@ -114,6 +114,40 @@ test "a caller can advance the clock, and answer what has arrived" with scenario
   })
 }
 
+test "an answer that's sent on arrival is on time" with scenarios {
+  with_server(() => {
+    expect send("a", "hop channel=1 rate=8k queue=1\nframe 0 data 01\nwait 999\n") == "time 999\n"
+    expect send("a", "wait {each("1ms", "1s")}\n")
+      == "delivered 1 class=data sent=0 at=1000 losses=0 bytes=01\ntime 1000\n"
+    expect last_lines("a", "frame 1ms data 02\nwait 1ms\nwait 1s\nwait 1s\nend\n") == [
+      "time 1000",
+      "delivered 2 class=data sent=1000 at=2000 losses=0 bytes=02",
+      "time 2000",
+      "time 1000000",
+      "done delivered=2 dropped=0",
+    ]
+  })
+}
+
+test "wait isn't stopped by a delivery that an earlier line reported" with scenarios {
+  with_server(() => {
+    expect last_lines("a", "frame 5 data 01\nwait 9\nend\n") == [
+      "delivered 1 class=data sent=5 at=5 losses=0 bytes=01",
+      "time 9",
+      "done delivered=1 dropped=0",
+    ]
+  })
+}
+
+test "wait can't go back, and begins the test" with scenarios {
+  with_server(() => {
+    expect last_lines("a", "wait 5\nwait 4\n")
+      == ["time 5", "error line 2: the time can't go back from 5 to 4"]
+    expect last_lines("b", "wait 5\nseed 1\n")
+      == ["time 5", "error line 2: the chain can't change once the test has begun"]
+  })
+}
+
 test "a reply doesn't wait for the rest of the next line" with scenarios {
   with_server(() => {
     expect send("a", "advance 5\nadv") == "time 5\n"
@@ -191,11 +225,12 @@ test "the example gives the reply that README.md shows" with scenarios {
   })
 }
 
+fn description_of(plan: Plan) -> List<Text> {
+  ["seed {plan.seed}"] + plan.hops.map(hop_line) + plan.spells.map(spell_line)
+}
+
 fn script_for(plan: Plan, frames: [Frame]) -> Text {
-  lines = ["seed {plan.seed}"]
-    + plan.hops.map(hop_line)
-    + plan.spells.map(spell_line)
-    + frames.map(frame_line)
+  lines = description_of(plan) + frames.map(frame_line)
   "{lines.join("\n")}\nend\n"
 }
 
@@ -250,6 +285,41 @@ test "the server agrees with the model, whether a script comes whole or in piece
     expect last_lines("whole", script) == expected
     expect lines_for_pieces("pieces", script, 120, seed) == expected
   })
+}
+
+// Returns a script with `wait` and `advance` lines among its frames, and the model's reply to it.
+fn with_pauses(plan: Plan, frames: [Frame], seed: Int) -> (Text, List<Text>) {
+  var rng = random.new(seed), model = Model.new(plan), lines = description_of(plan)
+  var times = List<(Size, Text)>()  // Each `time` line, and how many reports come before it.
+  for next in 0..=frames.size {
+    for _ in 0..rng.below(if next < frames.size { 4 } else { 20 }) {
+      time = model.now + rng.below(if rng.below(2) == 0 { 4 } else { 40 })
+      is_wait = rng.below(4) > 0
+      var paused = copy model
+      if is_wait { paused.wait(time) } else { paused.advance(time) }
+
+      // A wait may name a time after the next frame's, if it stops early enough.
+      if frames.get(next) is some(frame) and frame.sent < paused.now { continue }
+      model = paused
+      lines.push("{if is_wait { "wait" } else { "advance" }} {time}")
+      times.push((model.reports.size, "time {model.now}"))
+    }
+
+    if frames.get(next) is some(frame) {
+      model.send(frame)
+      lines.push(frame_line(frame))
+    }
+  }
+
+  var reply = expected_reply(plan, frames)
+  for (position, line) in reverse times { reply.insert(position, line) }
+  ("{lines.join("\n")}\nend\n", reply)
+}
+
+test "wait and advance stop where the model does, and change no report" (seed: u32) with scenarios {
+  (plan, frames) = draw_test(seed)
+  (script, expected) = with_pauses(plan, frames, seed)
+  with_server(() => { expect last_lines("a", script) == expected })
 }
 
 // It has both line endings, blank lines, and a comment with characters of several bytes.

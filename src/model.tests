@@ -18,13 +18,18 @@ type Traveler {
   on_air_since: Int? = none,
 }
 
-type Model {
+pub type Model {
   plan: Plan,
   air: Air,
-  now: Int = 0,
+  pub now: Int = 0,
+  accepted: Int = 0,
   travelers: List<Traveler> = [],  // in the order that they reached their hops
   quiet_since: List<Int>,
-  reports: List<Report> = [],
+  pub reports: List<Report> = [],
+}
+
+pub fn Model.new(plan: Plan) -> Model {
+  Model { plan, air: Air.new(plan), quiet_since: List.filled(plan.hops.size, 0) }
 }
 
 fn Model.report(edit self, traveler: Traveler, outcome: Outcome) {
@@ -110,25 +115,44 @@ fn Model.start_transmission(edit self, channel: Int) {
   @travelers[winner].on_air_since = @now
 }
 
-// With nothing on the air, the model skips to the next frame or retry, since a backoff can be long.
-fn Model.next_microsecond(self, frames: [Frame]) -> Int {
-  if @travelers.any(each => each.on_air_since is not none) { return @now + 1 }
-  times = frames.map(frame => Int(frame.sent)) + @travelers.map(each => each.not_before)
-  times.filter(time => time > @now).min() else @now + 1
+// Moves to the next microsecond, and ends its transmissions. With nothing on the air, the model
+// skips to the next retry or to `limit`, since a backoff can be long.
+fn Model.tick(edit self, limit: Int) {
+  for hop in copy @plan.hops { @start_transmission(hop.channel) }
+  @now = if @travelers.any(each => each.on_air_since is not none) {
+    @now + 1
+  } else {
+    @travelers.map(each => each.not_before).filter(time => @now < time < limit).min() else limit
+  }
+
+  for hop in reverse 0..@plan.hops.size { @end_transmission(hop) }
+}
+
+pub fn Model.advance(edit self, time: Int) {
+  while @now < time { @tick(time) }
+}
+
+pub fn Model.wait(edit self, time: Int) {
+  earlier = @reports.size
+  while @now < time and not @reports[earlier..].any(each => each.outcome is :delivered) {
+    @tick(time)
+  }
+}
+
+pub fn Model.send(edit self, frame: Frame) {
+  @advance(frame.sent)
+  @accepted += 1
+  @arrive(Traveler { number: @accepted, frame })
+}
+
+pub fn Model.end(edit self) {
+  while not @travelers.is_empty() { @tick(Int.max_value()) }
 }
 
 pub fn model_reports(plan: Plan, frames: [Frame]) -> List<Report> {
-  var model = Model { plan, air: Air.new(plan), quiet_since: List.filled(plan.hops.size, 0) }
-  while model.reports.size < frames.size {
-    for hop in reverse 0..plan.hops.size { model.end_transmission(hop) }
-    for index, frame in frames {
-      if frame.sent == model.now { model.arrive(Traveler { number: index + 1, frame }) }
-    }
-
-    for hop in plan.hops { model.start_transmission(hop.channel) }
-    model.now = model.next_microsecond(frames)
-  }
-
+  var model = Model.new(plan)
+  for frame in frames { model.send(frame) }
+  model.end()
   take model.reports
 }
 

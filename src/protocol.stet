@@ -12,7 +12,7 @@ pub const max_line_size = 2 * max_frame_size + 256
 // A test describes its chain first, and then acts on it.
 pub type Command = describe(Description) | act(Action)
 pub type Description = seed(Int) | hop(HopPlan) | spell(Spell)
-pub type Action = frame(Frame) | advance(Timestamp) | end
+pub type Action = frame(Frame) | advance(Timestamp) | wait(Timestamp) | end
 
 // Returns none for a line that's blank, or is only a comment.
 pub fn parse_line(line: [u8]) -> Command? fails BadLine {
@@ -26,9 +26,11 @@ pub fn parse_line(line: [u8]) -> Command? fails BadLine {
     ["interference", ..] => :describe(:spell(parse_spell(words[1..])))
     ["frame", ..] => :act(:frame(parse_frame(words[1..])))
     ["advance", time] => :act(:advance(parse_timestamp(time)))
+    ["wait", time] => :act(:wait(parse_timestamp(time)))
     ["end"] => :act(:end)
     ["seed", ..] => fail BadLine { message: "expected seed NUMBER" }
     ["advance", ..] => fail BadLine { message: "expected advance TIME" }
+    ["wait", ..] => fail BadLine { message: "expected wait TIME" }
     else => fail BadLine { message: "unknown command" }
   }
 }

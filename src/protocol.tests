@@ -150,8 +150,10 @@ test "interference loses everything unless it says otherwise, and has to last" {
   expect complaint("interference channel=6 from=5 until=5").starts_with("until must be from 6 to ")
 }
 
-test "seed and advance take one value" {
+test "seed, advance and wait take one value" {
   expect parse_line("advance 2s") == :act(:advance(2_000_000))
   expect complaint(each("advance", "advance 1 2")) == "expected advance TIME"
+  expect parse_line("wait 2s") == :act(:wait(2_000_000))
+  expect complaint(each("wait", "wait 1 2")) == "expected wait TIME"
   expect complaint(each("seed", "seed 1 2")) == "expected seed NUMBER"
 }

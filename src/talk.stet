@@ -184,6 +184,10 @@ fn Session.obey_lines(edit self, edit connection: Connection) {
         @move_clock(edit connection, time)
         @outbox.send(edit connection, :time(time))
       }
+      :wait(time) => {
+        @wait(edit connection, time)
+        @outbox.send(edit connection, :time(@chain.now))
+      }
       :end => return
     }
 
@@ -283,19 +287,42 @@ fn Session.move_clock(edit self, edit connection: Connection, time: Timestamp) {
   claim @is_same_test(old self)
   claim if succeeds { @chain.now == time }
 
-  if time < @chain.now {
-    fail BadLine { message: "the time can't go back from {@chain.now} to {time}" }
-  }
-
+  @refuse_past(time)
   @run_until(edit connection, time)
 }
 
-// Runs the chain up to a time, or until it's empty, and sends its reports.
-fn Session.run_until(edit self, edit connection: Connection, limit: Timestamp?) {
+// Moves the clock to `time`, or only as far as the first delivery.
+fn Session.wait(edit self, edit connection: Connection, time: Timestamp) {
   claim if old @is_open() { @is_open() }
   claim @is_same_test(old self)
-  claim if succeeds and limit is some(time) and time >= old @chain.now { @chain.now == time }
-  claim if succeeds and limit is none {
+
+  @refuse_past(time)
+  @run_until(edit connection, time, stops_at_delivery: true)
+
+  // More transmissions may end in the same microsecond.
+  @run_until(edit connection, @chain.now)
+}
+
+fn Session.refuse_past(self, time: Timestamp) {
+  if time < @chain.now {
+    fail BadLine { message: "the time can't go back from {@chain.now} to {time}" }
+  }
+}
+
+// Runs the chain up to a time, or until it's empty, and sends its reports.
+fn Session.run_until(
+  edit self,
+  edit connection: Connection,
+  limit: Timestamp?,
+  stops_at_delivery: Bool = false,
+) {
+  claim if old @is_open() { @is_open() }
+  claim @is_same_test(old self)
+  claim if succeeds and limit is some(time) and time >= old @chain.now {
+    @chain.now == time or (stops_at_delivery and @chain.now < time)
+  }
+
+  claim if succeeds and limit is none and not stops_at_delivery {
     @chain.reports.size == @chain.given.size
       and every id: Identity { times_reported(@chain.reports, id) == @chain.times_given(id) }
   }
@@ -305,7 +332,10 @@ fn Session.run_until(edit self, edit connection: Connection, limit: Timestamp?) 
     decreases (events_left(@chain.hops), waits_left(@chain.hops, @chain.now, limit))
 
     match @chain.step(limit) {
-      :reported(report) => @outbox.send(edit connection, :report(report))
+      :reported(report) => {
+        @outbox.send(edit connection, :report(report))
+        if stops_at_delivery and report.outcome is :delivered { return }
+      }
       :moved => {}
       :paused => return
     }
