@@ -103,4 +103,4 @@ Outside the simulation's steps, arithmetic and indexes that aren't proved safe a
 
 ## The code
 
-In src/, talk.stet runs a connection, protocol.stet and fields.stet read its lines, and replies.stet writes the server's. caller.stet sends them, and waits for a caller who isn't reading yet. chain.stet is the simulation, which moves frames between the queues of hop.stet, books the air in channels.stet, and asks air.stet what's lost. script.stet, journey.stet and progress.stet only define terms and lemmas for the claims. NOTES.md has the finer rules.
+In src/, talk.stet runs a connection, protocol.stet and fields.stet read its lines, and replies.stet writes the server's. caller.stet sends them, and waits for a caller who isn't reading yet. chain.stet is the simulation, which moves frames between the queues of queue.stet, books the air in channels.stet, and asks air.stet what's lost. script.stet, journey.stet and progress.stet only define terms and lemmas for the claims. NOTES.md has the finer rules.

@@ -7,16 +7,16 @@
 import ./air { Air, Attempt }
 import ./channels { Booking, Channels }
 import ./frames { Frame, Loss, Micros, Outcome, Report, Timestamp }
-import ./hop { Discard, Hop, Identity, Packet, Transmission, events_per_hop, longest_wait }
+import ./queue { Discard, Queue, Identity, Packet, Transmission, events_per_hop, longest_wait }
 import ./journey { Route, is_justified, one_more_crossing }
 import ./plan { Channel, Plan }
 import ./progress {
-  events_are_limited, events_left, horizon, most_events, one_hop_changes, waits_left,
+  events_are_limited, events_left, horizon, most_events, one_queue_changes, waits_left,
 }
 
 pub type Chain {
   pub readonly plan: ProofOnly<Plan>,
-  pub readonly hops: List<Hop>,
+  pub readonly queues: List<Queue>,
   air: Air,
   channels: Channels = Channels.new(),
   pub readonly now: Micros = 0,
@@ -27,44 +27,44 @@ pub type Chain {
 }
   // The hops are the plan's, in its order, and its seed decides their luck.
   claim every method { @plan == old @plan }
-  claim @hops.size == @plan.hops.size
-  claim every index, hop in @hops { hop.plan == @plan.hops[index] }
+  claim @queues.size == @plan.hops.size
+  claim every index, queue in @queues { queue.plan == @plan.hops[index] }
   claim @air.seed == @plan.seed and @air.hops == @plan.hops
   // No queue exceeds the size that the plan gave it.
-  claim every index, hop in @hops { hop.frames_held() <= @plan.hops[index].queue_size }
+  claim every index, queue in @queues { queue.frames_held() <= @plan.hops[index].queue_size }
   claim @given.size == @accepted
   // Each frame that was given is either in one place in the chain or has had one report, with its
   // own number and bytes. Nothing else is held or reported.
   claim every id: Identity {
-    held(@hops, id) + times_reported(@reports, id) == @times_given(id)
+    held(@queues, id) + times_reported(@reports, id) == @times_given(id)
   }
-  claim load(@hops) + @reports.size == @accepted
+  claim load(@queues) + @reports.size == @accepted
   // A frame never comes back before it was sent, and never skips a hop.
   claim every report in @reports { report.frame.sent <= report.at <= @now }
   claim every report in @reports { @route().explains(report) }
-  claim @route().explains_hops(@hops, @now)
+  claim @route().explains_queues(@queues, @now)
   // The clock never overflows.
-  claim @plan.is_within_limits() and events_left(@hops) <= most_events
-  claim @now <= horizon(@hops)
-  claim every hop in @hops {
-    hop.is_due_by(@now + longest_wait) and hop.is_due_by(horizon(@hops))
+  claim @plan.is_within_limits() and events_left(@queues) <= most_events
+  claim @now <= horizon(@queues)
+  claim every queue in @queues {
+    queue.is_due_by(@now + longest_wait) and queue.is_due_by(horizon(@queues))
   }
   // Whatever is on the air has booked its channel, and the clock doesn't pass its end.
-  claim every hop in @hops {
-    if hop.on_air is some(sending) {
-      sending.start <= @now <= sending.end and @channels.history.has(booking_of(hop, sending))
+  claim every queue in @queues {
+    if queue.on_air is some(sending) {
+      sending.start <= @now <= sending.end and @channels.history.has(booking_of(queue, sending))
     }
   }
   // A channel is only busy while a hop is using it, so no frame waits for it in vain.
   claim every channel: Channel {
-    @channels.is_free(channel, @now) or @hops.any(hop => {
-      hop.plan.channel == channel and hop.on_air?.end == @channels.free_from[channel]
+    @channels.is_free(channel, @now) or @queues.any(queue => {
+      queue.plan.channel == channel and queue.on_air?.end == @channels.free_from[channel]
     })
   }
   // Two hops that share a channel never transmit at the same moment.
-  claim every j in 0..@hops.size {
+  claim every j in 0..@queues.size {
     every i in 0..j {
-      if @hops[i].on_air is not none and @hops[j].on_air is not none {
+      if @queues[i].on_air is not none and @queues[j].on_air is not none {
         @plan.hops[i].channel != @plan.hops[j].channel
       }
     }
@@ -72,9 +72,9 @@ pub type Chain {
 
 spec fn Chain.route(self) -> Route { Route { hops: @plan.hops, crossings: @crossings } }
 
-spec fn load(hops: [Hop]) -> Int { hops.sum(hop => hop.frames_held()) }
+spec fn load(queues: [Queue]) -> Int { queues.sum(queue => queue.frames_held()) }
 
-spec fn held(hops: [Hop], id: Identity) -> Int { hops.sum(hop => hop.copies(id)) }
+spec fn held(queues: [Queue], id: Identity) -> Int { queues.sum(queue => queue.copies(id)) }
 
 pub spec fn times_reported(reports: [Report], id: Identity) -> Int {
   reports.count(each => each.number == id.number and each.frame == id.frame)
@@ -88,13 +88,13 @@ pub spec fn listed(report: Report?) -> [Report] {
   if report is some(only) { [only] } else { [] }
 }
 
-spec fn booking_of(hop: Hop, sending: Transmission) -> Booking {
-  Booking { channel: hop.plan.channel, start: sending.start, end: sending.end }
+spec fn booking_of(queue: Queue, sending: Transmission) -> Booking {
+  Booking { channel: queue.plan.channel, start: sending.start, end: sending.end }
 }
 
-spec fn starts_nothing(before: [Hop], after: [Hop]) -> Bool {
+spec fn starts_nothing(before: [Queue], after: [Queue]) -> Bool {
   after.size == before.size
-    and every index, hop in after { hop.on_air is none or before[index].on_air is not none }
+    and every index, queue in after { queue.on_air is none or before[index].on_air is not none }
 }
 
 pub type Step = reported(Report) | moved | paused
@@ -103,9 +103,9 @@ pub fn Chain.new(plan: Plan) -> Chain uses nothing {
   proved require plan.is_within_limits()
   claim result.plan == plan and result.accepted == 0 and result.reports.is_empty()
 
-  hops = plan.hops.map(hop => Hop.new(hop))
-  proof events_are_limited(hops, plan.hops)
-  Chain { plan: proof_only(plan), hops, air: Air.new(plan) }
+  queues = plan.hops.map(hop => Queue.new(hop))
+  proof events_are_limited(queues, plan.hops)
+  Chain { plan: proof_only(plan), queues, air: Air.new(plan) }
 }
 
 // Takes a frame, once `step` has paused at that frame's time. Returns the report of any frame whose
@@ -115,12 +115,12 @@ pub fn Chain.accept(edit self, take frame: Frame) -> Report? uses nothing {
   proved require frame.sent == @now
 
   claim @given == old @given + [old frame] and @reports == old @reports + listed(result)
-  claim if result is some(report) { is_justified(report, old @hops) }
+  claim if result is some(report) { is_justified(report, old @queues) }
 
   @accepted += 1
   @given = proof_only(@given + [frame])
-  made = arrive(edit @hops, 0, Packet { number: @accepted, frame }, @now)
-  proof events_are_limited(@hops, @plan.hops)
+  made = arrive(edit @queues, 0, Packet { number: @accepted, frame }, @now)
+  proof events_are_limited(@queues, @plan.hops)
   @reports = proof_only(@reports + listed(made))
   made
 }
@@ -136,23 +136,23 @@ pub fn Chain.step(edit self, limit: Timestamp?) -> Step uses nothing {
   claim if limit is some(time) and time >= old @now { @now <= time }
 
   // No frame is dropped without cause.
-  claim if result is :reported(report) { is_justified(report, old @hops) }
+  claim if result is :reported(report) { is_justified(report, old @queues) }
 
   // Data never takes a turn from voice that's ready to go, on its own hop or any on its channel.
-  claim every index, hop in @hops {
-    if (old @hops)[index].on_air is none and hop.on_air?.entry.packet.frame.class == :data {
-      every other in old @hops {
-        other.plan.channel != hop.plan.channel or not other.has_ready_voice(@now)
+  claim every index, queue in @queues {
+    if (old @queues)[index].on_air is none and queue.on_air?.entry.packet.frame.class == :data {
+      every other in old @queues {
+        other.plan.channel != queue.plan.channel or not other.has_ready_voice(@now)
       }
     }
   }
 
   // Nor is voice left waiting while its channel is silent.
   claim if @now > old @now {
-    every hop in @hops {
-      if hop.has_ready_voice(@now - 1) {
-        any other in @hops {
-          other.plan.channel == hop.plan.channel and other.on_air is not none
+    every queue in @queues {
+      if queue.has_ready_voice(@now - 1) {
+        any other in @queues {
+          other.plan.channel == queue.plan.channel and other.on_air is not none
         }
       }
     }
@@ -162,8 +162,9 @@ pub fn Chain.step(edit self, limit: Timestamp?) -> Step uses nothing {
   claim terminates
   claim never panics
   claim result is :paused
-    or events_left(@hops) < events_left(old @hops)
-    or (@hops == old @hops and waits_left(@hops, @now, limit) < waits_left(@hops, old @now, limit))
+    or events_left(@queues) < events_left(old @queues)
+    or (@queues == old @queues
+      and waits_left(@queues, @now, limit) < waits_left(@queues, old @now, limit))
 
   // By the end of a test, every frame has been reported exactly once.
   claim if result is :paused and limit is none {
@@ -171,7 +172,7 @@ pub fn Chain.step(edit self, limit: Timestamp?) -> Step uses nothing {
       and every id: Identity { times_reported(@reports, id) == @times_given(id) }
   }
 
-  if @hops.find_last_where(hop => hop.on_air?.end == @now) is some(index) {
+  if @queues.find_last_where(queue => queue.on_air?.end == @now) is some(index) {
     return if @end_transmission(index) is some(report) { :reported(report) } else { :moved }
   }
 
@@ -189,75 +190,75 @@ pub fn Chain.step(edit self, limit: Timestamp?) -> Step uses nothing {
 // take turns, so it's the one that has been quiet longest. A tie goes to the one nearest the end,
 // which drains the chain.
 fn Chain.next_sender(self) -> Size? {
-  claim if result is some(index) { index < @hops.size and @can_start(@hops[index]) }
+  claim if result is some(index) { index < @queues.size and @can_start(@queues[index]) }
   claim if result is none {
-    every hop in @hops { not @can_start(hop) }
+    every queue in @queues { not @can_start(queue) }
   }
 
   // Data doesn't take a channel while any voice could start.
-  claim if result is some(index) and not @hops[index].has_voice() {
-    every hop in @hops { not (@can_start(hop) and hop.has_voice()) }
+  claim if result is some(index) and not @queues[index].has_voice() {
+    every queue in @queues { not (@can_start(queue) and queue.has_voice()) }
   }
 
   var best: Size? = none
-  for index, hop in @hops {
-    if not @can_start(hop) { continue }
-    if best is some(rival) and goes_before(@hops[rival], hop) { continue }
+  for index, queue in @queues {
+    if not @can_start(queue) { continue }
+    if best is some(rival) and goes_before(@queues[rival], queue) { continue }
     best = index
   }
 
   best
 }
 
-fn Chain.can_start(self, hop: Hop) -> Bool {
-  hop.ready_from() is some(time) and time <= @now and @channels.is_free(hop.plan.channel, @now)
+fn Chain.can_start(self, queue: Queue) -> Bool {
+  queue.ready_from() is some(time) and time <= @now and @channels.is_free(queue.plan.channel, @now)
 }
 
-fn goes_before(a: Hop, b: Hop) -> Bool {
+fn goes_before(a: Queue, b: Queue) -> Bool {
   if a.has_voice() != b.has_voice() { a.has_voice() } else { a.quiet_since < b.quiet_since }
 }
 
 // Returns the next time at which something is due, or `limit` if that's sooner.
 fn Chain.next_moment(self, limit: Micros?) -> Micros? {
   claim if result is some(time) {
-    time == limit or (time > @now and any hop in @hops { hop.next_event() == time })
+    time == limit or (time > @now and any queue in @queues { queue.next_event() == time })
   }
 
   claim if limit is some(latest) { result is some(time) and time <= latest }
-  claim every hop in @hops { @is_in_time_for(result, hop) }
+  claim every queue in @queues { @is_in_time_for(result, queue) }
 
   var soonest = limit
-  for hop in @hops {
-    // A hop that's ready already is waiting for its channel, so for another hop's end.
-    if hop.next_event() is some(time) and time > @now { soonest = min(time, soonest else time) }
+  for queue in @queues {
+    // A queue that's ready already is waiting for its channel, so for another queue's end.
+    if queue.next_event() is some(time) and time > @now { soonest = min(time, soonest else time) }
   }
 
   soonest
 }
 
-// Says that moving the clock to `moment` skips nothing that the hop has to do.
-spec fn Chain.is_in_time_for(self, moment: Micros?, hop: Hop) -> Bool {
-  due = hop.next_event() else return true
+// Says that moving the clock to `moment` skips nothing that the queue has to do.
+spec fn Chain.is_in_time_for(self, moment: Micros?, queue: Queue) -> Bool {
+  due = queue.next_event() else return true
   due <= @now or (moment is some(time) and time <= due)
 }
 
 fn Chain.start_transmission(edit self, index: Size) {
-  proved require index < @hops.size and @can_start(@hops[index])
-  proved require every hop in @hops { hop.on_air?.end != @now }
-  claim events_left(@hops) < events_left(old @hops)
+  proved require index < @queues.size and @can_start(@queues[index])
+  proved require every queue in @queues { queue.on_air?.end != @now }
+  claim events_left(@queues) < events_left(old @queues)
 
-  end = @hops[index].start(@now)
-  proof one_hop_changes(old @hops, @hops, index)
-  @channels.book(@hops[index].plan.channel, @now, end)
+  end = @queues[index].start(@now)
+  proof one_queue_changes(old @queues, @queues, index)
+  @channels.book(@queues[index].plan.channel, @now, end)
 }
 
 fn Chain.end_transmission(edit self, index: Size) -> Report? {
   // A transmission is never cut short.
-  proved require index < @hops.size and @hops[index].on_air?.end == @now
+  proved require index < @queues.size and @queues[index].on_air?.end == @now
   claim @given == old @given and @reports == old @reports + listed(result)
-  claim events_left(@hops) < events_left(old @hops)
-  claim starts_nothing(old @hops, @hops)
-  claim if result is some(report) { is_justified(report, old @hops) }
+  claim events_left(@queues) < events_left(old @queues)
+  claim starts_nothing(old @queues, @queues)
+  claim if result is some(report) { is_justified(report, old @queues) }
 
   // It counts as a crossing just if the air spared it.
   claim if (old @air).loss((old self).attempt_at(index)) is none {
@@ -271,47 +272,47 @@ fn Chain.end_transmission(edit self, index: Size) -> Report? {
 }
 
 fn Chain.lose(edit self, index: Size, loss: Loss) -> Report? {
-  proved require index < @hops.size and @hops[index].on_air?.end == @now
+  proved require index < @queues.size and @queues[index].on_air?.end == @now
   claim @given == old @given and @reports == old @reports + listed(result)
-  claim events_left(@hops) < events_left(old @hops)
-  claim starts_nothing(old @hops, @hops)
+  claim events_left(@queues) < events_left(old @queues)
+  claim starts_nothing(old @queues, @queues)
   claim @crossings == old @crossings
-  claim if result is some(report) { is_justified(report, old @hops) }
+  claim if result is some(report) { is_justified(report, old @queues) }
 
-  made = @hops[index].lose(loss).map(discard => report_drop(discard, index, @now))
-  proof one_hop_changes(old @hops, @hops, index)
+  made = @queues[index].lose(loss).map(discard => report_drop(discard, index, @now))
+  proof one_queue_changes(old @queues, @queues, index)
   prove if made is some(report) { @route().explains(report) }
   @reports = proof_only(@reports + listed(made))
   made
 }
 
 fn Chain.pass_on(edit self, attempt: Attempt) -> Report? {
-  proved require attempt.hop < @hops.size
-    and @hops[attempt.hop].on_air is some(sending)
+  proved require attempt.hop < @queues.size
+    and @queues[attempt.hop].on_air is some(sending)
     and sending.end == @now
     and sending.entry.packet.number == attempt.frame_number
   claim @given == old @given and @reports == old @reports + listed(result)
-  claim events_left(@hops) < events_left(old @hops)
-  claim starts_nothing(old @hops, @hops)
+  claim events_left(@queues) < events_left(old @queues)
+  claim starts_nothing(old @queues, @queues)
   claim @crossings == old @crossings + [attempt]
-  claim if result is some(report) { is_justified(report, old @hops) }
+  claim if result is some(report) { is_justified(report, old @queues) }
 
   @crossings = proof_only(@crossings + [attempt])
   proof one_more_crossing((old self).route(), @route(), attempt)
-  prove @route().explains_hops(@hops, @now)
+  prove @route().explains_queues(@queues, @now)
   prove every report in @reports { @route().explains(report) }
-  packet = @hops[attempt.hop].pass_on()
-  proof one_hop_changes(old @hops, @hops, attempt.hop)
+  packet = @queues[attempt.hop].pass_on()
+  proof one_queue_changes(old @queues, @queues, attempt.hop)
   prove @route().has_brought(packet, attempt.hop + 1, @now)
-  prove @route().explains_hops(@hops, @now)
-  made = arrive(edit @hops, attempt.hop + 1, packet, @now)
+  prove @route().explains_queues(@queues, @now)
+  made = arrive(edit @queues, attempt.hop + 1, packet, @now)
   prove if made is some(report) { @route().explains(report) }
   @reports = proof_only(@reports + listed(made))
   made
 }
 
 fn Chain.attempt_at(self, index: Size) -> Attempt {
-  Transmission { entry, start, end } = @hops[index].on_air else panic("the hop is transmitting")
+  Transmission { entry, start, end } = @queues[index].on_air else panic("the queue is transmitting")
   Attempt {
     hop: index,
     frame_number: entry.packet.number,
@@ -322,35 +323,35 @@ fn Chain.attempt_at(self, index: Size) -> Attempt {
 }
 
 // Hands a packet to the hop at `index`, or delivers it if it has passed them all.
-fn arrive(edit hops: [Hop], index: Size, take packet: Packet, now: Micros) -> Report? {
+fn arrive(edit queues: [Queue], index: Size, take packet: Packet, now: Micros) -> Report? {
   claim every id: Identity {
-    held(hops, id) + times_reported(listed(result), id)
-      == held(old hops, id) + (old packet).copies(id)
+    held(queues, id) + times_reported(listed(result), id)
+      == held(old queues, id) + (old packet).copies(id)
   }
 
   claim every route: Route {
-    if route.explains_hops(old hops, now) and route.has_brought(old packet, index, now) {
-      route.explains_hops(hops, now) and if result is some(made) { route.explains(made) }
+    if route.explains_queues(old queues, now) and route.has_brought(old packet, index, now) {
+      route.explains_queues(queues, now) and if result is some(made) { route.explains(made) }
     }
   }
 
   claim if result is some(made) {
-    is_justified(made, old hops) and if made.outcome is :dropped(hop, _) { hop == index + 1 }
+    is_justified(made, old queues) and if made.outcome is :dropped(hop, _) { hop == index + 1 }
   }
 
-  claim starts_nothing(old hops, hops)
-  claim every at, hop in hops {
+  claim starts_nothing(old queues, queues)
+  claim every at, queue in queues {
     every time: Int {
-      if time >= 0 and (old hops)[at].is_due_by(time) { hop.is_due_by(time) }
+      if time >= 0 and (old queues)[at].is_due_by(time) { queue.is_due_by(time) }
     }
   }
 
-  claim load(hops) + listed(result).size == load(old hops) + 1
-  claim events_left(hops) <= events_left(old hops) + events_per_hop * (hops.size - index)
+  claim load(queues) + listed(result).size == load(old queues) + 1
+  claim events_left(queues) <= events_left(old queues) + events_per_hop * (queues.size - index)
 
-  if index == hops.size { return report(packet, now, :delivered) }
-  discard = hops[index].admit(packet)
-  proof one_hop_changes(old hops, hops, index)
+  if index == queues.size { return report(packet, now, :delivered) }
+  discard = queues[index].admit(packet)
+  proof one_queue_changes(old queues, queues, index)
   report_drop(try discard, index, now)
 }
 

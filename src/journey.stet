@@ -1,7 +1,7 @@
 // What the claims mean when they say that a frame has come some way along a chain.
 import ./air { Attempt }
 import ./frames { FrameSize, Report }
-import ./hop { Hop, Packet }
+import ./queue { Queue, Packet }
 import ./plan { HopPlan }
 
 // A chain's hops, and every attempt that has got through one of them.
@@ -21,14 +21,16 @@ pub spec fn Route.explains(self, report: Report) -> Bool {
 }
 
 // Says the same of each frame that's still on its way.
-pub spec fn Route.explains_hops(self, hops: [Hop], now: Int) -> Bool {
-  hops.size == @hops.size and every index, hop in hops { @explains_hop(hop, index, now) }
+pub spec fn Route.explains_queues(self, queues: [Queue], now: Int) -> Bool {
+  queues.size == @hops.size and every index, queue in queues { @explains_queue(queue, index, now) }
 }
 
-pub spec fn Route.explains_hop(self, hop: Hop, index: Int, now: Int) -> Bool {
-  (every entry in hop.voice { @has_brought(entry.packet, index, now) })
-    and (every entry in hop.data { @has_brought(entry.packet, index, now) })
-    and if hop.on_air is some(sending) { @has_brought(sending.entry.packet, index, sending.start) }
+pub spec fn Route.explains_queue(self, queue: Queue, index: Int, now: Int) -> Bool {
+  (every entry in queue.voice { @has_brought(entry.packet, index, now) })
+    and (every entry in queue.data { @has_brought(entry.packet, index, now) })
+    and if queue.on_air is some(sending) {
+      @has_brought(sending.entry.packet, index, sending.start)
+    }
 }
 
 // Says that a packet has crossed the first `passed` hops, and could have done so by `time`. Each of
@@ -58,17 +60,17 @@ pub spec fn Route.least_time(self, size: FrameSize, passed: Int) -> Int {
 }
 
 // Says that if a report is of a drop, then the hop that it names had that reason to drop the frame.
-// `hops` are as they were just before.
-pub spec fn is_justified(report: Report, hops: [Hop]) -> Bool {
+// `queues` are as they were just before.
+pub spec fn is_justified(report: Report, queues: [Queue]) -> Bool {
   :dropped(number, why) = report.outcome else return true
-  hop = hops.get(number - 1) else return false
-  is_full = hop.frames_held() == hop.plan.queue_size
+  queue = queues.get(number - 1) else return false
+  is_full = queue.frames_held() == queue.plan.queue_size
   match why {
-    :queue_full => is_full and (report.frame.class is :data or hop.data.is_empty())
-    :displaced => is_full and hop.data.last()?.packet.number == report.number
-    :lost(_) => hop.on_air is some(sending)
+    :queue_full => is_full and (report.frame.class is :data or queue.data.is_empty())
+    :displaced => is_full and queue.data.last()?.packet.number == report.number
+    :lost(_) => queue.on_air is some(sending)
       and sending.entry.packet.number == report.number
-      and sending.entry.failures >= hop.plan.retries
+      and sending.entry.failures >= queue.plan.retries
   }
 }
 

@@ -6,7 +6,7 @@ import ./caller { max_read_ahead }
 import ./chain { Chain, times_reported }
 import ./fields { BadLine }
 import ./frames { Timestamp }
-import ./hop { Identity }
+import ./queue { Identity }
 import ./plan { Plan, max_hops, max_queued_frames, max_spells }
 import ./progress { events_left, waits_left }
 import ./protocol { Action, Command, Description, max_line_size }
@@ -329,7 +329,7 @@ fn Session.run_until(
 
   loop {
     // This is the proof that a run ends.
-    decreases (events_left(@chain.hops), waits_left(@chain.hops, @chain.now, limit))
+    decreases (events_left(@chain.queues), waits_left(@chain.queues, @chain.now, limit))
 
     match @chain.step(limit) {
       :reported(report) => {

@@ -12,7 +12,7 @@ pub data Transmission { entry: Entry, start: Micros, end: Micros }
 
 pub data Discard { packet: Packet, why: DropReason }
 
-pub type Hop {
+pub type Queue {
   pub readonly plan: HopPlan,
   pub readonly voice: Deque<Entry> = Deque(),
   pub readonly data: Deque<Entry> = Deque(),
@@ -32,12 +32,12 @@ pub type Hop {
   claim every method { @plan == old @plan }
 
 // The claims count for themselves, so that a slip in `load` can't hide from them.
-pub spec fn Hop.frames_held(self) -> Int {
+pub spec fn Queue.frames_held(self) -> Int {
   @voice.size + @data.size + (if @on_air is none { 0 } else { 1 })
 }
 
 // The entries that aren't on the air, in the order that they would go.
-pub spec fn Hop.waiting(self) -> [Entry] { @voice.items() + @data.items() }
+pub spec fn Queue.waiting(self) -> [Entry] { @voice.items() + @data.items() }
 
 // A frame and its number, which is all of a packet that has to stay the same from end to end.
 pub data Identity { number: Int, frame: Frame }
@@ -47,8 +47,8 @@ pub spec fn Packet.copies(self, id: Identity) -> Int {
   if @number == id.number and @frame == id.frame { 1 } else { 0 }
 }
 
-// Returns how many copies of a frame the hop holds.
-pub spec fn Hop.copies(self, id: Identity) -> Int {
+// Returns how many copies of a frame the queue holds.
+pub spec fn Queue.copies(self, id: Identity) -> Int {
   sending = if @on_air is some(transmission) { transmission.entry.packet.copies(id) } else { 0 }
   copies_in(@voice.items(), id) + copies_in(@data.items(), id) + sending
 }
@@ -66,11 +66,11 @@ pub const events_per_hop = 2 * (max_retries + 1)
 
 // Returns the most starts and ends of transmissions that its frames can still have, here and on the
 // hops after it.
-pub spec fn Hop.events_left(self, hops_after: Int) -> Int {
+pub spec fn Queue.events_left(self, hops_after: Int) -> Int {
   @events_left_here() + events_per_hop * hops_after * @frames_held()
 }
 
-pub spec fn Hop.events_left_here(self) -> Int {
+pub spec fn Queue.events_left_here(self) -> Int {
   claim 0 <= result <= events_per_hop * @frames_held()
 
   sending = if @on_air is some(transmission) { transmission.entry.events_left() - 1 } else { 0 }
@@ -89,18 +89,18 @@ pub spec fn Entry.events_left(self) -> Int { events_per_hop - 2 * @failures }
 pub const longest_wait = max_delay << (max_retries - 1)
 
 // Says that by `time` its transmission will have ended, and every backoff will be over.
-pub spec fn Hop.is_due_by(self, time: Int) -> Bool {
+pub spec fn Queue.is_due_by(self, time: Int) -> Bool {
   (every entry in @voice { entry.not_before <= time })
     and (every entry in @data { entry.not_before <= time })
     and if @on_air is some(sending) { sending.end <= time }
 }
 
-pub fn Hop.new(plan: HopPlan) -> Hop { Hop { plan } }
+pub fn Queue.new(plan: HopPlan) -> Queue { Queue { plan } }
 
 // Returns how many frames it holds.
-fn Hop.load(self) -> Int { @voice.size + @data.size + Int(@on_air is not none) }
+fn Queue.load(self) -> Int { @voice.size + @data.size + Int(@on_air is not none) }
 
-pub fn Hop.has_voice(self) -> Bool {
+pub fn Queue.has_voice(self) -> Bool {
   claim result == (@voice.size > 0)
 
   not @voice.is_empty()
@@ -108,7 +108,7 @@ pub fn Hop.has_voice(self) -> Bool {
 
 // Queues a packet. If there's no room, it returns the packet that has to go: the newest waiting
 // data if this one is voice, or else this one.
-pub fn Hop.admit(edit self, take packet: Packet) -> Discard? {
+pub fn Queue.admit(edit self, take packet: Packet) -> Discard? {
   claim every id: Identity {
     @copies(id) + discarded(result, id) == (old self).copies(id) + (old packet).copies(id)
   }
@@ -142,21 +142,21 @@ pub fn Hop.admit(edit self, take packet: Packet) -> Discard? {
 
 // Returns the earliest time at which it could start to send, or none if it's already sending or has
 // nothing to send. While voice waits for a retry, data waits too, or it could make that retry late.
-pub fn Hop.ready_from(self) -> Micros? {
+pub fn Queue.ready_from(self) -> Micros? {
   if @on_air is not none { return none }
   if @has_voice() { @voice.first()?.not_before } else { @data.first()?.not_before }
 }
 
 // The claims' own word for voice that's at the front of its queue, with no retry to wait for.
-pub spec fn Hop.has_ready_voice(self, now: Int) -> Bool {
+pub spec fn Queue.has_ready_voice(self, now: Int) -> Bool {
   @voice.first() is some(entry) and entry.not_before <= now
 }
 
 // Returns when its transmission ends, or else when it could start one. That's none if it's empty.
-pub fn Hop.next_event(self) -> Micros? { @on_air?.end else @ready_from() }
+pub fn Queue.next_event(self) -> Micros? { @on_air?.end else @ready_from() }
 
 // Puts the next packet on the air, and returns when it will be off again.
-pub fn Hop.start(edit self, now: Micros) -> Micros {
+pub fn Queue.start(edit self, now: Micros) -> Micros {
   require @on_air is none
   proved require @waiting().first() is some(entry) and entry.not_before <= now
 
@@ -168,7 +168,7 @@ pub fn Hop.start(edit self, now: Micros) -> Micros {
     if (old self).is_due_by(time) and now + longest_wait <= time { @is_due_by(time) }
   }
 
-  // Data doesn't go on the air while the hop holds voice.
+  // Data doesn't go on the air while the queue holds voice.
   claim @on_air is some(sending)
     and (sending.entry.packet.frame.class is :voice) == old @has_voice()
 
@@ -176,14 +176,14 @@ pub fn Hop.start(edit self, now: Micros) -> Micros {
   claim @on_air is some(sending) and (old self).waiting() == [sending.entry] + @waiting()
 
   edit lane = if @has_voice() { @voice } else { @data }
-  entry = lane.pop_front() else panic("a hop only starts if it has a packet")
+  entry = lane.pop_front() else panic("a queue only starts if it has a packet")
   end = now + @plan.airtime(entry.packet.frame.size)
   @on_air = Transmission { entry, start: now, end }
   end
 }
 
 // Ends a transmission that got through, and returns its packet.
-pub fn Hop.pass_on(edit self) -> Packet {
+pub fn Queue.pass_on(edit self) -> Packet {
   claim every id: Identity { @copies(id) + result.copies(id) == (old self).copies(id) }
   claim @events_left_here() < (old self).events_left_here()
   claim @frames_held() == (old self).frames_held() - 1
@@ -195,7 +195,7 @@ pub fn Hop.pass_on(edit self) -> Packet {
 
 // Ends a transmission that was lost. The packet goes back to the front of its class, or is returned
 // if it has no retries left.
-pub fn Hop.lose(edit self, loss: Loss) -> Discard? {
+pub fn Queue.lose(edit self, loss: Loss) -> Discard? {
   claim every id: Identity { @copies(id) + discarded(result, id) == (old self).copies(id) }
   claim @events_left_here() < (old self).events_left_here()
   claim @frames_held() <= (old self).frames_held()
@@ -238,8 +238,8 @@ pub fn Hop.lose(edit self, loss: Loss) -> Discard? {
   none
 }
 
-fn Hop.take_off_air(edit self) -> Entry {
-  transmission = @on_air.take() else panic("a hop only ends what it started")
+fn Queue.take_off_air(edit self) -> Entry {
+  transmission = @on_air.take() else panic("a queue only ends what it started")
   @quiet_since = transmission.end
   take transmission.entry
 }
