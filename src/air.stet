@@ -5,11 +5,11 @@
 import random
 import ./frames { Loss, Micros }
 import ./interference { Interference }
-import ./plan { Chance, Channel, HopPlan, Plan, certain }
+import ./plan { Chance, Channel, HopPlan, Leg, Plan, certain }
 
 // One try at sending a frame over a hop.
 pub data Attempt {
-  hop: Size,  // an index into the plan's hops
+  leg: Leg,
   frame_number: Int,
   earlier_failures: Int,  // of this frame, on this hop
   start: Micros,
@@ -35,7 +35,7 @@ pub fn Air.new(plan: Plan) -> Air {
 
 // Returns why an attempt is lost, or none if it gets through.
 pub fn Air.loss(self, attempt: Attempt) -> Loss? {
-  hop = @hops[attempt.hop]
+  hop = @hops[attempt.leg.hop]
   worst_spell = @interference.get(hop.channel)?.worst(attempt.start, attempt.end) else 0
   if @meets_burst(attempt) { return :burst }
   if @is_unlucky(attempt, :interference, worst_spell) { return :interference }
@@ -44,11 +44,11 @@ pub fn Air.loss(self, attempt: Attempt) -> Loss? {
 }
 
 fn Air.meets_burst(self, attempt: Attempt) -> Bool {
-  bursts = @hops[attempt.hop].bursts else return false
+  bursts = @hops[attempt.leg.hop].bursts else return false
 
   // This ends by its second pass, since an attempt that covers a whole period meets its burst.
   for cycle in attempt.start / bursts.period..=(attempt.end - 1) / bursts.period {
-    var luck = @dice(:burst, [attempt.hop, cycle])
+    var luck = @dice(:burst, [attempt.leg.hop, cycle])
     from = cycle * bursts.period + luck.below(bursts.period - bursts.length + 1)
     if attempt.overlaps(from, from + bursts.length) { return true }
   }
@@ -63,7 +63,7 @@ fn Air.is_unlucky(self, attempt: Attempt, kind: Loss, chance: Chance) -> Bool {
   claim if chance == 0 { not result }
   claim if chance == certain { result }
 
-  var luck = @dice(kind, [attempt.hop, attempt.frame_number, attempt.earlier_failures])
+  var luck = @dice(kind, [attempt.leg.hop, attempt.frame_number, attempt.earlier_failures])
   luck.below(certain) < chance
 }
 

@@ -1,5 +1,7 @@
 import ./plan { Bursts, Spell }
 
+fn outward(hop: Size) -> Leg { Leg { hop, direction: :outward } }
+
 fn noisy_air(seed: Int, loss: Chance) -> Air {
   hop = HopPlan { channel: 1, rate: 1, queue_size: 1, loss }
   Air.new(Plan { seed, hops: [hop, hop] })
@@ -9,8 +11,13 @@ fn noisy_air(seed: Int, loss: Chance) -> Air {
 fn losses(air: Air, hop: Size = 0, earlier_failures: Int = 0) -> List<Bool> {
   List.filled_by(
     10_000,
-    frame_number => air.loss(Attempt { hop, frame_number, earlier_failures, start: 0, end: 1 })
-      is not none,
+    frame_number => air.loss(Attempt {
+      leg: outward(hop),
+      frame_number,
+      earlier_failures,
+      start: 0,
+      end: 1,
+    }) is not none,
   )
 }
 
@@ -41,7 +48,8 @@ test "no two of a frame's attempts share their luck" {
   var patterns = Set<List<Bool>>()
   for earlier_failures in 0..=15 {
     patterns.add(List.filled_by(64, frame_number => {
-      air.loss(Attempt { hop: 0, frame_number, earlier_failures, start: 0, end: 1 }) is none
+      air.loss(Attempt { leg: outward(0), frame_number, earlier_failures, start: 0, end: 1 })
+        is none
     }))
   }
 
@@ -54,7 +62,7 @@ fn bursty_air(seed: Int, length: Int, period: Int) -> Air {
 }
 
 fn during(start: Micros, end: Micros, hop: Size = 0) -> Attempt {
-  Attempt { hop, frame_number: 1, earlier_failures: 0, start, end }
+  Attempt { leg: outward(hop), frame_number: 1, earlier_failures: 0, start, end }
 }
 
 fn bad_moments(air: Air, from: Micros, until: Micros, hop: Size = 0) -> List<Int> {
@@ -79,6 +87,17 @@ test "another seed or hop has bursts of its own" {
   moments = bad_moments(bursty_air(1, 4, 10), 0, 200)
   expect bad_moments(bursty_air(2, 4, 10), 0, 200) != moments
   expect bad_moments(bursty_air(1, 4, 10), 0, 200, hop: 1) != moments
+}
+
+test "a burst or a spell covers the same moments in both directions" (seed: Int) {
+  hop = HopPlan { channel: 1, rate: 1, queue_size: 1, bursts: Bursts { length: 4, period: 10 } }
+  spell = Spell { channel: 1, from: 30, until: 60, loss: certain }
+  air = Air.new(Plan { seed, hops: [hop, hop], spells: [spell] })
+  for time in 0..100 {
+    going_out = during(time, time + 1)
+    going_back = Attempt { ..going_out, leg: Leg { hop: 0, direction: :back }, frame_number: 2 }
+    expect air.loss(going_back) == air.loss(going_out)
+  }
 }
 
 test "luck doesn't repeat in a long run, or along a long chain" {

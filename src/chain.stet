@@ -1,22 +1,21 @@
 // Carries frames through a chain of hops, in simulated time.
 //
 // Things that happen in the same microsecond happen in this order:
-// 1. Transmissions end, from the last hop back, so that a hop makes room before it's sent more.
-// 2. The caller's frames enter the first hop.
+// 1. Transmissions end, from the last queue to the first, so that each makes room before it's sent
+//    more.
+// 2. The caller's frames enter.
 // 3. Transmissions start.
 import ./air { Air, Attempt }
 import ./channels { Booking, Channels }
-import ./frames { Frame, Loss, Micros, Outcome, Report, Timestamp }
+import ./frames { Frame, Loss, Micros, Outcome, Report, Site, Timestamp }
 import ./queue { Discard, Queue, Identity, Packet, Transmission, events_per_hop, longest_wait }
-import ./journey { Route, is_justified, one_more_crossing }
-import ./plan { Channel, Plan }
-import ./progress {
-  events_are_limited, events_left, horizon, most_events, one_queue_changes, waits_left,
-}
+import ./journey { Route, direction_of, is_justified }
+import ./plan { Channel, Leg, Plan, max_hops, max_queued_frames }
+import ./progress { events_are_limited, events_left, horizon, most_events, room, waits_left }
 
 pub type Chain {
   pub readonly plan: ProofOnly<Plan>,
-  pub readonly queues: List<Queue>,
+  pub readonly queues: List<Queue>,  // in the order of `leg_at`
   air: Air,
   channels: Channels = Channels.new(),
   pub readonly now: Micros = 0,
@@ -25,13 +24,13 @@ pub type Chain {
   pub readonly reports: ProofOnly<List<Report>> = proof_only([]),
   crossings: ProofOnly<List<Attempt>> = proof_only([]),  // The attempts that got through.
 }
-  // The hops are the plan's, in its order, and its seed decides their luck.
+  // Each of the plan's hops has a queue each way, and its seed decides their luck.
   claim every method { @plan == old @plan }
-  claim @queues.size == @plan.hops.size
-  claim every index, queue in @queues { queue.plan == @plan.hops[index] }
+  claim @plan.is_within_limits() and is_laid_out(@queues, @plan.hops.size)
+  claim every queue in @queues { queue.plan == @plan.hops[queue.leg.hop] }
   claim @air.seed == @plan.seed and @air.hops == @plan.hops
   // No queue exceeds the size that the plan gave it.
-  claim every index, queue in @queues { queue.frames_held() <= @plan.hops[index].queue_size }
+  claim every queue in @queues { queue.frames_held() <= @plan.hops[queue.leg.hop].queue_size }
   claim @given.size == @accepted
   // Each frame that was given is either in one place in the chain or has had one report, with its
   // own number and bytes. Nothing else is held or reported.
@@ -39,12 +38,12 @@ pub type Chain {
     held(@queues, id) + times_reported(@reports, id) == @times_given(id)
   }
   claim load(@queues) + @reports.size == @accepted
-  // A frame never comes back before it was sent, and never skips a hop.
+  // A frame never comes back before it was sent, and crosses just the hops between its two sites.
   claim every report in @reports { report.frame.sent <= report.at <= @now }
   claim every report in @reports { @route().explains(report) }
   claim @route().explains_queues(@queues, @now)
   // The clock never overflows.
-  claim @plan.is_within_limits() and events_left(@queues) <= most_events
+  claim room(@queues) <= 2 * max_queued_frames and events_left(@queues) <= most_events
   claim @now <= horizon(@queues)
   claim every queue in @queues {
     queue.is_due_by(@now + longest_wait) and queue.is_due_by(horizon(@queues))
@@ -61,16 +60,25 @@ pub type Chain {
       queue.plan.channel == channel and queue.on_air?.end == @channels.free_from[channel]
     })
   }
-  // Two hops that share a channel never transmit at the same moment.
+  // Two hops that share a channel never transmit at the same moment, nor a hop's two directions.
   claim every j in 0..@queues.size {
     every i in 0..j {
       if @queues[i].on_air is not none and @queues[j].on_air is not none {
-        @plan.hops[i].channel != @plan.hops[j].channel
+        @plan.hops[@queues[i].leg.hop].channel != @plan.hops[@queues[j].leg.hop].channel
       }
     }
   }
 
 spec fn Chain.route(self) -> Route { Route { hops: @plan.hops, crossings: @crossings } }
+
+spec fn is_laid_out(queues: [Queue], hop_count: Int) -> Bool {
+  queues.size == 2 * hop_count and every index, queue in queues {
+    leg = queue.leg
+    leg.hop < hop_count
+      and index
+        == if leg.direction is :outward { hop_count + leg.hop } else { hop_count - 1 - leg.hop }
+  }
+}
 
 spec fn load(queues: [Queue]) -> Int { queues.sum(queue => queue.frames_held()) }
 
@@ -103,24 +111,41 @@ pub fn Chain.new(plan: Plan) -> Chain uses nothing {
   proved require plan.is_within_limits()
   claim result.plan == plan and result.accepted == 0 and result.reports.is_empty()
 
-  queues = plan.hops.map(hop => Queue.new(hop))
-  proof events_are_limited(queues, plan.hops)
+  queues = List.filled_by(2 * plan.hops.size, index => {
+    leg = leg_at(index, plan.hops.size)
+    Queue.new(plan.hops[leg.hop], leg)
+  })
+
+  proof events_are_limited(queues)
   Chain { plan: proof_only(plan), queues, air: Air.new(plan) }
 }
+
+// The queues lie along a round trip, from the last site back to 0 and then outward again. Wherever
+// two of them tie, the later one goes first.
+fn leg_at(index: Size, hop_count: Size) -> Leg {
+  if index < hop_count {
+    Leg { hop: hop_count - 1 - index, direction: :back }
+  } else {
+    Leg { hop: index - hop_count, direction: :outward }
+  }
+}
+
+pub fn Chain.last_site(self) -> Site { @queues.size / 2 }
 
 // Takes a frame, once `step` has paused at that frame's time. Returns the report of any frame whose
 // journey that ends.
 pub fn Chain.accept(edit self, take frame: Frame) -> Report? uses nothing {
   require frame.sent == @now
   proved require frame.sent == @now
+  proved require if frame.trip is some(trip) { max(trip.from, trip.to) <= @plan.hops.size }
 
   claim @given == old @given + [old frame] and @reports == old @reports + listed(result)
   claim if result is some(report) { is_justified(report, old @queues) }
 
   @accepted += 1
   @given = proof_only(@given + [frame])
-  made = arrive(edit @queues, 0, Packet { number: @accepted, frame }, @now)
-  proof events_are_limited(@queues, @plan.hops)
+  made = arrive(edit @queues, frame.trip?.from else 0, Packet { number: @accepted, frame }, @now)
+  proof events_are_limited(@queues)
   @reports = proof_only(@reports + listed(made))
   made
 }
@@ -138,7 +163,7 @@ pub fn Chain.step(edit self, limit: Timestamp?) -> Step uses nothing {
   // No frame is dropped without cause.
   claim if result is :reported(report) { is_justified(report, old @queues) }
 
-  // Data never takes a turn from voice that's ready to go, on its own hop or any on its channel.
+  // Data never takes a turn from voice that's ready to go, in its own queue or any on its channel.
   claim every index, queue in @queues {
     if (old @queues)[index].on_air is none and queue.on_air?.entry.packet.frame.class == :data {
       every other in old @queues {
@@ -186,8 +211,8 @@ pub fn Chain.step(edit self, limit: Timestamp?) -> Step uses nothing {
   :moved
 }
 
-// Returns the index of the hop that should start to transmit now. Voice goes first. After that hops
-// take turns, so it's the one that has been quiet longest. A tie goes to the one nearest the end,
+// Returns the index of the queue that should start to transmit now. Voice goes first. After that
+// queues take turns, so it's the one that has been quiet longest. A tie goes to the later one,
 // which drains the chain.
 fn Chain.next_sender(self) -> Size? {
   claim if result is some(index) { index < @queues.size and @can_start(@queues[index]) }
@@ -248,7 +273,6 @@ fn Chain.start_transmission(edit self, index: Size) {
   claim events_left(@queues) < events_left(old @queues)
 
   end = @queues[index].start(@now)
-  proof one_queue_changes(old @queues, @queues, index)
   @channels.book(@queues[index].plan.channel, @now, end)
 }
 
@@ -268,7 +292,7 @@ fn Chain.end_transmission(edit self, index: Size) -> Report? {
   }
 
   attempt = @attempt_at(index)
-  if @air.loss(attempt) is some(loss) { @lose(index, loss) } else { @pass_on(attempt) }
+  if @air.loss(attempt) is some(loss) { @lose(index, loss) } else { @pass_on(index, attempt) }
 }
 
 fn Chain.lose(edit self, index: Size, loss: Loss) -> Report? {
@@ -279,16 +303,17 @@ fn Chain.lose(edit self, index: Size, loss: Loss) -> Report? {
   claim @crossings == old @crossings
   claim if result is some(report) { is_justified(report, old @queues) }
 
-  made = @queues[index].lose(loss).map(discard => report_drop(discard, index, @now))
-  proof one_queue_changes(old @queues, @queues, index)
+  leg = @queues[index].leg
+  made = @queues[index].lose(loss).map(discard => report_drop(discard, leg, @now))
   prove if made is some(report) { @route().explains(report) }
   @reports = proof_only(@reports + listed(made))
   made
 }
 
-fn Chain.pass_on(edit self, attempt: Attempt) -> Report? {
-  proved require attempt.hop < @queues.size
-    and @queues[attempt.hop].on_air is some(sending)
+fn Chain.pass_on(edit self, index: Size, attempt: Attempt) -> Report? {
+  proved require index < @queues.size
+    and @queues[index].leg == attempt.leg
+    and @queues[index].on_air is some(sending)
     and sending.end == @now
     and sending.entry.packet.number == attempt.frame_number
   claim @given == old @given and @reports == old @reports + listed(result)
@@ -298,15 +323,8 @@ fn Chain.pass_on(edit self, attempt: Attempt) -> Report? {
   claim if result is some(report) { is_justified(report, old @queues) }
 
   @crossings = proof_only(@crossings + [attempt])
-  proof one_more_crossing((old self).route(), @route(), attempt)
-  prove @route().explains_queues(@queues, @now)
-  prove every report in @reports { @route().explains(report) }
-  packet = @queues[attempt.hop].pass_on()
-  proof one_queue_changes(old @queues, @queues, attempt.hop)
-  prove @route().has_brought(packet, attempt.hop + 1, @now)
-  prove @route().explains_queues(@queues, @now)
-  made = arrive(edit @queues, attempt.hop + 1, packet, @now)
-  prove if made is some(report) { @route().explains(report) }
+  packet = @queues[index].pass_on()
+  made = arrive(edit @queues, attempt.leg.to(), packet, @now)
   @reports = proof_only(@reports + listed(made))
   made
 }
@@ -314,7 +332,7 @@ fn Chain.pass_on(edit self, attempt: Attempt) -> Report? {
 fn Chain.attempt_at(self, index: Size) -> Attempt {
   Transmission { entry, start, end } = @queues[index].on_air else panic("the queue is transmitting")
   Attempt {
-    hop: index,
+    leg: @queues[index].leg,
     frame_number: entry.packet.number,
     earlier_failures: entry.failures,
     start,
@@ -322,21 +340,18 @@ fn Chain.attempt_at(self, index: Size) -> Attempt {
   }
 }
 
-// Hands a packet to the hop at `index`, or delivers it if it has passed them all.
-fn arrive(edit queues: [Queue], index: Size, take packet: Packet, now: Micros) -> Report? {
+// Delivers a packet that has reached its last site, or else queues it for its next hop.
+fn arrive(edit queues: [Queue], site: Site, take packet: Packet, now: Micros) -> Report? {
   claim every id: Identity {
     held(queues, id) + times_reported(listed(result), id)
       == held(old queues, id) + (old packet).copies(id)
   }
 
   claim every route: Route {
-    if route.explains_queues(old queues, now) and route.has_brought(old packet, index, now) {
-      route.explains_queues(queues, now) and if result is some(made) { route.explains(made) }
+    if route.explains_queues(old queues, now) and route.has_brought(old packet, site, now) {
+      route.explains_queues(queues, now)
+        and if result is some(made) { route.explains(made) and is_justified(made, old queues) }
     }
-  }
-
-  claim if result is some(made) {
-    is_justified(made, old queues) and if made.outcome is :dropped(hop, _) { hop == index + 1 }
   }
 
   claim starts_nothing(old queues, queues)
@@ -347,16 +362,21 @@ fn arrive(edit queues: [Queue], index: Size, take packet: Packet, now: Micros) -
   }
 
   claim load(queues) + listed(result).size == load(old queues) + 1
-  claim events_left(queues) <= events_left(old queues) + events_per_hop * (queues.size - index)
+  claim events_left(queues)
+    <= events_left(old queues)
+      + events_per_hop
+        * if direction_of(old packet.frame) is :outward { max_hops - site } else { site }
 
-  if index == queues.size { return report(packet, now, :delivered) }
+  hop_count = queues.size / 2
+  last_site = packet.frame.trip?.to else hop_count
+  if site == last_site { return report(packet, now, :delivered) }
+  index = if site < last_site { hop_count + site } else { hop_count - site }
   discard = queues[index].admit(packet)
-  proof one_queue_changes(old queues, queues, index)
-  report_drop(try discard, index, now)
+  report_drop(try discard, queues[index].leg, now)
 }
 
-fn report_drop(take discard: Discard, index: Size, at: Micros) -> Report {
-  report(take discard.packet, at, :dropped(index + 1, discard.why))
+fn report_drop(take discard: Discard, leg: Leg, at: Micros) -> Report {
+  report(take discard.packet, at, :dropped(leg.hop + 1, discard.why))
 }
 
 fn report(take packet: Packet, at: Micros, outcome: Outcome) -> Report {

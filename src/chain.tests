@@ -1,3 +1,4 @@
+import ./frames { Trip }
 import ./helpers { byte_a_microsecond, carry, data_frame, fates, voice_frame }
 import ./plan { Channel, HopPlan, QueueSize, Spell, certain }
 
@@ -159,4 +160,51 @@ test "backoff can outlast a spell" {
   hop = HopPlan { ..hop_on(1, 1), backoff: 40 }
   plan = Plan { hops: [hop], spells: [Spell { channel: 1, from: 0, until: 100, loss: certain }] }
   expect fates(plan, [data_frame(0, 10)]) == [(1, 150, :delivered)]
+}
+
+fn going(from: Site, to: Site, take frame: Frame) -> Frame {
+  Frame { ..frame, trip: Trip { from, to } }
+}
+
+test "a frame takes just the hops between its sites, and is dropped at the first dead one" {
+  from = each(0..=4)
+  to = each(0..=4)
+  if from == to { return }
+
+  // Hop k takes 10^k, so a time spells out which hops were taken.
+  var plan = Plan {
+    hops: List.filled_by(4, i => HopPlan { ..hop_on(i, 1), overhead: 10.pow(i + 1) - 1 }),
+  }
+
+  frames = [going(from, to, data_frame(0, 1))]
+  times = [10, 100, 1000, 10_000][min(from, to)..max(from, to)]
+  expect fates(plan, frames) == [(1, times.sum(), :delivered)]
+  for edit hop in plan.hops { hop.loss = certain }
+  expect carry(plan, frames)[0].outcome
+    == :dropped(if from < to { from + 1 } else { from }, :lost(:noise))
+}
+
+test "a frame that starts at a relay joins those passing through, behind one that has just come" {
+  (from, to, hop) = each((0, 2, 2), (2, 0, 1))
+  frames = [going(from, to, data_frame(0, 10)), going(1, to, data_frame(10, 10))]
+  expect fates(Plan { hops: [hop_on(1, 1), hop_on(2, 1)] }, frames)
+    == [(2, 10, :dropped(hop, :queue_full)), (1, 20, :delivered)]
+}
+
+test "voice doesn't displace data that's going the other way" {
+  frames = [data_frame(0, 10)] + List.filled(2, going(1, 0, voice_frame(0, 10)))
+  expect fates(Plan { hops: [hop_on(1, 1)] }, frames)
+    == [(3, 0, :dropped(1, :queue_full)), (2, 10, :delivered), (1, 20, :delivered)]
+}
+
+test "a tie for a channel goes outward from the last hop, and then back from the first" {
+  frames = [(2, 1), (1, 0), (0, 1), (1, 2)].map(((from, to)) => going(from, to, data_frame(0, 10)))
+  expect fates(Plan { hops: [hop_on(1, 1), hop_on(1, 1)] }, frames)
+    == [(4, 10, :delivered), (3, 20, :delivered), (2, 30, :delivered), (1, 40, :delivered)]
+}
+
+test "going back, a hop makes room for a frame that arrives just as its own leaves" {
+  plan = Plan { hops: [hop_on(1, 1), hop_on(2, 2)] }
+  expect fates(plan, List.filled(2, going(2, 0, data_frame(0, 10))))
+    == [(1, 20, :delivered), (2, 30, :delivered)]
 }

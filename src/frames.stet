@@ -12,11 +12,17 @@ pub type Timestamp = Int where 0 <= it <= max_timestamp
 pub type FrameSize = Int where 1 <= it <= max_frame_size
 pub type Class = voice | data
 
+// A chain of N hops has sites 0 to N, and hop k joins site k-1 to site k.
+pub type Site = Size
+
+pub data Trip { from: Site, to: Site } where from != to
+
 pub data Frame {
   sent: Timestamp,
   class: Class,
   size: FrameSize,  // The bytes that it takes on the air, which may be more than its payload has.
   payload: List<u8>,
+  trip: Trip? = none,  // Without one, it goes from site 0 to the last.
 }
 
 // Why an attempt didn't get through.

@@ -1,69 +1,131 @@
 // What the claims mean when they say that a frame has come some way along a chain.
 import ./air { Attempt }
-import ./frames { FrameSize, Report }
-import ./queue { Queue, Packet }
-import ./plan { HopPlan }
+import ./frames { Frame, FrameSize, Report }
+import ./plan { Direction, HopPlan, Leg }
+import ./queue { Packet, Queue }
 
-// A chain's hops, and every attempt that has got through one of them.
+// A chain's hops, and every attempt that has got through one of them, in order.
 pub spec data Route { hops: List<HopPlan>, crossings: List<Attempt> }
 
-// Says that a report has a frame cross every hop before it's delivered, or every hop before the one
-// that dropped it, and that it leaves time for that.
+pub spec fn origin(frame: Frame) -> Int { frame.trip?.from else 0 }
+
+pub spec fn destination(frame: Frame, hop_count: Int) -> Int {
+  if frame.trip is some(trip) { trip.to } else { hop_count }
+}
+
+pub spec fn direction_of(frame: Frame) -> Direction {
+  if frame.trip is some(trip) and trip.to < trip.from { :back } else { :outward }
+}
+
+// Returns the site that a frame leaves when it takes a hop. Hop k joins site k-1 to site k.
+pub spec fn site_before(hop_number: Int, direction: Direction) -> Int {
+  if direction is :outward { hop_number - 1 } else { hop_number }
+}
+
+// Says that a report has a frame cross all of its hops before it's delivered, or all of those
+// before the one that dropped it, which is one of them too. And it leaves time for that.
 pub spec fn Route.explains(self, report: Report) -> Bool {
-  passed = match report.outcome {
-    :delivered => @hops.size
-    :dropped(hop, _) => hop - 1
+  Report { number, frame, at, .. } = report
+  last_site = destination(frame, @hops.size)
+  site = match report.outcome {
+    :delivered => last_site
+    :dropped(hop, _) => site_before(hop, direction_of(frame))
   }
 
-  (report.outcome is :delivered or passed < @hops.size)
-    and @has_crossed(report.number, passed)
-    and report.frame.sent + @least_time(report.frame.size, passed) <= report.at
+  (report.outcome is :delivered or site != last_site)
+    and @has_crossed(number, frame, site)
+    and frame.sent + @least_time(number, frame.size) <= at
 }
 
 // Says the same of each frame that's still on its way.
 pub spec fn Route.explains_queues(self, queues: [Queue], now: Int) -> Bool {
-  queues.size == @hops.size and every index, queue in queues { @explains_queue(queue, index, now) }
+  every queue in queues { @explains_queue(queue, now) }
 }
 
-pub spec fn Route.explains_queue(self, queue: Queue, index: Int, now: Int) -> Bool {
-  (every entry in queue.voice { @has_brought(entry.packet, index, now) })
-    and (every entry in queue.data { @has_brought(entry.packet, index, now) })
+pub spec fn Route.explains_queue(self, queue: Queue, now: Int) -> Bool {
+  (every entry in queue.voice { @is_next(queue.leg, entry.packet, now) })
+    and (every entry in queue.data { @is_next(queue.leg, entry.packet, now) })
     and if queue.on_air is some(sending) {
-      @has_brought(sending.entry.packet, index, sending.start)
+      @is_next(queue.leg, sending.entry.packet, sending.start)
     }
 }
 
-// Says that a packet has crossed the first `passed` hops, and could have done so by `time`. Each of
-// its losses took at least a microsecond, which is why their count can't overflow.
-pub spec fn Route.has_brought(self, packet: Packet, passed: Int, time: Int) -> Bool {
-  @has_crossed(packet.number, passed)
-    and packet.frame.sent + @least_time(packet.frame.size, passed) <= time
+// Says that a leg is the next one between a packet's two sites.
+pub spec fn Route.is_next(self, leg: Leg, packet: Packet, time: Int) -> Bool {
+  site = site_before(leg.hop + 1, leg.direction)
+  leg.direction == direction_of(packet.frame)
+    and site != destination(packet.frame, @hops.size)
+    and @has_brought(packet, site, time)
+}
+
+// Says that a packet has come as far as a site, and could have done so by `time`. Each of its
+// losses took at least a microsecond, which is why their count can't overflow.
+pub spec fn Route.has_brought(self, packet: Packet, site: Int, time: Int) -> Bool {
+  @has_crossed(packet.number, packet.frame, site)
+    and packet.frame.sent + @least_time(packet.number, packet.frame.size) <= time
     and packet.losses <= time
 }
 
-pub spec fn Route.has_crossed(self, number: Int, passed: Int) -> Bool {
+pub spec fn Route.crossings_of(self, number: Int) -> [Attempt] {
+  @crossings.filter(crossing => crossing.frame_number == number)
+}
+
+// Says that a site is on a frame's way, and that the frame has crossed just the hops that lead
+// there: each of them once, in order, and in the right direction.
+pub spec fn Route.has_crossed(self, number: Int, frame: Frame, site: Int) -> Bool {
   opaque
 
-  claim if result { 0 <= passed <= @hops.size }
-  claim if passed == 0 { result }
+  claim if result { @is_on_way(frame, site) }
 
-  0 <= passed <= @hops.size and every hop in 0..passed {
-    any crossing in @crossings { crossing.hop == hop and crossing.frame_number == number }
+  crossings = @crossings_of(number)
+  direction = direction_of(frame)
+  @is_on_way(frame, site)
+    and site == site_after(frame, crossings.size)
+    and every count, crossing in crossings {
+      crossing.leg.direction == direction
+        and site_before(crossing.leg.hop + 1, direction) == site_after(frame, count)
+    }
+}
+
+pub spec fn Route.is_on_way(self, frame: Frame, site: Int) -> Bool {
+  first = origin(frame)
+  last = destination(frame, @hops.size)
+  max(first, last) <= @hops.size and min(first, last) <= site <= max(first, last)
+}
+
+// Returns where a frame should be once it has crossed `count` hops.
+pub spec fn site_after(frame: Frame, count: Int) -> Int {
+  if direction_of(frame) is :outward { origin(frame) + count } else { origin(frame) - count }
+}
+
+// Returns how long the hops that a frame has crossed take, if it never waits and isn't lost.
+pub spec fn Route.least_time(self, number: Int, size: FrameSize) -> Int {
+  opaque
+
+  claim result >= 0
+
+  @crossings_of(number).sum(crossing => @airtime(crossing.leg, size))
+}
+
+pub spec fn Route.airtime(self, leg: Leg, size: FrameSize) -> Int {
+  claim result >= 0
+
+  if leg.hop < @hops.size { @hops[leg.hop].exact_airtime(size) } else { 0 }
+}
+
+// Says that if a report is of a drop, then the hop that it names had that reason to drop the frame,
+// in its queue for the frame's direction. `queues` are as they were just before.
+pub spec fn is_justified(report: Report, queues: [Queue]) -> Bool {
+  :dropped(number, _) = report.outcome else return true
+  any queue in queues {
+    queue.leg.hop + 1 == number
+      and queue.leg.direction == direction_of(report.frame)
+      and had_reason(queue, report)
   }
 }
 
-// Returns how long the first `passed` hops take to carry a frame that never waits and isn't lost.
-pub spec fn Route.least_time(self, size: FrameSize, passed: Int) -> Int {
-  claim result >= 0
-
-  if 0 <= passed <= @hops.size { @hops[..passed].sum(hop => hop.exact_airtime(size)) } else { 0 }
-}
-
-// Says that if a report is of a drop, then the hop that it names had that reason to drop the frame.
-// `queues` are as they were just before.
-pub spec fn is_justified(report: Report, queues: [Queue]) -> Bool {
-  :dropped(number, why) = report.outcome else return true
-  queue = queues.get(number - 1) else return false
+pub spec fn had_reason(queue: Queue, report: Report) -> Bool {
+  :dropped(_, why) = report.outcome else return false
   is_full = queue.frames_held() == queue.plan.queue_size
   match why {
     :queue_full => is_full and (report.frame.class is :data or queue.data.is_empty())
@@ -71,18 +133,5 @@ pub spec fn is_justified(report: Report, queues: [Queue]) -> Bool {
     :lost(_) => queue.on_air is some(sending)
       and sending.entry.packet.number == report.number
       and sending.entry.failures >= queue.plan.retries
-  }
-}
-
-// Another crossing takes its frame one hop further, and takes nothing from the others.
-pub proof fn one_more_crossing(before: Route, after: Route, crossing: Attempt) {
-  require after.hops == before.hops and after.crossings == before.crossings + [crossing]
-  require crossing.hop < before.hops.size, before.has_crossed(crossing.frame_number, crossing.hop)
-
-  claim after.has_crossed(crossing.frame_number, crossing.hop + 1)
-  claim every number: Int {
-    every passed: Int {
-      if before.has_crossed(number, passed) { after.has_crossed(number, passed) }
-    }
   }
 }

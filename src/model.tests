@@ -4,18 +4,27 @@
 import random
 import ./air { Air, Attempt }
 import ./chain { Chain }
-import ./frames { Class, DropReason, Frame, Outcome, Report }
+import ./frames { Class, DropReason, Frame, Outcome, Report, Trip }
 import ./helpers { byte_a_microsecond, carry, run_until }
-import ./plan { Bursts, HopPlan, Plan, Spell, certain, max_channel, max_retries }
+import ./plan { Bursts, HopPlan, Leg, Plan, Spell, certain, max_channel, max_retries }
 
 type Traveler {
   number: Int,
   frame: Frame,
-  hop: Int = 0,
+  site: Int,  // the last one that it reached
+  to: Int,
   losses: Int = 0,
   failures: Int = 0,
   not_before: Int = 0,
   on_air_since: Int? = none,
+}
+
+fn Traveler.leg(self) -> Leg {
+  if @site < @to {
+    Leg { hop: @site, direction: :outward }
+  } else {
+    Leg { hop: @site - 1, direction: :back }
+  }
 }
 
 pub type Model {
@@ -24,12 +33,15 @@ pub type Model {
   pub now: Int = 0,
   accepted: Int = 0,
   travelers: List<Traveler> = [],  // in the order that they reached their hops
-  quiet_since: List<Int>,
+  legs: List<Leg>,                 // in the order that settles ties
+  quiet_since: Map<Leg, Int> = Map(),
   pub reports: List<Report> = [],
 }
 
 pub fn Model.new(plan: Plan) -> Model {
-  Model { plan, air: Air.new(plan), quiet_since: List.filled(plan.hops.size, 0) }
+  outward = List.filled_by(plan.hops.size, hop => Leg { hop, direction: :outward })
+  back = List.filled_by(plan.hops.size, hop => Leg { hop, direction: :back })
+  Model { plan, air: Air.new(plan), legs: outward.reversed() + back }
 }
 
 fn Model.report(edit self, traveler: Traveler, outcome: Outcome) {
@@ -38,15 +50,15 @@ fn Model.report(edit self, traveler: Traveler, outcome: Outcome) {
 }
 
 fn Model.drop(edit self, traveler: Traveler, why: DropReason) {
-  @report(traveler, :dropped(traveler.hop + 1, why))
+  @report(traveler, :dropped(traveler.leg().hop + 1, why))
 }
 
 fn Model.arrive(edit self, take traveler: Traveler) {
-  hop = traveler.hop
-  if hop == @plan.hops.size { return @report(traveler, :delivered) }
-  if @travelers.count(other => other.hop == hop) == @plan.hops[hop].queue_size {
+  if traveler.site == traveler.to { return @report(traveler, :delivered) }
+  leg = traveler.leg()
+  if @travelers.count(other => other.leg() == leg) == @plan.hops[leg.hop].queue_size {
     newest_data = @travelers.find_last_where(other => {
-      other.hop == hop and other.frame.class is :data and other.on_air_since is none
+      other.leg() == leg and other.frame.class is :data and other.on_air_since is none
     })
 
     if traveler.frame.class is :data { return @drop(traveler, :queue_full) }
@@ -57,19 +69,19 @@ fn Model.arrive(edit self, take traveler: Traveler) {
   @travelers.push(traveler)
 }
 
-fn Model.end_transmission(edit self, hop: Int) {
+fn Model.end_transmission(edit self, leg: Leg) {
   index =
-    @travelers.find_where(each => each.hop == hop and each.on_air_since is not none) else return
+    @travelers.find_where(each => each.leg() == leg and each.on_air_since is not none) else return
   var traveler = copy @travelers[index]
   start = traveler.on_air_since else panic("it's on the air")
-  plan = copy @plan.hops[hop]
+  plan = copy @plan.hops[leg.hop]
   bits_sent = (@now - start - plan.overhead) * plan.rate / 1_000_000
   if bits_sent < traveler.frame.size * 8 { return }
 
-  @quiet_since[hop] = @now
+  @quiet_since[leg] = @now
   _ = @travelers.remove(index)
   attempt = Attempt {
-    hop,
+    leg,
     frame_number: traveler.number,
     earlier_failures: traveler.failures,
     start,
@@ -79,7 +91,8 @@ fn Model.end_transmission(edit self, hop: Int) {
   loss = @air.loss(attempt) else return @arrive(Traveler {
     number: traveler.number,
     frame: traveler.frame,
-    hop: hop + 1,
+    site: traveler.site + (traveler.to - traveler.site).sign(),
+    to: traveler.to,
     losses: traveler.losses,
   })
 
@@ -93,15 +106,16 @@ fn Model.end_transmission(edit self, hop: Int) {
 
 fn Model.start_transmission(edit self, channel: Int) {
   if @travelers.any(
-    each => @plan.hops[each.hop].channel == channel and each.on_air_since is not none
+    each => @plan.hops[each.leg().hop].channel == channel and each.on_air_since is not none
   ) {
     return
   }
 
   var contenders = List<Int>()
-  for hop, plan in @plan.hops {
-    first = @travelers.find_where(each => each.hop == hop and each.frame.class is :voice)
-      else @travelers.find_where(each => each.hop == hop)
+  for leg in @legs {
+    plan = @plan.hops[leg.hop]
+    first = @travelers.find_where(each => each.leg() == leg and each.frame.class is :voice)
+      else @travelers.find_where(each => each.leg() == leg)
     if plan.channel == channel and first is some(index) and @travelers[index].not_before <= @now {
       contenders.push(index)
     }
@@ -109,7 +123,9 @@ fn Model.start_transmission(edit self, channel: Int) {
 
   winner = copy contenders.min_by(index => {
     traveler = @travelers[index]
-    (traveler.frame.class is :data, @quiet_since[traveler.hop], -traveler.hop)
+    leg = traveler.leg()
+    rank = @legs.find(leg) else panic("every leg is listed")
+    (traveler.frame.class is :data, @quiet_since.get(leg) else 0, rank)
   }) else return
 
   @travelers[winner].on_air_since = @now
@@ -125,7 +141,7 @@ fn Model.tick(edit self, limit: Int) {
     @travelers.map(each => each.not_before).filter(time => @now < time < limit).min() else limit
   }
 
-  for hop in reverse 0..@plan.hops.size { @end_transmission(hop) }
+  for leg in copy @legs { @end_transmission(leg) }
 }
 
 pub fn Model.advance(edit self, time: Int) {
@@ -142,7 +158,8 @@ pub fn Model.wait(edit self, time: Int) {
 pub fn Model.send(edit self, frame: Frame) {
   @advance(frame.sent)
   @accepted += 1
-  @arrive(Traveler { number: @accepted, frame })
+  (site, to) = if frame.trip is some(trip) { (trip.from, trip.to) } else { (0, @plan.hops.size) }
+  @arrive(Traveler { number: @accepted, frame, site, to })
 }
 
 pub fn Model.end(edit self) {
@@ -210,9 +227,42 @@ pub fn draw_test(seed: Int) -> (Plan, List<Frame>) {
   (plan, frames)
 }
 
+// The same test, in which most frames now go between two sites of their own.
+pub fn draw_two_way_test(seed: Int) -> (Plan, List<Frame>) {
+  var (plan, frames) = draw_test(seed)
+  var rng = random.stream(seed, 1)
+  for edit frame in frames {
+    from = rng.below(plan.hops.size + 1)
+    to = rng.below(plan.hops.size + 1)
+    if from != to { frame.trip = Trip { from, to } }
+  }
+
+  (plan, frames)
+}
+
+pub fn draw_either_test(seed: Int) -> (Plan, List<Frame>) {
+  if each(false, true) { draw_two_way_test(seed) } else { draw_test(seed) }
+}
+
 test "the chain agrees with the model" (seed: Int) {
-  (plan, frames) = draw_test(seed)
+  (plan, frames) = draw_either_test(seed)
   expect carry(plan, frames) == model_reports(plan, frames)
+}
+
+test "the drawn tests reach every outcome going back, where the chain agrees with the model" {
+  var seen = Set<DropReason?>()
+  for seed in 0..30 {
+    (plan, frames) = draw_two_way_test(seed)
+    reports = carry(plan, frames)
+    expect reports == model_reports(plan, frames)
+    for report in reports {
+      if report.frame.trip is some(trip) and trip.to < trip.from {
+        seen.add(if report.outcome is :dropped(_, why) { why } else { none })
+      }
+    }
+  }
+
+  expect seen.size == 6
 }
 
 test "the drawn tests reach every outcome" {
@@ -243,7 +293,7 @@ test "the chain agrees with the model up to the last retry" {
 }
 
 test "pausing at every microsecond changes nothing" (seed: Int) {
-  (plan, frames) = draw_test(seed)
+  (plan, frames) = draw_either_test(seed)
   var chain = Chain.new(plan), reports = List<Report>()
   for frame in frames {
     for time in chain.now..=frame.sent { run_until(edit chain, time, edit reports) }
@@ -256,14 +306,13 @@ test "pausing at every microsecond changes nothing" (seed: Int) {
 }
 
 test "each frame returns once, as it was sent, and in order within its class" (seed: Int) {
-  (plan, frames) = draw_test(seed)
+  (plan, frames) = draw_either_test(seed)
   reports = carry(plan, frames)
   expect reports.sorted_by(report => report.number).map(report => report.frame) == frames
   expect reports.all(report => report.at >= report.frame.sent)
   expect reports.map(report => report.at).is_sorted()
-  for class in Class.all {
-    delivered =
-      reports.filter(report => report.outcome is :delivered and report.frame.class == class)
-    expect delivered.map(report => report.number).is_sorted()
+  delivered = reports.filter(report => report.outcome is :delivered)
+  for _, alike in delivered.group_by(report => (report.frame.class, report.frame.trip)) {
+    expect alike.map(report => report.number).is_sorted()
   }
 }

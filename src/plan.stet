@@ -1,8 +1,8 @@
 // A caller's description of a chain.
-import ./frames { FrameSize, Micros, Timestamp }
+import ./frames { FrameSize, Micros, Site, Timestamp }
 
 pub const max_hops = 64
-pub const max_queued_frames = 10_000  // This is for all of a chain's queues together.
+pub const max_queued_frames = 10_000  // This is for a chain's queues in one direction.
 pub const max_spells = 10_000
 pub const max_channel = 255
 pub const max_rate = 100_000_000_000
@@ -11,6 +11,7 @@ pub const max_retries = 15
 pub const default_retries = 3
 pub const certain = 1_000_000
 
+pub type HopIndex = Int where 0 <= it < max_hops
 pub type Channel = Int where 0 <= it <= max_channel
 pub type Rate = Int where 1 <= it <= max_rate  // bits a second
 pub type QueueSize = Int where 1 <= it <= max_queued_frames
@@ -18,13 +19,23 @@ pub type Delay = Int where 0 <= it <= max_delay  // microseconds
 pub type Retries = Int where 0 <= it <= max_retries
 pub type Chance = Int where 0 <= it <= certain  // parts in a million
 
+pub type Direction = outward | back
+
+// One hop, taken in one direction.
+pub data Leg { hop: HopIndex, direction: Direction }
+
+// Returns the site that it leads to.
+pub fn Leg.to(self) -> Site {
+  if @direction is :outward { @hop + 1 } else { @hop }
+}
+
 // Once in each period, at a random moment, a hop loses everything for `length`.
 pub data Bursts { length: Timestamp, period: Timestamp } where 1 <= length <= period
 
 pub data HopPlan {
   channel: Channel,
   rate: Rate,
-  queue_size: QueueSize,  // The frames that it can hold, counting one that's on the air.
+  queue_size: QueueSize,  // The frames that it can hold each way, counting one that's on the air.
   overhead: Delay = 0,  // What each attempt takes besides its bytes, such as a preamble and an ack.
   loss: Chance = 0,  // The chance that noise spoils an attempt.
   bursts: Bursts? = none,

@@ -56,7 +56,7 @@ test "a bad frame is refused with the reason" {
 }
 
 test "any frame reads back" (frame: Frame) {
-  if 1 <= frame.payload.size <= frame.size {
+  if 1 <= frame.payload.size <= frame.size and frame.trip is none {
     expect parse_line(frame_line(frame)) == :act(:frame(frame))
   }
 }

@@ -1,6 +1,6 @@
-// One hop's queue, and the frame that it has on the air.
+// A hop's queue for one direction, and the frame that it has on the air.
 import ./frames { DropReason, Frame, Loss, Micros }
-import ./plan { HopPlan, Retries, max_delay, max_retries }
+import ./plan { HopPlan, Leg, Retries, max_delay, max_hops, max_retries }
 
 // A frame on its way through the chain.
 pub data Packet { number: Int, frame: Frame, losses: Int = 0 }
@@ -14,6 +14,7 @@ pub data Discard { packet: Packet, why: DropReason }
 
 pub type Queue {
   pub readonly plan: HopPlan,
+  pub readonly leg: Leg,
   pub readonly voice: Deque<Entry> = Deque(),
   pub readonly data: Deque<Entry> = Deque(),
   pub readonly on_air: Transmission? = none,
@@ -29,7 +30,7 @@ pub type Queue {
   }
   // A retry isn't tried before its wait is over.
   claim if @on_air is some(sending) { sending.entry.not_before <= sending.start }
-  claim every method { @plan == old @plan }
+  claim every method { @plan == old @plan and @leg == old @leg }
 
 // The claims count for themselves, so that a slip in `load` can't hide from them.
 pub spec fn Queue.frames_held(self) -> Int {
@@ -66,8 +67,16 @@ pub const events_per_hop = 2 * (max_retries + 1)
 
 // Returns the most starts and ends of transmissions that its frames can still have, here and on the
 // hops after it.
-pub spec fn Queue.events_left(self, hops_after: Int) -> Int {
+pub spec fn Queue.events_left(self) -> Int {
+  claim 0 <= result <= events_per_hop * max_hops * @frames_held()
+
+  hops_after = hops_ahead(@leg) - 1
   @events_left_here() + events_per_hop * hops_after * @frames_held()
+}
+
+// Returns the most hops that a frame can have left, counting the one that it's about to take.
+pub spec fn hops_ahead(leg: Leg) -> Int {
+  if leg.direction is :outward { max_hops - leg.hop } else { leg.hop + 1 }
 }
 
 pub spec fn Queue.events_left_here(self) -> Int {
@@ -95,7 +104,7 @@ pub spec fn Queue.is_due_by(self, time: Int) -> Bool {
     and if @on_air is some(sending) { sending.end <= time }
 }
 
-pub fn Queue.new(plan: HopPlan) -> Queue { Queue { plan } }
+pub fn Queue.new(plan: HopPlan, leg: Leg) -> Queue { Queue { plan, leg } }
 
 // Returns how many frames it holds.
 fn Queue.load(self) -> Int { @voice.size + @data.size + Int(@on_air is not none) }
