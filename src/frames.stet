@@ -1,4 +1,5 @@
 // What goes into a chain, and what comes out.
+import ./plan { max_hops }
 
 pub const max_frame_size = 4096
 pub const max_timestamp = 10_000_000_000_000_000  // Over 300 years, so Unix times fit.
@@ -13,7 +14,7 @@ pub type FrameSize = Int where 1 <= it <= max_frame_size
 pub type Class = voice | data
 
 // A chain of N hops has sites 0 to N, and hop k joins site k-1 to site k.
-pub type Site = Size
+pub type Site = Int where 0 <= it <= max_hops
 
 pub data Trip { from: Site, to: Site } where from != to
 

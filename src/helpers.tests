@@ -58,4 +58,9 @@ pub fn spell_line(spell: Spell) -> Text {
 
 pub fn frame_line(frame: Frame) -> Text {
   "frame {frame.sent} {frame.class.name} {codec.hex(frame.payload)} size={frame.size}"
+    + trip_fields(frame)
+}
+
+pub fn trip_fields(frame: Frame) -> Text {
+  frame.trip.map(trip => " from={trip.from} to={trip.to}") else ""
 }

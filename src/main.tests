@@ -4,8 +4,8 @@ import random
 import tasks
 import server/scenarios { checkpoint, close, send_sigterm, wait, write_bytes, write_bytes_until }
 import ./frames { Frame, Report }
-import ./helpers { frame_line, hop_line, spell_line }
-import ./model { Model, draw_test, model_reports }
+import ./helpers { frame_line, hop_line, spell_line, trip_fields }
+import ./model { Model, draw_either_test, draw_test, draw_two_way_test, model_reports }
 import ./plan { Plan }
 
 fn with_server(scenario: fn()) {
@@ -155,6 +155,163 @@ test "a reply doesn't wait for the rest of the next line" with scenarios {
   })
 }
 
+test "each direction has its own queue, and outward wins a tie" with scenarios {
+  script = """
+    hop channel=1 rate=8k queue=1
+    frame 0 data aa from=1 to=0
+    frame 0 data bb
+    frame 0 data cc from=1 to=0
+    end
+
+    """
+
+  with_server(() => {
+    expect last_lines("a", script) == [
+      "dropped 3 class=data sent=0 at=0 losses=0 hop=1 why=queue_full from=1 to=0",
+      "delivered 2 class=data sent=0 at=1000 losses=0 bytes=bb",
+      "delivered 1 class=data sent=0 at=2000 losses=0 bytes=aa from=1 to=0",
+      "done delivered=2 dropped=1",
+    ]
+  })
+}
+
+test "voice going back goes first, and then the directions take turns" with scenarios {
+  script = """
+    hop channel=1 rate=8k queue=3
+    frame 0 data a1
+    frame 0 data a2
+    frame 0 data a3
+    frame 0 data b1 from=1 to=0
+    frame 0 voice cc from=1 to=0
+    end
+
+    """
+
+  with_server(() => {
+    expect last_lines("a", script) == [
+      "delivered 5 class=voice sent=0 at=1000 losses=0 bytes=cc from=1 to=0",
+      "delivered 1 class=data sent=0 at=2000 losses=0 bytes=a1",
+      "delivered 4 class=data sent=0 at=3000 losses=0 bytes=b1 from=1 to=0",
+      "delivered 2 class=data sent=0 at=4000 losses=0 bytes=a2",
+      "delivered 3 class=data sent=0 at=5000 losses=0 bytes=a3",
+      "done delivered=5 dropped=0",
+    ]
+  })
+}
+
+test "a dead first hop only stops the frame that has to cross it" with scenarios {
+  script = """
+    hop channel=1 rate=8k queue=2 loss=100% retries=1
+    hop channel=2 rate=8k queue=2
+    hop channel=3 rate=8k queue=2
+    frame 0 data aa from=1 to=3
+    frame 10ms data bb from=3 to=0
+    frame 20ms data cc from=2 to=1
+    end
+
+    """
+
+  with_server(() => {
+    expect last_lines("a", script) == [
+      "delivered 1 class=data sent=0 at=2000 losses=0 bytes=aa from=1 to=3",
+      "dropped 2 class=data sent=10000 at=14000 losses=2 hop=1 why=noise from=3 to=0",
+      "delivered 3 class=data sent=20000 at=21000 losses=0 bytes=cc from=2 to=1",
+      "done delivered=2 dropped=1",
+    ]
+  })
+}
+
+test "wait reports all of the transmissions that end together" with scenarios {
+  script = """
+    hop channel=1 rate=8k queue=2
+    hop channel=2 rate=8k queue=2
+    hop channel=3 rate=8k queue=2
+    hop channel=4 rate=8k queue=2
+    frame 0 data aa from=4 to=3
+    frame 0 data bb from=3 to=2
+    frame 0 data cc from=0 to=1
+    frame 0 data dd from=1 to=2
+    wait 1s
+    end
+
+    """
+
+  with_server(() => {
+    expect last_lines("a", script) == [
+      "delivered 4 class=data sent=0 at=1000 losses=0 bytes=dd from=1 to=2",
+      "delivered 3 class=data sent=0 at=1000 losses=0 bytes=cc from=0 to=1",
+      "delivered 2 class=data sent=0 at=1000 losses=0 bytes=bb from=3 to=2",
+      "delivered 1 class=data sent=0 at=1000 losses=0 bytes=aa from=4 to=3",
+      "time 1000",
+      "done delivered=4 dropped=0",
+    ]
+  })
+}
+
+test "an answer sent on arrival gets the next turn" with scenarios {
+  with_server(() => {
+    expect send("a", "hop channel=1 rate=8k queue=2\nframe 0 data a1\nframe 0 data a2\nwait 1s\n")
+      == "delivered 1 class=data sent=0 at=1000 losses=0 bytes=a1\ntime 1000\n"
+    answer = "frame 1000 data bb from=1 to=0\nwait 1500\nwait 1s\nwait 1s\nwait 1s\nend\n"
+    expect last_lines("a", answer) == [
+      "time 1500",
+      "delivered 3 class=data sent=1000 at=2000 losses=0 bytes=bb from=1 to=0",
+      "time 2000",
+      "delivered 2 class=data sent=0 at=3000 losses=0 bytes=a2",
+      "time 3000",
+      "time 1000000",
+      "done delivered=3 dropped=0",
+    ]
+  })
+}
+
+test "a spell spoils a frame going back, and the drop doesn't stop wait" with scenarios {
+  script = """
+    hop channel=1 rate=8k queue=2 retries=0
+    interference channel=1 from=0 until=500
+    frame 0 data aa from=1 to=0
+    frame 0 data bb from=1 to=0
+    wait 1s
+    end
+
+    """
+
+  with_server(() => {
+    expect last_lines("a", script) == [
+      "dropped 1 class=data sent=0 at=1000 losses=1 hop=1 why=interference from=1 to=0",
+      "delivered 2 class=data sent=0 at=2000 losses=0 bytes=bb from=1 to=0",
+      "time 2000",
+      "done delivered=1 dropped=1",
+    ]
+  })
+}
+
+test "bad sites, or a wait for the past, end a test after its frames' reports" with scenarios {
+  (line, complaint) = each(
+    ("frame 5 data bb from=1", "to is missing"),
+    ("frame 5 data bb to=0", "from is missing"),
+    ("frame 5 data bb from=1 to=1", "from and to must be different sites"),
+    ("frame 5 data bb from=2 to=0", "there's no site 2, since the last is 1"),
+    ("frame 5 data bb from=0 to=2", "there's no site 2, since the last is 1"),
+    ("wait 4", "the time can't go back from 5 to 4"),
+  )
+
+  script = "hop channel=1 rate=8k queue=2\nframe 5 data aa from=1 to=0\n{line}\n"
+  with_server(() => {
+    expect last_lines("a", script) == [
+      "delivered 1 class=data sent=5 at=1005 losses=0 bytes=aa from=1 to=0",
+      "error line 3: {complaint}",
+    ]
+  })
+}
+
+test "a chain with no hops has only site 0" with scenarios {
+  with_server(() => {
+    expect last_lines("a", "frame 0 data 01 {each("from=0 to=1", "from=1 to=0")}\n")
+      == ["error line 1: there's no site 1, since the last is 0"]
+  })
+}
+
 const one_frame_waiting = "hop channel=1 rate=8k queue=1\nframe 0 data 01\n"
 const its_report = "delivered 1 class=data sent=0 at=1000 losses=0 bytes=01"
 
@@ -234,7 +391,7 @@ fn script_for(plan: Plan, frames: [Frame]) -> Text {
   "{lines.join("\n")}\nend\n"
 }
 
-// Writes a report as README.md describes it.
+// Writes a report as README.md describes it, up to its sites.
 fn expected_line(report: Report) -> Text {
   Report { number, frame, at, losses, outcome } = report
   middle = "class={frame.class.name} sent={frame.sent} at={at} losses={losses}"
@@ -252,7 +409,8 @@ fn expected_line(report: Report) -> Text {
 }
 
 fn expected_reply(plan: Plan, frames: [Frame]) -> List<Text> {
-  lines = model_reports(plan, frames).map(expected_line)
+  lines =
+    model_reports(plan, frames).map(report => expected_line(report) + trip_fields(report.frame))
   delivered = lines.count(line => line.starts_with("delivered"))
   lines + ["done delivered={delivered} dropped={frames.size - delivered}"]
 }
@@ -278,7 +436,7 @@ fn lines_for_pieces(connection: Str, script: [u8], longest: Size, seed: Int = 0)
 
 test "the server agrees with the model, whether a script comes whole or in pieces" (seed: u32)
     with scenarios {
-  (plan, frames) = draw_test(seed)
+  (plan, frames) = draw_either_test(seed)
   script = script_for(plan, frames)
   expected = expected_reply(plan, frames)
   with_server(() => {
@@ -317,7 +475,7 @@ fn with_pauses(plan: Plan, frames: [Frame], seed: Int) -> (Text, List<Text>) {
 }
 
 test "wait and advance stop where the model does, and change no report" (seed: u32) with scenarios {
-  (plan, frames) = draw_test(seed)
+  (plan, frames) = draw_either_test(seed)
   (script, expected) = with_pauses(plan, frames, seed)
   with_server(() => { expect last_lines("a", script) == expected })
 }
@@ -361,7 +519,8 @@ test "a line at the limit is judged the same wherever its ending is cut" with sc
 }
 
 test "callers whose pieces are interleaved each get their own reports" with scenarios {
-  tests = [3, 5, 8].map(seed => draw_test(seed))
+  is_two_way = each(false, true)
+  tests = [3, 5, 8].map(seed => if is_two_way { draw_two_way_test(seed) } else { draw_test(seed) })
   expect tests.all(((plan, frames)) => plan.hops.size > 0 and frames.size > 0)
   expected = tests.map(((plan, frames)) => expected_reply(plan, frames))
   with_server(() => {

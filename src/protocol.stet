@@ -1,10 +1,10 @@
 // Reads the caller's lines.
 import codec
 import ./fields { BadLine, Fields, bits_a_second, microseconds, read_number, whole_number }
-import ./frames { Class, Frame, Timestamp, max_frame_size, max_timestamp }
+import ./frames { Class, Frame, Timestamp, Trip, max_frame_size, max_timestamp }
 import ./plan {
-  Bursts, HopPlan, Spell, certain, default_retries, max_channel, max_delay, max_queued_frames,
-  max_rate, max_retries,
+  Bursts, HopPlan, Spell, certain, default_retries, max_channel, max_delay, max_hops,
+  max_queued_frames, max_rate, max_retries,
 }
 
 pub const max_line_size = 2 * max_frame_size + 256
@@ -83,7 +83,18 @@ fn parse_frame(words: [Str]) -> Frame {
     fail BadLine { message: "a frame may have at most {max_frame_size} bytes" }
   }
 
-  size =
-    Fields.read(words[3..], ["size"]).optional("size", whole_number, payload.size, max_frame_size)
-  Frame { sent, class, size: size else payload.size, payload }
+  given = Fields.read(words[3..], ["size", "from", "to"])
+  size = given.optional("size", whole_number, payload.size, max_frame_size)
+  Frame { sent, class, size: size else payload.size, payload, trip: parse_trip(given) }
+}
+
+fn parse_trip(given: Fields) -> Trip? {
+  if not given.has("from") and not given.has("to") { return none }
+  from = given.required("from", whole_number, 0, max_hops)
+  to = given.required("to", whole_number, 0, max_hops)
+  if from == to {
+    fail BadLine { message: "from and to must be different sites" }
+  }
+
+  Trip { from, to }
 }

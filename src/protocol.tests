@@ -51,12 +51,28 @@ test "a bad frame is refused with the reason" {
     == "size must be from 2 to 4096, written like 12"
   expect complaint("frame 0 data 01 size=1 size=1") == "size is given twice"
   expect complaint("frame 0 data 01 {each("size", "ttl=3")}")
-    == "expected NAME=VALUE, where NAME is one of: size"
+    == "expected NAME=VALUE, where NAME is one of: size from to"
   expect complaint([0xff]) == "the line isn't text"
 }
 
+test "a frame may give two different sites, in any order with its size" {
+  expect parse_line("frame 7 data 01 to=0 size=9 from=64") == :act(:frame(Frame {
+    sent: 7,
+    class: :data,
+    size: 9,
+    payload: [1],
+    trip: Trip { from: 64, to: 0 },
+  }))
+
+  expect complaint("frame 0 data 01 from=1") == "to is missing"
+  expect complaint("frame 0 data 01 to=0") == "from is missing"
+  expect complaint("frame 0 data 01 from=1 to=01") == "from and to must be different sites"
+  expect complaint("frame 0 data 01 from=1 to={each("65", "-1", "")}")
+    == "to must be from 0 to 64, written like 12"
+}
+
 test "any frame reads back" (frame: Frame) {
-  if 1 <= frame.payload.size <= frame.size and frame.trip is none {
+  if 1 <= frame.payload.size <= frame.size {
     expect parse_line(frame_line(frame)) == :act(:frame(frame))
   }
 }

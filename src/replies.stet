@@ -37,8 +37,9 @@ pub spec fn transcript(replies: [Reply]) -> [u8] { replies.flat_map(reply => spe
 pub spec fn spelling(reply: Reply) -> [u8] {
   match reply {
     :report(report) => match report.outcome {
-      :delivered => "delivered {details(report)} bytes={codec.hex_of(report.frame.payload)}\n".bytes
-      :dropped(hop, why) => "dropped {details(report)} hop={hop} why={word(why)}\n".bytes
+      :delivered => "delivered {details(report)} bytes={codec.hex_of(report.frame.payload)}{sites(report)}\n".bytes
+      :dropped(hop, why) =>
+        "dropped {details(report)} hop={hop} why={word(why)}{sites(report)}\n".bytes
     }
     :time(time) => "time {time}\n".bytes
     :done(delivered, dropped) => "done delivered={delivered} dropped={dropped}\n".bytes
@@ -50,6 +51,10 @@ pub spec fn details(report: Report) -> Text {
   Report { number, frame, at, losses, .. } = report
   class = if frame.class is :voice { "voice" } else { "data" }
   "{number} class={class} sent={frame.sent} at={at} losses={losses}"
+}
+
+pub spec fn sites(report: Report) -> Text {
+  if report.frame.trip is some(trip) { " from={trip.from} to={trip.to}" } else { "" }
 }
 
 pub spec fn word(why: DropReason) -> Text {
@@ -126,9 +131,10 @@ fn reply_line(reply: Reply) -> Text {
 fn report_line(report: Report) -> Text {
   Report { number, frame, at, losses, outcome } = report
   about = "{number} class={frame.class.name} sent={frame.sent} at={at} losses={losses}"
+  ending = frame.trip.map(trip => " from={trip.from} to={trip.to}") else ""
   match outcome {
-    :delivered => "delivered {about} bytes={codec.hex(frame.payload)}\n"
-    :dropped(hop, why) => "dropped {about} hop={hop} why={reason_name(why)}\n"
+    :delivered => "delivered {about} bytes={codec.hex(frame.payload)}{ending}\n"
+    :dropped(hop, why) => "dropped {about} hop={hop} why={reason_name(why)}{ending}\n"
   }
 }
 

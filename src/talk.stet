@@ -5,7 +5,7 @@ import server/listener { Connection }
 import ./caller { max_read_ahead }
 import ./chain { Chain, times_reported }
 import ./fields { BadLine }
-import ./frames { Timestamp }
+import ./frames { Site, Timestamp }
 import ./queue { Identity }
 import ./plan { Plan, max_hops, max_queued_frames, max_spells }
 import ./progress { events_left, waits_left }
@@ -177,6 +177,7 @@ fn Session.obey_lines(edit self, edit connection: Connection) {
 
     match take action {
       :frame(frame) => {
+        if frame.trip is some(trip) { @refuse_unknown_site(max(trip.from, trip.to)) }
         @move_clock(edit connection, frame.sent)
         if @chain.accept(frame) is some(report) { @outbox.send(edit connection, :report(report)) }
       }
@@ -301,6 +302,12 @@ fn Session.wait(edit self, edit connection: Connection, time: Timestamp) {
 
   // More transmissions may end in the same microsecond.
   @run_until(edit connection, @chain.now)
+}
+
+fn Session.refuse_unknown_site(self, site: Site) {
+  if site > @chain.last_site() {
+    fail BadLine { message: "there's no site {site}, since the last is {@chain.last_site()}" }
+  }
 }
 
 fn Session.refuse_past(self, time: Timestamp) {
