@@ -39,7 +39,7 @@ pub fn Air.loss(self, attempt: Attempt) -> Loss? {
   worst_spell = @interference.get(hop.channel)?.worst(attempt.start, attempt.end) else 0
   if @meets_burst(attempt) { return :burst }
   if @is_unlucky(attempt, :interference, worst_spell) { return :interference }
-  if @is_unlucky(attempt, :noise, hop.loss) { return :noise }
+  if @is_unlucky(attempt, :noise, hop.loss_going(attempt.leg.direction)) { return :noise }
   none
 }
 

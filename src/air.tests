@@ -28,6 +28,15 @@ test "noise loses its share of attempts" {
   expect 880 <= losses(noisy_air(each(0..3), certain / 10)).count(is_lost => is_lost) <= 1120
 }
 
+test "back_loss replaces loss going back, and only then" {
+  loss = each(0, certain)
+  back_loss: Chance? = each(none, some(0), some(certain))
+  air = Air.new(Plan { hops: [HopPlan { channel: 1, rate: 1, queue_size: 1, loss, back_loss }] })
+  going_back = Attempt { ..during(0, 1), leg: Leg { hop: 0, direction: :back } }
+  expect (air.loss(during(0, 1)) == :noise) == (loss == certain)
+  expect (air.loss(going_back) == :noise) == ((back_loss else loss) == certain)
+}
+
 test "another seed, hop or retry has luck of its own" {
   air = noisy_air(1, certain / 2)
   first = losses(air)

@@ -49,6 +49,8 @@ pub fn hop_line(hop: HopPlan) -> Text {
   bursts = hop.bursts.map(each => " burst={each.length} every={each.period}") else ""
   "hop channel={hop.channel} rate={hop.rate} queue={hop.queue_size} overhead={hop.overhead}"
     + " loss={percent(hop.loss)} retries={hop.retries} backoff={hop.backoff}{bursts}"
+    + (hop.back_rate.map(rate => " back_rate={rate}") else "")
+    + (hop.back_loss.map(loss => " back_loss={percent(loss)}") else "")
 }
 
 pub fn spell_line(spell: Spell) -> Text {

@@ -110,7 +110,7 @@ pub spec fn Route.least_time(self, number: Int, size: FrameSize) -> Int {
 pub spec fn Route.airtime(self, leg: Leg, size: FrameSize) -> Int {
   claim result >= 0
 
-  if leg.hop < @hops.size { @hops[leg.hop].exact_airtime(size) } else { 0 }
+  if leg.hop < @hops.size { @hops[leg.hop].exact_airtime(size, leg.direction) } else { 0 }
 }
 
 // Says that if a report is of a drop, then the hop that it names had that reason to drop the frame,

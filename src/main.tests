@@ -221,6 +221,24 @@ test "a dead first hop only stops the frame that has to cross it" with scenarios
   })
 }
 
+test "voice that waits for a retry doesn't hold up the other direction" with scenarios {
+  script = """
+    hop channel=1 rate=8k queue=2 back_rate=4k back_loss=100% retries=1 backoff=5ms
+    frame 0 voice aa from=1 to=0
+    frame 0 data bb from=0 to=1
+    end
+
+    """
+
+  with_server(() => {
+    expect last_lines("a", script) == [
+      "delivered 2 class=data sent=0 at=3000 losses=0 bytes=bb from=0 to=1",
+      "dropped 1 class=voice sent=0 at=9000 losses=2 hop=1 why=noise from=1 to=0",
+      "done delivered=1 dropped=1",
+    ]
+  })
+}
+
 test "wait reports all of the transmissions that end together" with scenarios {
   script = """
     hop channel=1 rate=8k queue=2

@@ -75,7 +75,8 @@ fn Model.end_transmission(edit self, leg: Leg) {
   var traveler = copy @travelers[index]
   start = traveler.on_air_since else panic("it's on the air")
   plan = copy @plan.hops[leg.hop]
-  bits_sent = (@now - start - plan.overhead) * plan.rate / 1_000_000
+  rate = if leg.direction is :outward { plan.rate } else { plan.back_rate else plan.rate }
+  bits_sent = (@now - start - plan.overhead) * rate / 1_000_000
   if bits_sent < traveler.frame.size * 8 { return }
 
   @quiet_since[leg] = @now
@@ -227,7 +228,8 @@ pub fn draw_test(seed: Int) -> (Plan, List<Frame>) {
   (plan, frames)
 }
 
-// The same test, in which most frames now go between two sites of their own.
+// The same test, in which most frames now go between two sites of their own, and some links are
+// lopsided.
 pub fn draw_two_way_test(seed: Int) -> (Plan, List<Frame>) {
   var (plan, frames) = draw_test(seed)
   var rng = random.stream(seed, 1)
@@ -235,6 +237,11 @@ pub fn draw_two_way_test(seed: Int) -> (Plan, List<Frame>) {
     from = rng.below(plan.hops.size + 1)
     to = rng.below(plan.hops.size + 1)
     if from != to { frame.trip = Trip { from, to } }
+  }
+
+  for edit hop in plan.hops {
+    if rng.below(2) == 0 { hop.back_rate = 3_000_000 + rng.below(10_000_000) }
+    if rng.below(2) == 0 { hop.back_loss = rng.below(4) * certain / 5 }
   }
 
   (plan, frames)

@@ -41,21 +41,37 @@ pub data HopPlan {
   bursts: Bursts? = none,
   retries: Retries = default_retries,
   backoff: Delay = 0,  // The wait before a frame's first retry. It doubles for each one after that.
+  back_rate: Rate? = none,  // These two replace `rate` and `loss` going back.
+  back_loss: Chance? = none,
+}
+
+pub fn HopPlan.rate_going(self, direction: Direction) -> Rate {
+  if direction is :back { @back_rate else @rate } else { @rate }
+}
+
+pub fn HopPlan.loss_going(self, direction: Direction) -> Chance {
+  if direction is :back { @back_loss else @loss } else { @loss }
 }
 
 // Returns how long one attempt to send a frame takes.
-pub fn HopPlan.airtime(self, size: FrameSize) -> Micros {
-  claim result == @exact_airtime(size)
+pub fn HopPlan.airtime(self, size: FrameSize, direction: Direction) -> Micros {
+  claim result == @exact_airtime(size, direction)
 
-  @overhead + (size * 8 * 1_000_000).ceil_div(@rate)
+  @overhead + (size * 8 * 1_000_000).ceil_div(@rate_going(direction))
 }
 
-pub spec fn HopPlan.exact_airtime(self, size: FrameSize) -> Int {
+pub spec fn HopPlan.exact_airtime(self, size: FrameSize, direction: Direction) -> Int {
   // After the overhead there's time for all of the bits, and a microsecond less wouldn't do.
   claim result > @overhead
-  claim (result - @overhead - 1) * @rate < size * 8_000_000 <= (result - @overhead) * @rate
+  claim (result - @overhead - 1) * @stated_rate(direction) < size * 8_000_000
+  claim size * 8_000_000 <= (result - @overhead) * @stated_rate(direction)
 
-  @overhead + (size * 8_000_000 - 1) / @rate + 1
+  @overhead + (size * 8_000_000 - 1) / @stated_rate(direction) + 1
+}
+
+// The claims choose for themselves, so that a slip in `rate_going` can't hide from them.
+pub spec fn HopPlan.stated_rate(self, direction: Direction) -> Rate {
+  if (direction, @back_rate) is (:back, some(rate)) { rate } else { @rate }
 }
 
 // A spell of interference, which spoils each attempt that it overlaps with the chance `loss`.

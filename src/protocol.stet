@@ -38,6 +38,7 @@ pub fn parse_line(line: [u8]) -> Command? fails BadLine {
 fn parse_hop(words: [Str]) -> HopPlan {
   given = Fields.read(words, [
     "channel", "rate", "queue", "overhead", "loss", "burst", "every", "retries", "backoff",
+    "back_rate", "back_loss",
   ])
   HopPlan {
     channel: given.required("channel", whole_number, 0, max_channel),
@@ -48,6 +49,8 @@ fn parse_hop(words: [Str]) -> HopPlan {
     bursts: parse_bursts(given),
     retries: given.optional("retries", whole_number, 0, max_retries) else default_retries,
     backoff: given.optional("backoff", microseconds, 0, max_delay) else 0,
+    back_rate: given.optional("back_rate", bits_a_second, 1, max_rate),
+    back_loss: given.percent("back_loss"),
   }
 }
 

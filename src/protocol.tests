@@ -150,6 +150,15 @@ test "a chance is a percentage" {
   ) == "loss must be from 0% to 100%, with at most four decimals"
 }
 
+test "back_rate and back_loss have the forms and limits of rate and loss" {
+  hop = parse_hop(["channel=1", "rate=1", "queue=1", "back_rate=100G", "back_loss=2.5%"])
+  expect hop.back_rate == 100_000_000_000 and hop.back_loss == 25_000
+  expect complaint("hop channel=1 rate=1 queue=1 back_rate={each("0", "100000000001")}")
+    == "back_rate must be from 1 to 100000000000 bits a second, written like 9600, 250k or 5.5M"
+  expect complaint("hop channel=1 rate=1 queue=1 back_loss={each("0.5", "100.0001%")}")
+    == "back_loss must be from 0% to 100%, with at most four decimals"
+}
+
 test "bursts need a length, and a period that's at least as long" {
   expect parse_hop(["channel=1", "rate=1", "queue=1", "burst=5ms", "every=1s"]).bursts
     == Bursts { length: 5000, period: 1_000_000 }

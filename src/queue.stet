@@ -26,7 +26,8 @@ pub type Queue {
   claim every entry in @data { entry.packet.frame.class is :data }
   // A transmission lasts as long as its frame needs.
   claim if @on_air is some(sending) {
-    sending.end == sending.start + @plan.exact_airtime(sending.entry.packet.frame.size)
+    sending.end
+      == sending.start + @plan.exact_airtime(sending.entry.packet.frame.size, @leg.direction)
   }
   // A retry isn't tried before its wait is over.
   claim if @on_air is some(sending) { sending.entry.not_before <= sending.start }
@@ -186,7 +187,7 @@ pub fn Queue.start(edit self, now: Micros) -> Micros {
 
   edit lane = if @has_voice() { @voice } else { @data }
   entry = lane.pop_front() else panic("a queue only starts if it has a packet")
-  end = now + @plan.airtime(entry.packet.frame.size)
+  end = now + @plan.airtime(entry.packet.frame.size, @leg.direction)
   @on_air = Transmission { entry, start: now, end }
   end
 }
