@@ -16,6 +16,9 @@ import ./progress { events_are_limited, events_left, horizon, most_events, room,
 pub type Chain {
   pub readonly plan: ProofOnly<Plan>,
   pub readonly queues: List<Queue>,  // in the order of `leg_at`
+  // Searches begin here. That skips the back queues until a frame goes back, which would otherwise
+  // slow a long one-way chain by half.
+  first_in_use: Size,
   air: Air,
   channels: Channels = Channels.new(),
   pub readonly now: Micros = 0,
@@ -28,6 +31,8 @@ pub type Chain {
   claim every method { @plan == old @plan }
   claim @plan.is_within_limits() and is_laid_out(@queues, @plan.hops.size)
   claim every queue in @queues { queue.plan == @plan.hops[queue.leg.hop] }
+  claim @first_in_use <= @plan.hops.size
+  claim every index in 0..@first_in_use { @queues[index].frames_held() == 0 }
   claim @air.seed == @plan.seed and @air.hops == @plan.hops
   // No queue exceeds the size that the plan gave it.
   claim every queue in @queues { queue.frames_held() <= @plan.hops[queue.leg.hop].queue_size }
@@ -117,7 +122,7 @@ pub fn Chain.new(plan: Plan) -> Chain uses nothing {
   })
 
   proof events_are_limited(queues)
-  Chain { plan: proof_only(plan), queues, air: Air.new(plan) }
+  Chain { plan: proof_only(plan), queues, first_in_use: plan.hops.size, air: Air.new(plan) }
 }
 
 // The queues lie along a round trip, from the last site back to 0 and then outward again. Wherever
@@ -142,6 +147,7 @@ pub fn Chain.accept(edit self, take frame: Frame) -> Report? uses nothing {
   claim @given == old @given + [old frame] and @reports == old @reports + listed(result)
   claim if result is some(report) { is_justified(report, old @queues) }
 
+  if frame.trip is some(trip) and trip.to < trip.from { @first_in_use = 0 }
   @accepted += 1
   @given = proof_only(@given + [frame])
   made = arrive(edit @queues, frame.trip?.from else 0, Packet { number: @accepted, frame }, @now)
@@ -197,7 +203,7 @@ pub fn Chain.step(edit self, limit: Timestamp?) -> Step uses nothing {
       and every id: Identity { times_reported(@reports, id) == @times_given(id) }
   }
 
-  if @queues.find_last_where(queue => queue.on_air?.end == @now) is some(index) {
+  if @next_to_end() is some(index) {
     return if @end_transmission(index) is some(report) { :reported(report) } else { :moved }
   }
 
@@ -209,6 +215,17 @@ pub fn Chain.step(edit self, limit: Timestamp?) -> Step uses nothing {
 
   @now = @next_moment(limit) else return :paused
   :moved
+}
+
+// Returns the index of the last queue whose transmission ends now.
+fn Chain.next_to_end(self) -> Size? {
+  claim if result is some(index) { index < @queues.size and @queues[index].on_air?.end == @now }
+  claim if result is none {
+    every queue in @queues { queue.on_air?.end != @now }
+  }
+
+  offset = try @queues[@first_in_use..].find_last_where(queue => queue.on_air?.end == @now)
+  @first_in_use + offset
 }
 
 // Returns the index of the queue that should start to transmit now. Voice goes first. After that
@@ -226,7 +243,8 @@ fn Chain.next_sender(self) -> Size? {
   }
 
   var best: Size? = none
-  for index, queue in @queues {
+  for index in @first_in_use..@queues.size {
+    queue = @queues[index]
     if not @can_start(queue) { continue }
     if best is some(rival) and goes_before(@queues[rival], queue) { continue }
     best = index
@@ -253,7 +271,7 @@ fn Chain.next_moment(self, limit: Micros?) -> Micros? {
   claim every queue in @queues { @is_in_time_for(result, queue) }
 
   var soonest = limit
-  for queue in @queues {
+  for queue in @queues[@first_in_use..] {
     // A queue that's ready already is waiting for its channel, so for another queue's end.
     if queue.next_event() is some(time) and time > @now { soonest = min(time, soonest else time) }
   }
