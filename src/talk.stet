@@ -13,8 +13,9 @@ import ./protocol { Action, Command, Description, max_line_size }
 import ./replies { Outbox, is_last_word, reports_in, transcript }
 import ./script { describe, frames_in }
 
-// Full queues of the largest frames take 45 MB, and the input's buffer triples as it grows.
-const memory_per_connection = (48 << 20) + 3 * max_read_ahead
+// Full queues of the largest frames take 45 MB each way, and the input's buffer triples as it
+// grows.
+const memory_per_connection = (96 << 20) + 3 * max_read_ahead
 
 pub const options: listener.Options = listener.Options {
   files_per_connection: 0,

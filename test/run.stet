@@ -16,6 +16,7 @@ fn main() {
 
   check_pouring(port)
   check_largest_chain(port)
+  check_full_both_ways(port)
   check_many_callers(port)
   check_half_close(port)
   check_pouring_past_bad_line(port)
@@ -50,6 +51,21 @@ fn check_largest_chain(port: net.Port) {
     + "frame 10000000000s data {"5a".repeat(4096)}\n".repeat(10_000)
     + "end\n"
   check_each_reported_once(rehearse(port, script), 10_000)
+}
+
+// The same, with every queue full in both directions, of frames that have all the way to go.
+fn check_full_both_ways(port: net.Port) {
+  slowest = "channel=1 rate=1 overhead=10s loss=50% retries=15 backoff=10s"
+  frame = "frame 10000000000s data {"5a".repeat(4096)}"
+  var script = "hop queue=172 {slowest}\n" + "hop queue=156 {slowest}\n".repeat(63)
+  for hop in 1..=64 {
+    pair = "{frame} from={hop - 1} to=64\n{frame} from={hop} to=0\n"
+    script.add(pair.repeat(if hop == 1 { 172 } else { 156 }))
+  }
+
+  reply = rehearse(port, "{script}end\n")
+  check_each_reported_once(reply, 20_000)
+  if reply.contains(" at=10000000000000000 ") { panic("the queues didn't take all of the frames") }
 }
 
 fn check_many_callers(port: net.Port) {
