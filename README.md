@@ -1,6 +1,6 @@
 # Bad Radio Link Rehearsal
 
-A TCP server that returns your frames as a chain of weak radio hops would deliver them, with queuing, bursts of loss and retries. Time is simulated, so an hour of traffic takes seconds, and the same seed and frames always give the same results.
+A TCP server that returns your frames as a chain of weak radio hops would deliver them, with queuing, bursts of loss and retries. Frames can go either way, between any two sites. Time is simulated, so an hour of traffic takes seconds, and the same seed and frames always give the same results.
 
 ## Try it
 
@@ -24,40 +24,78 @@ The reply is:
     delivered 9 class=voice sent=500000 at=506320 losses=0 bytes=a4
     done delivered=6 dropped=3
 
+[examples/call.txt](examples/call.txt) has traffic both ways. Send it in the same way:
+
+    # The farm is site 0, a house at the relay is site 1, and the village is site 2.
+    # The way back from the village is slower and noisier.
+    seed 7
+    hop channel=1 rate=250k queue=4 overhead=1ms
+    hop channel=1 rate=250k queue=4 overhead=1ms back_rate=125k back_loss=30% backoff=2ms
+
+    # The farm calls the village, while the house sends a photo to the farm.
+    frame 0 voice a1 size=60
+    frame 0 data d1 size=1200 from=1 to=0
+    frame 0 data d2 size=1200 from=1 to=0
+    wait 1s
+
+    # The call arrived at 5840, and the village answers at once.
+    frame 5840 voice b1 size=60 from=2 to=0
+    wait 1s
+    end
+
+The reply is:
+
+    delivered 1 class=voice sent=0 at=5840 losses=0 bytes=a1
+    time 5840
+    delivered 4 class=voice sent=5840 at=13600 losses=0 bytes=b1 from=2 to=0
+    time 13600
+    delivered 2 class=data sent=0 at=53000 losses=0 bytes=d1 from=1 to=0
+    delivered 3 class=data sent=0 at=92400 losses=0 bytes=d2 from=1 to=0
+    done delivered=4 dropped=0
+
 The server saves nothing and has no sign-in, so listen only where you trust the callers.
 
 ## The protocol
 
-A connection runs one test, in lines of text. `#` starts a comment. A time is whole microseconds, or has a unit, as in `1.5ms` or `2s`. Replies always use microseconds.
+A connection runs one test, in lines of text. Every line needs its newline, even the last. `#` starts a comment. A time is whole microseconds, or has a unit, as in `1.5ms` or `2s`. Replies always use microseconds.
+
+A chain of N hops has sites 0 to N, and hop k joins site k-1 to site k. Travel toward N is outward, and toward 0 is back.
 
 First describe the chain. These lines get no reply.
 
 | Line | Meaning |
 |-|-|
 | `seed N` | Chooses the luck. It's 0 by default |
-| `hop channel=N rate=R queue=N …` | Adds the next hop. Hops are numbered from 1 |
+| `hop channel=N rate=R queue=N …` | Adds the next hop. Hops are numbered from 1, and have the same number both ways |
 | `interference channel=N from=TIME until=TIME [loss=P%]` | An attempt on that channel that overlaps the spell is lost with this chance, by default 100% |
 
 | A hop's field | Meaning | Default |
 |-|-|-|
 | `channel=N` | From 0 to 255. Hops on the same channel take turns | required |
 | `rate=R` | Bits a second, as in `9600`, `250k` or `5.5M` | required |
-| `queue=N` | The frames that it can hold, counting the one on the air | required |
+| `queue=N` | The frames that it can hold in each direction, counting the one on the air | required |
 | `overhead=TIME` | What each attempt takes besides its bytes | 0 |
 | `loss=P%` | The chance that noise spoils an attempt | 0% |
 | `burst=TIME every=TIME` | Once in each period of `every`, at a random moment, it loses everything for `burst` | none |
 | `retries=N` | Further attempts after a loss, up to 15 | 3 |
 | `backoff=TIME` | The wait before a frame's first retry, which doubles for each later one | 0 |
+| `back_rate=R` | Replaces `rate` going back | `rate` |
+| `back_loss=P%` | Replaces `loss` going back | `loss` |
+
+The two directions share everything else, and a burst or a spell covers the same moments in both. Each direction has its own queue, with its own room, order and waits for a retry. A frame that starts at a relay joins the same queue as those passing through in its direction.
+
+Both directions use the hop's channel, so they never transmit together. A free channel goes to a queue with voice that's ready, and then to the queue that has been quiet longest, timing each direction separately. Ties go by this order: the outward queues from the last hop to the first, and then the back queues from the first hop to the last. Transmissions that end in the same microsecond end in that order too.
 
 Then run the test. Times mustn't go back.
 
 | Line | Meaning |
 |-|-|
-| `frame TIME CLASS HEX [size=N]` | Sends a frame, of class `voice` or `data`. With `size`, it takes N bytes on the air, though you only give the first few. Frames are numbered from 1 |
-| `advance TIME` | Runs the chain up to that time, and then replies `time TIME`. Use it if your software reacts to what arrives |
+| `frame TIME CLASS HEX [size=N] [from=SITE to=SITE]` | Sends a frame, of class `voice` or `data`. With `size`, it takes N bytes on the air, though you only give the first few. It goes from site 0 to the last, unless you give both `from` and `to`, which must be different sites of the chain. Frames are numbered from 1, in one sequence |
+| `advance TIME` | Runs the chain up to that time, and then replies `time TIME`. |
+| `wait TIME` | Is like `advance`, but stops early at the first microsecond in which it delivers a frame. Drops don't stop it. It reports everything that ends in that microsecond, and then replies `time T`, where T is the moment at which it stopped. No transmission has yet started at T, so a frame that you send at T competes for the channel like any other. Use it if your software answers what arrives |
 | `end` | Runs the chain until it's empty, replies `done delivered=N dropped=N`, and closes |
 
-Each frame gets one `delivered` or `dropped` line, once your times have reached the moment `at` which that happens. `losses` counts its lost attempts on all hops. A drop names its `hop`, and says `why`:
+Each frame gets one `delivered` or `dropped` line, once your times have reached the moment `at` which that happens. `losses` counts its lost attempts on all hops. If the frame gave its sites, its line ends in ` from=A to=B`. A drop names its `hop`, and says `why`:
 
 - `queue_full`: there was no room for it.
 - `displaced`: it was the newest waiting data, and voice took its place in a full queue.
@@ -65,7 +103,7 @@ Each frame gets one `delivered` or `dropped` line, once your times have reached 
 
 A bad line, a minute's silence, the end of your input or a shutdown also ends the test, and so may a line that takes over a minute to arrive while the server is full. The frames that were accepted are still reported, and the last line is then `error` and the reason, in place of `done`. If there's neither, the reports were cut short.
 
-A test may have 64 hops, queues of 10,000 frames in all, 10,000 spells, and any number of frames of up to 4,096 bytes. If you send more than 16 MiB, read the replies as you go, or the connection stalls and is reset. Below that you may send it all first, however slow your link is.
+A test may have 64 hops, queues of 10,000 frames in all (counting each hop's `queue` once), 10,000 spells, and any number of frames of up to 4,096 bytes. If you send more than 16 MiB, read the replies as you go, or the connection stalls and is reset. Below that you may send it all first, however slow your link is.
 
 ## What's proved and what's tested
 

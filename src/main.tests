@@ -400,6 +400,22 @@ test "the example gives the reply that README.md shows" with scenarios {
   })
 }
 
+const call: [u8] = embed "../examples/call.txt"
+
+test "the two-way example gives the reply that README.md shows" with scenarios {
+  with_server(() => {
+    expect last_lines("a", call.utf8_lossy()) == [
+      "delivered 1 class=voice sent=0 at=5840 losses=0 bytes=a1",
+      "time 5840",
+      "delivered 4 class=voice sent=5840 at=13600 losses=0 bytes=b1 from=2 to=0",
+      "time 13600",
+      "delivered 2 class=data sent=0 at=53000 losses=0 bytes=d1 from=1 to=0",
+      "delivered 3 class=data sent=0 at=92400 losses=0 bytes=d2 from=1 to=0",
+      "done delivered=4 dropped=0",
+    ]
+  })
+}
+
 fn description_of(plan: Plan) -> List<Text> {
   ["seed {plan.seed}"] + plan.hops.map(hop_line) + plan.spells.map(spell_line)
 }
