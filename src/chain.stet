@@ -8,10 +8,17 @@
 import ./air { Air, Attempt }
 import ./channels { Booking, Channels }
 import ./frames { Frame, Loss, Micros, Outcome, Report, Site, Timestamp }
-import ./queue { Discard, Queue, Identity, Packet, Transmission, events_per_hop, longest_wait }
-import ./journey { Route, direction_of, is_justified }
+import ./queue {
+  Discard, Queue, Identity, Packet, Transmission, events_per_hop, holds_none, longest_wait,
+}
+import ./journey {
+  Route, destination, direction_of, is_justified, is_on_way, one_more_crossing, others_stay,
+  starts_out,
+}
 import ./plan { Channel, Leg, Plan, max_hops, max_queued_frames }
-import ./progress { events_are_limited, events_left, horizon, most_events, room, waits_left }
+import ./progress {
+  events_are_limited, events_left, horizon, most_events, room, room_is_doubled, waits_left,
+}
 
 pub type Chain {
   pub readonly plan: ProofOnly<Plan>,
@@ -31,7 +38,7 @@ pub type Chain {
   claim every method { @plan == old @plan }
   claim @plan.is_within_limits() and is_laid_out(@queues, @plan.hops.size)
   claim every queue in @queues { queue.plan == @plan.hops[queue.leg.hop] }
-  claim @first_in_use <= @plan.hops.size
+  claim @first_in_use == 0 or @first_in_use == @plan.hops.size
   claim every index in 0..@first_in_use { @queues[index].frames_held() == 0 }
   claim @air.seed == @plan.seed and @air.hops == @plan.hops
   // No queue exceeds the size that the plan gave it.
@@ -47,6 +54,7 @@ pub type Chain {
   claim every report in @reports { report.frame.sent <= report.at <= @now }
   claim every report in @reports { @route().explains(report) }
   claim @route().explains_queues(@queues, @now)
+  claim every crossing in @crossings { crossing.frame_number <= @accepted }
   // The clock never overflows.
   claim room(@queues) <= 2 * max_queued_frames and events_left(@queues) <= most_events
   claim @now <= horizon(@queues)
@@ -121,6 +129,7 @@ pub fn Chain.new(plan: Plan) -> Chain uses nothing {
     Queue.new(plan.hops[leg.hop], leg)
   })
 
+  proof room_is_doubled(queues, plan.hops)
   proof events_are_limited(queues)
   Chain { plan: proof_only(plan), queues, first_in_use: plan.hops.size, air: Air.new(plan) }
 }
@@ -150,6 +159,7 @@ pub fn Chain.accept(edit self, take frame: Frame) -> Report? uses nothing {
   if frame.trip is some(trip) and trip.to < trip.from { @first_in_use = 0 }
   @accepted += 1
   @given = proof_only(@given + [frame])
+  proof starts_out(@route(), @accepted, frame)
   made = arrive(edit @queues, frame.trip?.from else 0, Packet { number: @accepted, frame }, @now)
   proof events_are_limited(@queues)
   @reports = proof_only(@reports + listed(made))
@@ -342,9 +352,43 @@ fn Chain.pass_on(edit self, index: Size, attempt: Attempt) -> Report? {
 
   @crossings = proof_only(@crossings + [attempt])
   packet = @queues[index].pass_on()
+  prove every id: Identity {
+    held(@queues, id) + times_reported(@reports, id) + packet.copies(id) == @times_given(id)
+  }
+
+  spec identity = Identity { number: packet.number, frame: packet.frame }
+  prove held(@queues, identity) + times_reported(@reports, identity) + 1 == @times_given(identity)
+  prove 1 <= packet.number <= @accepted and @given[packet.number - 1] == packet.frame
+  proof is_nowhere(@queues, @reports, packet.number)
+  proof one_more_crossing((old self).route(), @route(), attempt, packet.frame)
+  proof others_stay((old self).route(), @route(), attempt, @now)
+  prove (old self).route().explains_queues(@queues, @now)
+  prove every report in @reports { @route().explains(report) }
+  prove packet.losses <= @now
+  prove @route().has_brought(packet, attempt.leg.to(), @now)
+  prove @route().explains_queues(@queues, @now)
   made = arrive(edit @queues, attempt.leg.to(), packet, @now)
+  prove if made is some(report) { @route().explains(report) }
+  prove every report in listed(made) { report.frame.sent <= report.at <= @now }
   @reports = proof_only(@reports + listed(made))
   made
+}
+
+// If no frame with this number is counted, then no packet or report has it.
+proof fn is_nowhere(queues: [Queue], reports: [Report], number: Int) {
+  require every frame: Frame {
+    held(queues, Identity { number, frame }) + times_reported(reports, Identity { number, frame })
+      <= 0
+  }
+
+  claim every report in reports { report.number != number } by {
+    prove times_reported(reports, Identity { number: report.number, frame: report.frame }) > 0
+  }
+
+  claim every queue in queues { not queue.holds(number) } by {
+    prove every frame: Frame { queue.copies(Identity { number, frame }) <= 0 }
+    holds_none(queue, number)
+  }
 }
 
 fn Chain.attempt_at(self, index: Size) -> Attempt {
@@ -360,19 +404,33 @@ fn Chain.attempt_at(self, index: Size) -> Attempt {
 
 // Delivers a packet that has reached its last site, or else queues it for its next hop.
 fn arrive(edit queues: [Queue], site: Site, take packet: Packet, now: Micros) -> Report? {
+  proved require is_laid_out(queues, queues.size / 2)
+  proved require is_on_way(packet.frame, site, queues.size / 2)
+
   claim every id: Identity {
     held(queues, id) + times_reported(listed(result), id)
       == held(old queues, id) + (old packet).copies(id)
   }
 
   claim every route: Route {
-    if route.explains_queues(old queues, now) and route.has_brought(old packet, site, now) {
+    if 2 * route.hops.size == queues.size
+        and route.explains_queues(old queues, now)
+        and route.has_brought(old packet, site, now) {
       route.explains_queues(queues, now)
         and if result is some(made) { route.explains(made) and is_justified(made, old queues) }
     }
   }
 
-  claim starts_nothing(old queues, queues)
+  claim if result is some(made) { made.at == now }
+  claim starts_nothing(old queues, queues) and room(queues) == room(old queues)
+  claim every at, queue in queues {
+    before = (old queues)[at]
+    queue.leg == before.leg
+      and queue.plan == before.plan
+      and queue.on_air == before.on_air
+      and (queue.leg.direction == direction_of(old packet.frame) or queue == before)
+  }
+
   claim every at, queue in queues {
     every time: Int {
       if time >= 0 and (old queues)[at].is_due_by(time) { queue.is_due_by(time) }

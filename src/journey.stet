@@ -75,11 +75,11 @@ pub spec fn Route.crossings_of(self, number: Int) -> [Attempt] {
 pub spec fn Route.has_crossed(self, number: Int, frame: Frame, site: Int) -> Bool {
   opaque
 
-  claim if result { @is_on_way(frame, site) }
+  claim if result { is_on_way(frame, site, @hops.size) }
 
   crossings = @crossings_of(number)
   direction = direction_of(frame)
-  @is_on_way(frame, site)
+  is_on_way(frame, site, @hops.size)
     and site == site_after(frame, crossings.size)
     and every count, crossing in crossings {
       crossing.leg.direction == direction
@@ -87,10 +87,10 @@ pub spec fn Route.has_crossed(self, number: Int, frame: Frame, site: Int) -> Boo
     }
 }
 
-pub spec fn Route.is_on_way(self, frame: Frame, site: Int) -> Bool {
+pub spec fn is_on_way(frame: Frame, site: Int, hop_count: Int) -> Bool {
   first = origin(frame)
-  last = destination(frame, @hops.size)
-  max(first, last) <= @hops.size and min(first, last) <= site <= max(first, last)
+  last = destination(frame, hop_count)
+  max(first, last) <= hop_count and min(first, last) <= site <= max(first, last)
 }
 
 // Returns where a frame should be once it has crossed `count` hops.
@@ -133,5 +133,71 @@ pub spec fn had_reason(queue: Queue, report: Report) -> Bool {
     :lost(_) => queue.on_air is some(sending)
       and sending.entry.packet.number == report.number
       and sending.entry.failures >= queue.plan.retries
+  }
+}
+
+// A frame that has crossed nothing is at its first site.
+pub proof fn starts_out(route: Route, number: Int, frame: Frame) {
+  require every crossing in route.crossings { crossing.frame_number != number }
+  require is_on_way(frame, origin(frame), route.hops.size)
+
+  claim route.has_crossed(number, frame, origin(frame))
+  claim route.least_time(number, frame.size) == 0
+
+  prove route.crossings_of(number).is_empty()
+}
+
+// Another crossing takes its frame one hop further.
+pub proof fn one_more_crossing(before: Route, after: Route, crossing: Attempt, frame: Frame) {
+  spec number = crossing.frame_number
+  spec site = site_before(crossing.leg.hop + 1, crossing.leg.direction)
+
+  require after.hops == before.hops and after.crossings == before.crossings + [crossing]
+  require crossing.leg.direction == direction_of(frame)
+  require before.has_crossed(number, frame, site) and site != destination(frame, before.hops.size)
+
+  claim after.has_crossed(number, frame, crossing.leg.to())
+  claim after.least_time(number, frame.size)
+    == before.least_time(number, frame.size) + before.airtime(crossing.leg, frame.size)
+
+  prove after.crossings_of(number) == before.crossings_of(number) + [crossing]
+}
+
+// It changes nothing for the other frames.
+pub proof fn others_stay(before: Route, after: Route, crossing: Attempt, now: Int) {
+  spec number = crossing.frame_number
+
+  require after.hops == before.hops and after.crossings == before.crossings + [crossing]
+
+  claim every report: Report {
+    if report.number != number and before.explains(report) { after.explains(report) }
+  }
+
+  claim every queue: Queue {
+    if not queue.holds(number) and before.explains_queue(queue, now) {
+      after.explains_queue(queue, now)
+    }
+  }
+
+  prove every other: Int {
+    if other != number { after.crossings_of(other) == before.crossings_of(other) }
+  }
+
+  prove every other: Int {
+    every frame: Frame {
+      every site: Int {
+        if other != number and before.has_crossed(other, frame, site) {
+          after.has_crossed(other, frame, site)
+        }
+      }
+    }
+  }
+
+  prove every other: Int {
+    every size: FrameSize {
+      if other != number {
+        after.least_time(other, size) == before.least_time(other, size)
+      }
+    }
   }
 }

@@ -2,7 +2,7 @@
 // can't overflow on the way.
 import ./frames { Micros, max_timestamp }
 import ./queue { Queue, events_per_hop, longest_wait }
-import ./plan { max_hops, max_queued_frames }
+import ./plan { HopPlan, max_hops, max_queued_frames }
 
 // Returns the most starts and ends of transmissions that are still to come, with no more frames.
 pub spec fn events_left(queues: [Queue]) -> Int {
@@ -34,4 +34,19 @@ pub proof fn events_are_limited(queues: [Queue]) {
   claim events_left(queues) <= events_per_hop * max_hops * room(queues)
 
   if queues.size > 0 { events_are_limited(queues[1..]) }
+}
+
+// The first and the last queue belong to the last hop, and so on inward.
+pub proof fn room_is_doubled(queues: [Queue], hops: [HopPlan]) {
+  require queues.size == 2 * hops.size
+  require every index, queue in queues {
+    queue.plan == hops[if index < hops.size { hops.size - 1 - index } else { index - hops.size }]
+  }
+
+  claim room(queues) == 2 * hops.sum(hop => hop.queue_size)
+
+  if hops.size > 0 {
+    room_is_doubled(queues[1..queues.size - 1], hops[..hops.size - 1])
+    prove queues == [queues[0]] + queues[1..queues.size - 1] + [queues[queues.size - 1]]
+  }
 }

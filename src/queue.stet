@@ -55,6 +55,12 @@ pub spec fn Queue.copies(self, id: Identity) -> Int {
   copies_in(@voice.items(), id) + copies_in(@data.items(), id) + sending
 }
 
+pub spec fn Queue.holds(self, number: Int) -> Bool {
+  (any entry in @voice { entry.packet.number == number })
+    or (any entry in @data { entry.packet.number == number })
+    or @on_air?.entry.packet.number == number
+}
+
 pub spec fn copies_in(lane: [Entry], id: Identity) -> Int {
   lane.sum(entry => entry.packet.copies(id))
 }
@@ -252,4 +258,22 @@ fn Queue.take_off_air(edit self) -> Entry {
   transmission = @on_air.take() else panic("a queue only ends what it started")
   @quiet_since = transmission.end
   take transmission.entry
+}
+
+pub proof fn holds_none(queue: Queue, number: Int) {
+  require every frame: Frame { queue.copies(Identity { number, frame }) <= 0 }
+
+  claim not queue.holds(number)
+
+  prove every entry in queue.voice { entry.packet.number != number } by {
+    prove queue.copies(Identity { number: entry.packet.number, frame: entry.packet.frame }) > 0
+  }
+
+  prove every entry in queue.data { entry.packet.number != number } by {
+    prove queue.copies(Identity { number: entry.packet.number, frame: entry.packet.frame }) > 0
+  }
+
+  if queue.on_air?.entry.packet is some(packet) {
+    prove queue.copies(Identity { number: packet.number, frame: packet.frame }) > 0
+  }
 }
