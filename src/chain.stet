@@ -67,6 +67,8 @@ pub type Chain {
       sending.start <= @now <= sending.end and @channels.history.has(booking_of(queue, sending))
     }
   }
+  // Nothing starts in a microsecond until all that ends in it has ended.
+  claim @all_end_after(@now) or @all_started_before(@now)
   // A channel is only busy while a hop is using it, so no frame waits for it in vain.
   claim every channel: Channel {
     @channels.is_free(channel, @now) or @queues.any(queue => {
@@ -83,6 +85,21 @@ pub type Chain {
   }
 
 spec fn Chain.route(self) -> Route { Route { hops: @plan.hops, crossings: @crossings } }
+
+pub spec fn Chain.all_started_before(self, time: Int) -> Bool {
+  every queue in @queues {
+    if queue.on_air is some(sending) { sending.start < time }
+  }
+}
+
+pub spec fn Chain.all_end_after(self, time: Int) -> Bool {
+  every queue in @queues {
+    if queue.on_air is some(sending) { sending.end > time }
+  }
+}
+
+// Says that all that ends now has ended and nothing has started, so it's the time for new frames.
+pub spec fn Chain.is_paused(self) -> Bool { @all_started_before(@now) and @all_end_after(@now) }
 
 spec fn is_laid_out(queues: [Queue], hop_count: Int) -> Bool {
   queues.size == 2 * hop_count and every index, queue in queues {
@@ -115,7 +132,7 @@ spec fn booking_of(queue: Queue, sending: Transmission) -> Booking {
 
 spec fn starts_nothing(before: [Queue], after: [Queue]) -> Bool {
   after.size == before.size
-    and every index, queue in after { queue.on_air is none or before[index].on_air is not none }
+    and every index, queue in after { queue.on_air is none or queue.on_air == before[index].on_air }
 }
 
 pub type Step = reported(Report) | moved | paused
@@ -123,6 +140,7 @@ pub type Step = reported(Report) | moved | paused
 pub fn Chain.new(plan: Plan) -> Chain uses nothing {
   proved require plan.is_within_limits()
   claim result.plan == plan and result.accepted == 0 and result.reports.is_empty()
+  claim result.is_paused()
 
   queues = List.filled_by(2 * plan.hops.size, index => {
     leg = leg_at(index, plan.hops.size)
@@ -155,6 +173,7 @@ pub fn Chain.accept(edit self, take frame: Frame) -> Report? uses nothing {
 
   claim @given == old @given + [old frame] and @reports == old @reports + listed(result)
   claim if result is some(report) { is_justified(report, old @queues) }
+  claim if old @is_paused() { @is_paused() }
 
   if frame.trip is some(trip) and trip.to < trip.from { @first_in_use = 0 }
   @accepted += 1
@@ -175,6 +194,12 @@ pub fn Chain.step(edit self, limit: Timestamp?) -> Step uses nothing {
   claim if result is :reported(report) { report.at == @now }
   claim if result is :paused and limit is some(time) and time >= old @now { @now == time }
   claim if limit is some(time) and time >= old @now { @now <= time }
+
+  // Nothing has started at the moment of a report, or at the limit, and nothing is left to end
+  // there.
+  claim if result is :reported(_) { @all_started_before(@now) }
+  claim if limit is some(time) and (old self).all_started_before(time) { @all_started_before(time) }
+  claim if result is :paused { @all_end_after(@now) }
 
   // No frame is dropped without cause.
   claim if result is :reported(report) { is_justified(report, old @queues) }
@@ -219,11 +244,24 @@ pub fn Chain.step(edit self, limit: Timestamp?) -> Step uses nothing {
 
   if limit is some(time) and time <= @now { return :paused }
   if @next_sender() is some(index) {
+    prove every other in @queues {
+      if other.plan.channel == @queues[index].plan.channel and other.has_ready_voice(@now) {
+        other.on_air is none and @can_start(other) and @queues[index].has_voice()
+      }
+    }
+
     @start_transmission(index)
     return :moved
   }
 
-  @now = @next_moment(limit) else return :paused
+  @now = @next_moment(limit) else {
+    prove every queue in @queues { queue.on_air is none }
+    prove every queue in @queues { @channels.is_free(queue.plan.channel, @now) }
+    prove every queue in @queues { queue.frames_held() == 0 }
+    prove load(@queues) == 0
+    return :paused
+  }
+
   :moved
 }
 

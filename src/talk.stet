@@ -63,6 +63,27 @@ spec fn Session.is_same_test(self, before: Session) -> Bool {
     and @chain.plan == before.chain.plan
 }
 
+spec fn Session.keeps_reports(self, before: Session) -> Bool {
+  earlier = before.chain.reports
+  earlier.size <= @chain.reports.size
+    and every index, report in earlier { @chain.reports[index] == report }
+}
+
+// These two are about the reports that were made since `before`.
+spec fn Session.has_delivered(self, before: Session) -> Bool {
+  any index, report in @chain.reports {
+    index >= before.chain.reports.size and report.outcome is :delivered
+  }
+}
+
+spec fn Session.has_only_delivered_now(self, before: Session) -> Bool {
+  every index, report in @chain.reports {
+    if index >= before.chain.reports.size and report.outcome is :delivered {
+      report.at == @chain.now
+    }
+  }
+}
+
 spec fn Session.is_open(self) -> Bool {
   every reply in @outbox.replies { not is_last_word(reply) }
 }
@@ -173,6 +194,7 @@ fn Session.obey_lines(edit self, edit connection: Connection) {
   var action = @read_description(edit connection)
   loop {
     invariant @is_open() and @commands.last() == some(:act(action))
+    invariant @chain.is_paused()
     invariant @chain.given == frames_in(@commands[..@commands.size - 1])
     invariant describe(@commands[..@commands.size - 1], @chain.plan)
 
@@ -186,10 +208,7 @@ fn Session.obey_lines(edit self, edit connection: Connection) {
         @move_clock(edit connection, time)
         @outbox.send(edit connection, :time(time))
       }
-      :wait(time) => {
-        @wait(edit connection, time)
-        @outbox.send(edit connection, :time(@chain.now))
-      }
+      :wait(time) => @wait(edit connection, time)
       :end => return
     }
 
@@ -205,6 +224,7 @@ fn Session.read_description(edit self, edit connection: Connection) -> Action {
   proved require @is_new()
   claim @outbox.replies.is_empty() and @chain.given.is_empty()
   claim if fails { frames_in(@commands).is_empty() }
+  claim if succeeds { @chain.is_paused() }
   claim if succeeds {
     @commands.last() == some(:act(result))
       and frames_in(@commands[..@commands.size - 1]).is_empty()
@@ -252,6 +272,7 @@ fn add_to_plan(edit plan: Plan, description: Description) {
 fn Session.read_command(edit self, edit connection: Connection) -> Command {
   claim @outbox.replies == old @outbox.replies
   claim @chain.given == old @chain.given and @chain.plan == old @chain.plan
+  claim if old @chain.is_paused() { @chain.is_paused() }
   claim if succeeds { @commands == old @commands + [result] } else { @commands == old @commands }
 
   // Each line is parsed as it was read, and the first that holds a command gives the result.
@@ -285,24 +306,36 @@ fn Session.read_command(edit self, edit connection: Connection) -> Command {
 }
 
 fn Session.move_clock(edit self, edit connection: Connection, time: Timestamp) {
+  proved require @chain.is_paused()
   claim if old @is_open() { @is_open() }
   claim @is_same_test(old self)
-  claim if succeeds { @chain.now == time }
+  claim if succeeds { @chain.now == time and @chain.is_paused() }
 
   @refuse_past(time)
   @run_until(edit connection, time)
 }
 
-// Moves the clock to `time`, or only as far as the first delivery.
+// Moves the clock to `time`, or only as far as the first delivery, and says where it stopped.
 fn Session.wait(edit self, edit connection: Connection, time: Timestamp) {
+  proved require @chain.is_paused()
   claim if old @is_open() { @is_open() }
   claim @is_same_test(old self)
+  claim if succeeds { old @chain.now <= @chain.now <= time }
+
+  // The caller hears of no delivery too late to answer it, and only a delivery stops it early.
+  claim if succeeds {
+    @chain.is_paused() and @outbox.replies.last() == some(:time(@chain.now))
+  }
+
+  claim if succeeds { @has_only_delivered_now(old self) }
+  claim if succeeds and @chain.now < time { @has_delivered(old self) }
 
   @refuse_past(time)
   @run_until(edit connection, time, stops_at_delivery: true)
 
   // More transmissions may end in the same microsecond.
   @run_until(edit connection, @chain.now)
+  @outbox.send(edit connection, :time(@chain.now))
 }
 
 fn Session.refuse_unknown_site(self, site: Site) {
@@ -327,7 +360,15 @@ fn Session.run_until(
   claim if old @is_open() { @is_open() }
   claim @is_same_test(old self)
   claim if succeeds and limit is some(time) and time >= old @chain.now {
-    @chain.now == time or (stops_at_delivery and @chain.now < time)
+    old @chain.now <= @chain.now <= time
+      and (@chain.now == time or (stops_at_delivery and @has_delivered(old self)))
+      and (stops_at_delivery or @chain.all_end_after(time))
+      and if (old @chain).all_started_before(time) { @chain.all_started_before(@chain.now) }
+  }
+
+  claim @keeps_reports(old self)
+  claim if succeeds and (stops_at_delivery or limit == old @chain.now) {
+    @has_only_delivered_now(old self)
   }
 
   claim if succeeds and limit is none and not stops_at_delivery {
@@ -338,6 +379,16 @@ fn Session.run_until(
   loop {
     // This is the proof that a run ends.
     decreases (events_left(@chain.queues), waits_left(@chain.queues, @chain.now, limit))
+    invariant @keeps_reports(old self)
+    invariant if stops_at_delivery { not @has_delivered(old self) }
+    invariant if limit == old @chain.now {
+      @chain.now == old @chain.now and @has_only_delivered_now(old self)
+    }
+
+    invariant if limit is some(time) and time >= old @chain.now {
+      old @chain.now <= @chain.now <= time
+        and if (old @chain).all_started_before(time) { @chain.all_started_before(time) }
+    }
 
     match @chain.step(limit) {
       :reported(report) => {
