@@ -8,9 +8,7 @@
 import ./air { Air, Attempt }
 import ./channels { Booking, Channels }
 import ./frames { Frame, Loss, Micros, Outcome, Report, Site, Timestamp }
-import ./queue {
-  Discard, Queue, Identity, Packet, Transmission, events_per_hop, holds_none, longest_wait,
-}
+import ./queue { Discard, Queue, Identity, Packet, Transmission, events_per_hop, longest_wait }
 import ./journey {
   Route, destination, direction_of, is_justified, is_on_way, one_more_crossing, others_stay,
   starts_out,
@@ -425,7 +423,6 @@ proof fn is_nowhere(queues: [Queue], reports: [Report], number: Int) {
 
   claim every queue in queues { not queue.holds(number) } by {
     prove every frame: Frame { queue.copies(Identity { number, frame }) <= 0 }
-    holds_none(queue, number)
   }
 }
 

@@ -143,8 +143,6 @@ pub proof fn starts_out(route: Route, number: Int, frame: Frame) {
 
   claim route.has_crossed(number, frame, origin(frame))
   claim route.least_time(number, frame.size) == 0
-
-  prove route.crossings_of(number).is_empty()
 }
 
 // Another crossing takes its frame one hop further.
@@ -159,8 +157,6 @@ pub proof fn one_more_crossing(before: Route, after: Route, crossing: Attempt, f
   claim after.has_crossed(number, frame, crossing.leg.to())
   claim after.least_time(number, frame.size)
     == before.least_time(number, frame.size) + before.airtime(crossing.leg, frame.size)
-
-  prove after.crossings_of(number) == before.crossings_of(number) + [crossing]
 }
 
 // It changes nothing for the other frames.
@@ -181,23 +177,5 @@ pub proof fn others_stay(before: Route, after: Route, crossing: Attempt, now: In
 
   prove every other: Int {
     if other != number { after.crossings_of(other) == before.crossings_of(other) }
-  }
-
-  prove every other: Int {
-    every frame: Frame {
-      every site: Int {
-        if other != number and before.has_crossed(other, frame, site) {
-          after.has_crossed(other, frame, site)
-        }
-      }
-    }
-  }
-
-  prove every other: Int {
-    every size: FrameSize {
-      if other != number {
-        after.least_time(other, size) == before.least_time(other, size)
-      }
-    }
   }
 }

@@ -47,6 +47,5 @@ pub proof fn room_is_doubled(queues: [Queue], hops: [HopPlan]) {
 
   if hops.size > 0 {
     room_is_doubled(queues[1..queues.size - 1], hops[..hops.size - 1])
-    prove queues == [queues[0]] + queues[1..queues.size - 1] + [queues[queues.size - 1]]
   }
 }

@@ -259,21 +259,3 @@ fn Queue.take_off_air(edit self) -> Entry {
   @quiet_since = transmission.end
   take transmission.entry
 }
-
-pub proof fn holds_none(queue: Queue, number: Int) {
-  require every frame: Frame { queue.copies(Identity { number, frame }) <= 0 }
-
-  claim not queue.holds(number)
-
-  prove every entry in queue.voice { entry.packet.number != number } by {
-    prove queue.copies(Identity { number: entry.packet.number, frame: entry.packet.frame }) > 0
-  }
-
-  prove every entry in queue.data { entry.packet.number != number } by {
-    prove queue.copies(Identity { number: entry.packet.number, frame: entry.packet.frame }) > 0
-  }
-
-  if queue.on_air?.entry.packet is some(packet) {
-    prove queue.copies(Identity { number: packet.number, frame: packet.frame }) > 0
-  }
-}

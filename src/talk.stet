@@ -212,6 +212,8 @@ fn Session.obey_lines(edit self, edit connection: Connection) {
       :end => return
     }
 
+    // Stating this here makes the proof quicker and steadier.
+    prove @has_obeyed(@commands)
     action = match take @read_command(edit connection) {
       :act(next) => next
       :describe(_) => fail BadLine { message: "the chain can't change once the test has begun" }
