@@ -109,19 +109,21 @@ A test may have 64 hops, queues of 10,000 frames in all (counting each hop's `qu
 
 Proved of what you're sent, from the commands that your lines were read as, to the bytes that are handed to the connection:
 
-- If the reply ends in `done`, each frame that you sent has had exactly one line, with its own number, class and time, and its bytes if it was delivered. No other frame is reported, and the two counts are right.
+- If the reply ends in `done`, each frame that you sent has had exactly one line, with its own number, class and time, any sites that it gave, and its bytes if it was delivered. No other frame is reported, and the two counts are right.
 - The same goes for a test that ends early with `error`, except that it has no counts, and your last command may not have been obeyed.
-- No line that's read is skipped, and your frames go through the hops that you described, in that order.
+- No line that's read is skipped, and your frames go into the chain that you described.
+- A `wait` stops before its time only if it has delivered a frame, and all that it delivers is at the time that it replies with. Every transmission that ends then has ended, and none has started. That a `wait` line starts a wait, for the time that it names, is only tested.
 - After a write has failed, the session writes nothing more, so a report can't be sent twice.
 
-Proved of the simulation, for every chain within the limits and all frames:
+Proved of the simulation, for every chain within the limits and all frames, in both directions at once:
 
 - A run comes to an end, and no step of it panics or overflows the clock.
-- A frame never comes back before it was sent. A delivered frame has got through every hop, and a dropped one through every hop before the one that's named. Its time leaves room for each of those transmissions.
-- A transmission takes the hop's overhead plus its bits over the rate, rounded up.
-- Two hops that you put on one channel never transmit at the same moment.
-- No queue holds more than the size that you gave it, and a frame is only reported as `queue_full` or `displaced` if the queue that's named was full.
-- A queue doesn't turn voice away while data waits in it. Data never starts while any hop on its channel has voice that's ready to go, and ready voice never waits on a silent channel.
+- A frame crosses only the hops between its two sites, once each and in order. A delivered frame has got through them all. A dropped one names one of them, and has got through just those before it.
+- A frame never comes back before it was sent, and its time leaves room for each hop that it crossed.
+- A transmission takes the hop's overhead plus its bits over the rate for its direction, rounded up.
+- Two hops that you put on one channel never transmit at the same moment, and nor do a hop's two directions.
+- No queue holds more than the size that you gave it, and a frame is only reported as `queue_full` or `displaced` if the named hop's queue for its direction was full.
+- A queue doesn't turn voice away while data waits in it. Data never starts while any queue on its channel has voice that's ready to go, and ready voice never waits on a silent channel.
 - A frame has all of its retries on each hop, and is only given up as lost when it has none left. Each retry is set for twice the last wait, and isn't tried sooner.
 
 The compiler checks that the simulation uses no clock, outside randomness or other input.
@@ -131,14 +133,14 @@ The proofs stop at the parser and at Stet's libraries, which are trusted to spli
 Only tested:
 
 - That each line is read as the command that it spells, and that a valid test is run to its end.
-- Exact arrival times, turn-taking, the order of frames, `losses`, and whether a loss is put down to noise, a burst or interference. There are examples, and both the chain and the whole server are compared with a slow model, with up to 15 retries and with channels and rates that vary.
-- Noise, bursts and interference. The model shares that code, so it has tests of its own, which include that thousands of spells don't slow it down.
-- That results don't change with `advance`, with where a script is cut into pieces, or with other callers.
+- Exact arrival times, turn-taking and ties, the order of frames, `losses`, and whether a loss is put down to noise, a burst or interference. There are examples, and both the chain and the whole server are compared with a slow model, with up to 15 retries and with channels, rates and sites that vary.
+- Noise, `back_loss`, bursts and interference. The model shares that code, so it has tests of its own, which include that thousands of spells don't slow it down.
+- That results don't change with `wait` or `advance`, with where a script is cut into pieces, or with other callers.
 - That a caller who sends or reads slowly still gets its whole answer.
-- When replies are sent, the replies to `advance`, and ending early on a bad line, silence, a shutdown or a full server. test/run.stet tries the built server with the largest chain and many callers.
+- When replies are sent, the replies to `advance`, and ending early on a bad line, silence, a shutdown or a full server. test/run.stet tries the built server with the largest chain, full queues both ways and many callers.
 
 Outside the simulation's steps, arithmetic and indexes that aren't proved safe are checked as it runs, and a failure would end just that connection. So would running out of memory.
 
 ## The code
 
-In src/, talk.stet runs a connection, protocol.stet and fields.stet read its lines, and replies.stet writes the server's. caller.stet sends them, and waits for a caller who isn't reading yet. chain.stet is the simulation, which moves frames between the queues of queue.stet, books the air in channels.stet, and asks air.stet what's lost. script.stet, journey.stet and progress.stet only define terms and lemmas for the claims. NOTES.md has the finer rules.
+In src/, talk.stet runs a connection, protocol.stet and fields.stet read its lines, and replies.stet writes the server's. caller.stet sends them, and waits for a caller who isn't reading yet. chain.stet is the simulation, which moves frames between the queues of queue.stet (two for each hop), books the air in channels.stet, and asks air.stet what's lost. script.stet, journey.stet and progress.stet only define terms and lemmas for the claims. NOTES.md has the finer rules.
