@@ -289,11 +289,10 @@ fn Chain.next_sender(self) -> Size? {
   }
 
   var best: Size? = none
-  for index in @first_in_use..@queues.size {
-    queue = @queues[index]
+  for offset, queue in @queues[@first_in_use..] {
     if not @can_start(queue) { continue }
     if best is some(rival) and goes_before(@queues[rival], queue) { continue }
-    best = index
+    best = @first_in_use + offset
   }
 
   best
