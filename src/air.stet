@@ -10,6 +10,7 @@ import ./plan { Chance, Channel, HopPlan, Leg, Plan, certain }
 // One try at sending a frame over a hop.
 pub data Attempt {
   leg: Leg,
+  channel: Channel,
   frame_number: Int,
   earlier_failures: Int,  // of this frame, on this hop
   start: Micros,
@@ -36,7 +37,7 @@ pub fn Air.new(plan: Plan) -> Air {
 // Returns why an attempt is lost, or none if it gets through.
 pub fn Air.loss(self, attempt: Attempt) -> Loss? {
   hop = @hops[attempt.leg.hop]
-  worst_spell = @interference.get(hop.channel)?.worst(attempt.start, attempt.end) else 0
+  worst_spell = @interference.get(attempt.channel)?.worst(attempt.start, attempt.end) else 0
   if @meets_burst(attempt) { return :burst }
   if @is_unlucky(attempt, :interference, worst_spell) { return :interference }
   if @is_unlucky(attempt, :noise, hop.loss_going(attempt.leg.direction)) { return :noise }

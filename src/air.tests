@@ -13,6 +13,7 @@ fn losses(air: Air, hop: Size = 0, earlier_failures: Int = 0) -> List<Bool> {
     10_000,
     frame_number => air.loss(Attempt {
       leg: outward(hop),
+      channel: 1,
       frame_number,
       earlier_failures,
       start: 0,
@@ -57,8 +58,7 @@ test "no two of a frame's attempts share their luck" {
   var patterns = Set<List<Bool>>()
   for earlier_failures in 0..=15 {
     patterns.add(List.filled_by(64, frame_number => {
-      air.loss(Attempt { leg: outward(0), frame_number, earlier_failures, start: 0, end: 1 })
-        is none
+      air.loss(Attempt { ..during(0, 1), frame_number, earlier_failures }) is none
     }))
   }
 
@@ -71,7 +71,7 @@ fn bursty_air(seed: Int, length: Int, period: Int) -> Air {
 }
 
 fn during(start: Micros, end: Micros, hop: Size = 0) -> Attempt {
-  Attempt { leg: outward(hop), frame_number: 1, earlier_failures: 0, start, end }
+  Attempt { leg: outward(hop), channel: 1, frame_number: 1, earlier_failures: 0, start, end }
 }
 
 fn bad_moments(air: Air, from: Micros, until: Micros, hop: Size = 0) -> List<Int> {
@@ -162,7 +162,35 @@ test "a spell only reaches its own channel" {
       spells: [Spell { channel, from: 0, until: 1, loss: certain }],
     })
 
-    for hop in 0..=8 { expect (air.loss(during(0, 1, hop)) is none) == (hop > 0) }
+    for hop in 0..=8 {
+      attempt = Attempt { ..during(0, 1, hop), channel: air.hops[hop].channel }
+      expect (air.loss(attempt) is none) == (hop > 0)
+    }
+  }
+}
+
+test "an attempt meets the spells of its own channel, whichever its hop began on" {
+  air = Air.new(Plan {
+    hops: [HopPlan { channel: 1, rate: 1, queue_size: 1 }],
+    spells: [1, 2].map(channel => Spell {
+      channel,
+      from: channel,
+      until: channel + 1,
+      loss: certain,
+    }),
+  })
+
+  expect air.loss(Attempt { ..during(1, 2), channel: 2 }) is none
+  expect air.loss(Attempt { ..during(2, 3), channel: 2 }) == :interference
+}
+
+test "a hop has the same noise and bursts on any channel" (seed: Int, channel: Channel) {
+  bursts = Bursts { length: 4, period: 10 }
+  hop = HopPlan { channel: 1, rate: 1, queue_size: 1, loss: certain / 2, bursts }
+  air = Air.new(Plan { seed, hops: [hop] })
+  for time in 0..100 {
+    attempt = Attempt { ..during(time, time + 1), frame_number: time }
+    expect air.loss(Attempt { ..attempt, channel }) == air.loss(attempt)
   }
 }
 

@@ -429,6 +429,7 @@ fn Chain.attempt_at(self, index: Size) -> Attempt {
   Transmission { entry, start, end } = @queues[index].on_air else panic("the queue is transmitting")
   Attempt {
     leg: @queues[index].leg,
+    channel: @queues[index].plan.channel,
     frame_number: entry.packet.number,
     earlier_failures: entry.failures,
     start,

@@ -83,6 +83,7 @@ fn Model.end_transmission(edit self, leg: Leg) {
   _ = @travelers.remove(index)
   attempt = Attempt {
     leg,
+    channel: plan.channel,
     frame_number: traveler.number,
     earlier_failures: traveler.failures,
     start,
