@@ -3,7 +3,7 @@
 // Things that happen in the same microsecond happen in this order:
 // 1. Transmissions end, from the last queue to the first, so that each makes room before it's sent
 //    more.
-// 2. The caller's frames enter.
+// 2. The caller's frames enter, and its hops move to other channels.
 // 3. Transmissions start.
 import ./air { Air, Attempt }
 import ./channels { Booking, Channels }
@@ -13,7 +13,7 @@ import ./journey {
   Route, destination, direction_of, is_justified, is_on_way, one_more_crossing, others_stay,
   starts_out,
 }
-import ./plan { Channel, Leg, Plan, max_hops, max_queued_frames }
+import ./plan { Channel, HopIndex, Leg, Plan, max_hops, max_queued_frames }
 import ./progress {
   events_are_limited, events_left, horizon, most_events, room, room_is_doubled, waits_left,
 }
@@ -26,6 +26,10 @@ pub type Chain {
   first_in_use: Size,
   air: Air,
   channels: Channels = Channels.new(),
+  // The channel that each hop is on, and the last one that it was given. A hop that's moved while
+  // it's on the air finishes that attempt first.
+  pub readonly tuned: List<Channel>,
+  pub readonly wanted: List<Channel>,
   pub readonly now: Micros = 0,
   pub readonly accepted: Int = 0,  // The number of frames that it has been given.
   pub readonly given: ProofOnly<List<Frame>> = proof_only([]),
@@ -39,6 +43,9 @@ pub type Chain {
   claim @first_in_use == 0 or @first_in_use == @plan.hops.size
   claim every index in 0..@first_in_use { @queues[index].frames_held() == 0 }
   claim @air.seed == @plan.seed and @air.hops == @plan.hops
+  // A hop is on the channel that it was last given, unless it's still on the air.
+  claim @tuned.size == @plan.hops.size and @wanted.size == @plan.hops.size
+  claim every hop in 0..@tuned.size { @tuned[hop] == @wanted[hop] or is_on_air(@queues, hop) }
   // No queue exceeds the size that the plan gave it.
   claim every queue in @queues { queue.frames_held() <= @plan.hops[queue.leg.hop].queue_size }
   claim @given.size == @accepted
@@ -62,7 +69,7 @@ pub type Chain {
   // Whatever is on the air has booked its channel, and the clock doesn't pass its end.
   claim every queue in @queues {
     if queue.on_air is some(sending) {
-      sending.start <= @now <= sending.end and @channels.history.has(booking_of(queue, sending))
+      sending.start <= @now <= sending.end and @channels.history.has(@booking_of(queue, sending))
     }
   }
   // Nothing starts in a microsecond until all that ends in it has ended.
@@ -70,14 +77,14 @@ pub type Chain {
   // A channel is only busy while a hop is using it, so no frame waits for it in vain.
   claim every channel: Channel {
     @channels.is_free(channel, @now) or @queues.any(queue => {
-      queue.plan.channel == channel and queue.on_air?.end == @channels.free_from[channel]
+      @channel_of(queue) == channel and queue.on_air?.end == @channels.free_from[channel]
     })
   }
   // Two hops that share a channel never transmit at the same moment, nor a hop's two directions.
   claim every j in 0..@queues.size {
     every i in 0..j {
       if @queues[i].on_air is not none and @queues[j].on_air is not none {
-        @plan.hops[@queues[i].leg.hop].channel != @plan.hops[@queues[j].leg.hop].channel
+        @tuned[@queues[i].leg.hop] != @tuned[@queues[j].leg.hop]
       }
     }
   }
@@ -124,8 +131,8 @@ pub spec fn listed(report: Report?) -> [Report] {
   if report is some(only) { [only] } else { [] }
 }
 
-spec fn booking_of(queue: Queue, sending: Transmission) -> Booking {
-  Booking { channel: queue.plan.channel, start: sending.start, end: sending.end }
+spec fn Chain.booking_of(self, queue: Queue, sending: Transmission) -> Booking {
+  Booking { channel: @channel_of(queue), start: sending.start, end: sending.end }
 }
 
 spec fn starts_nothing(before: [Queue], after: [Queue]) -> Bool {
@@ -139,6 +146,7 @@ pub fn Chain.new(plan: Plan) -> Chain uses nothing {
   proved require plan.is_within_limits()
   claim result.plan == plan and result.accepted == 0 and result.reports.is_empty()
   claim result.is_paused()
+  claim result.wanted == plan.hops.map(hop => hop.channel)
 
   queues = List.filled_by(2 * plan.hops.size, index => {
     leg = leg_at(index, plan.hops.size)
@@ -147,7 +155,15 @@ pub fn Chain.new(plan: Plan) -> Chain uses nothing {
 
   proof room_is_doubled(queues, plan.hops)
   proof events_are_limited(queues)
-  Chain { plan: proof_only(plan), queues, first_in_use: plan.hops.size, air: Air.new(plan) }
+  tuned = plan.hops.map(hop => hop.channel)
+  Chain {
+    plan: proof_only(plan),
+    queues,
+    first_in_use: plan.hops.size,
+    air: Air.new(plan),
+    tuned,
+    wanted: tuned,
+  }
 }
 
 // The queues lie along a round trip, from the last site back to 0 and then outward again. Wherever
@@ -159,6 +175,13 @@ fn leg_at(index: Size, hop_count: Size) -> Leg {
     Leg { hop: index - hop_count, direction: :outward }
   }
 }
+
+fn is_on_air(queues: [Queue], hop: Size) -> Bool {
+  hop_count = queues.size / 2
+  queues[hop_count + hop].on_air is not none or queues[hop_count - 1 - hop].on_air is not none
+}
+
+fn Chain.channel_of(self, queue: Queue) -> Channel { @tuned[queue.leg.hop] }
 
 pub fn Chain.last_site(self) -> Site { @queues.size / 2 }
 
@@ -181,6 +204,24 @@ pub fn Chain.accept(edit self, take frame: Frame) -> Report? uses nothing {
   proof events_are_limited(@queues)
   @reports = proof_only(@reports + listed(made))
   made
+}
+
+// Moves a hop to a channel, for all of its turns that haven't started.
+pub fn Chain.retune(edit self, hop: HopIndex, channel: Channel) uses nothing {
+  proved require hop < @plan.hops.size
+
+  claim every index, each in @wanted {
+    each == if index == hop { channel } else { (old @wanted)[index] }
+  }
+
+  // No frame is dropped or passed, and every wait and transmission goes on as it was.
+  claim identical(self, Chain { ..old self, tuned: @tuned, wanted: @wanted })
+  claim every queue in @queues {
+    if queue.on_air is not none { @channel_of(queue) == (old self).channel_of(queue) }
+  }
+
+  @wanted[hop] = channel
+  if not is_on_air(@queues, hop) { @tuned[hop] = channel }
 }
 
 // Does the next thing. It pauses at `limit`, just where frames of that time would enter. With no
@@ -206,7 +247,7 @@ pub fn Chain.step(edit self, limit: Timestamp?) -> Step uses nothing {
   claim every index, queue in @queues {
     if (old @queues)[index].on_air is none and queue.on_air?.entry.packet.frame.class == :data {
       every other in old @queues {
-        other.plan.channel != queue.plan.channel or not other.has_ready_voice(@now)
+        @channel_of(other) != @channel_of(queue) or not other.has_ready_voice(@now)
       }
     }
   }
@@ -216,7 +257,7 @@ pub fn Chain.step(edit self, limit: Timestamp?) -> Step uses nothing {
     every queue in @queues {
       if queue.has_ready_voice(@now - 1) {
         any other in @queues {
-          other.plan.channel == queue.plan.channel and other.on_air is not none
+          @channel_of(other) == @channel_of(queue) and other.on_air is not none
         }
       }
     }
@@ -243,7 +284,7 @@ pub fn Chain.step(edit self, limit: Timestamp?) -> Step uses nothing {
   if limit is some(time) and time <= @now { return :paused }
   if @next_sender() is some(index) {
     prove every other in @queues {
-      if other.plan.channel == @queues[index].plan.channel and other.has_ready_voice(@now) {
+      if @channel_of(other) == @channel_of(@queues[index]) and other.has_ready_voice(@now) {
         other.on_air is none and @can_start(other) and @queues[index].has_voice()
       }
     }
@@ -254,7 +295,7 @@ pub fn Chain.step(edit self, limit: Timestamp?) -> Step uses nothing {
 
   @now = @next_moment(limit) else {
     prove every queue in @queues { queue.on_air is none }
-    prove every queue in @queues { @channels.is_free(queue.plan.channel, @now) }
+    prove every queue in @queues { @channels.is_free(@channel_of(queue), @now) }
     prove every queue in @queues { queue.frames_held() == 0 }
     prove load(@queues) == 0
     return :paused
@@ -299,7 +340,7 @@ fn Chain.next_sender(self) -> Size? {
 }
 
 fn Chain.can_start(self, queue: Queue) -> Bool {
-  queue.ready_from() is some(time) and time <= @now and @channels.is_free(queue.plan.channel, @now)
+  queue.ready_from() is some(time) and time <= @now and @channels.is_free(@channel_of(queue), @now)
 }
 
 fn goes_before(a: Queue, b: Queue) -> Bool {
@@ -336,7 +377,7 @@ fn Chain.start_transmission(edit self, index: Size) {
   claim events_left(@queues) < events_left(old @queues)
 
   end = @queues[index].start(@now)
-  @channels.book(@queues[index].plan.channel, @now, end)
+  @channels.book(@channel_of(@queues[index]), @now, end)
 }
 
 fn Chain.end_transmission(edit self, index: Size) -> Report? {
@@ -368,6 +409,7 @@ fn Chain.lose(edit self, index: Size, loss: Loss) -> Report? {
 
   leg = @queues[index].leg
   made = @queues[index].lose(loss).map(discard => report_drop(discard, leg, @now))
+  @tuned[leg.hop] = @wanted[leg.hop]
   prove if made is some(report) { @route().explains(report) }
   @reports = proof_only(@reports + listed(made))
   made
@@ -387,6 +429,7 @@ fn Chain.pass_on(edit self, index: Size, attempt: Attempt) -> Report? {
 
   @crossings = proof_only(@crossings + [attempt])
   packet = @queues[index].pass_on()
+  @tuned[attempt.leg.hop] = @wanted[attempt.leg.hop]
   prove every id: Identity {
     held(@queues, id) + times_reported(@reports, id) + packet.copies(id) == @times_given(id)
   }
@@ -429,7 +472,7 @@ fn Chain.attempt_at(self, index: Size) -> Attempt {
   Transmission { entry, start, end } = @queues[index].on_air else panic("the queue is transmitting")
   Attempt {
     leg: @queues[index].leg,
-    channel: @queues[index].plan.channel,
+    channel: @channel_of(@queues[index]),
     frame_number: entry.packet.number,
     earlier_failures: entry.failures,
     start,

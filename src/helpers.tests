@@ -3,6 +3,7 @@ import codec
 import ./chain { Chain }
 import ./frames { Frame, FrameSize, Micros, Outcome, Report, Timestamp }
 import ./plan { Chance, HopPlan, Plan, Spell }
+import ./protocol { Retune }
 
 pub const byte_a_microsecond = 8_000_000
 
@@ -44,7 +45,7 @@ pub fn fates(plan: Plan, frames: [Frame]) -> List<(Int, Micros, Outcome)> {
 
 fn percent(chance: Chance) -> Text { "{chance / 10_000}.{(chance % 10_000).zero_pad(4)}%" }
 
-// These three write a line as README.md describes it, without its ending.
+// These four write a line as README.md describes it, without its ending.
 pub fn hop_line(hop: HopPlan) -> Text {
   bursts = hop.bursts.map(each => " burst={each.length} every={each.period}") else ""
   "hop channel={hop.channel} rate={hop.rate} queue={hop.queue_size} overhead={hop.overhead}"
@@ -56,6 +57,10 @@ pub fn hop_line(hop: HopPlan) -> Text {
 pub fn spell_line(spell: Spell) -> Text {
   Spell { channel, from, until, loss } = spell
   "interference channel={channel} from={from} until={until} loss={percent(loss)}"
+}
+
+pub fn retune_line(retune: Retune) -> Text {
+  "retune {retune.time} hop={retune.hop + 1} channel={retune.channel}"
 }
 
 pub fn frame_line(frame: Frame) -> Text {

@@ -33,7 +33,7 @@ pub fn Leg.to(self) -> Site {
 pub data Bursts { length: Timestamp, period: Timestamp } where 1 <= length <= period
 
 pub data HopPlan {
-  channel: Channel,
+  channel: Channel,  // The one that it begins on. The chain knows where it is now.
   rate: Rate,
   queue_size: QueueSize,  // The frames that it can hold each way, counting one that's on the air.
   overhead: Delay = 0,  // What each attempt takes besides its bytes, such as a preamble and an ack.

@@ -3,8 +3,8 @@ import codec
 import ./fields { BadLine, Fields, bits_a_second, microseconds, read_number, whole_number }
 import ./frames { Class, Frame, Timestamp, Trip, max_frame_size, max_timestamp }
 import ./plan {
-  Bursts, HopPlan, Spell, certain, default_retries, max_channel, max_delay, max_hops,
-  max_queued_frames, max_rate, max_retries,
+  Bursts, Channel, HopIndex, HopPlan, Spell, certain, default_retries, max_channel, max_delay,
+  max_hops, max_queued_frames, max_rate, max_retries,
 }
 
 pub const max_line_size = 2 * max_frame_size + 256
@@ -12,7 +12,8 @@ pub const max_line_size = 2 * max_frame_size + 256
 // A test describes its chain first, and then acts on it.
 pub type Command = describe(Description) | act(Action)
 pub type Description = seed(Int) | hop(HopPlan) | spell(Spell)
-pub type Action = frame(Frame) | advance(Timestamp) | wait(Timestamp) | end
+pub type Action = frame(Frame) | retune(Retune) | advance(Timestamp) | wait(Timestamp) | end
+pub data Retune { time: Timestamp, hop: HopIndex, channel: Channel }
 
 // Returns none for a line that's blank, or is only a comment.
 pub fn parse_line(line: [u8]) -> Command? fails BadLine {
@@ -25,6 +26,7 @@ pub fn parse_line(line: [u8]) -> Command? fails BadLine {
     ["hop", ..] => :describe(:hop(parse_hop(words[1..])))
     ["interference", ..] => :describe(:spell(parse_spell(words[1..])))
     ["frame", ..] => :act(:frame(parse_frame(words[1..])))
+    ["retune", ..] => :act(:retune(parse_retune(words[1..])))
     ["advance", time] => :act(:advance(parse_timestamp(time)))
     ["wait", time] => :act(:wait(parse_timestamp(time)))
     ["end"] => :act(:end)
@@ -100,4 +102,14 @@ fn parse_trip(given: Fields) -> Trip? {
   }
 
   Trip { from, to }
+}
+
+fn parse_retune(words: [Str]) -> Retune {
+  [time, ..] = words else fail BadLine { message: "expected retune TIME hop=N channel=C" }
+  given = Fields.read(words[1..], ["hop", "channel"])
+  Retune {
+    time: parse_timestamp(time),
+    hop: given.required("hop", whole_number, 1, max_hops) - 1,
+    channel: given.required("channel", whole_number, 0, max_channel),
+  }
 }

@@ -1,4 +1,4 @@
-import ./helpers { frame_line, hop_line, spell_line }
+import ./helpers { frame_line, hop_line, retune_line, spell_line }
 
 // Returns what the caller is told about a line, or "" if it's accepted.
 fn complaint(line: [u8]) -> Text {
@@ -83,6 +83,22 @@ test "any hop reads back" (hop: HopPlan) {
 
 test "any spell reads back" (spell: Spell) {
   expect parse_line(spell_line(spell)) == :describe(:spell(spell))
+}
+
+test "any retune reads back" (retune: Retune) {
+  expect parse_line(retune_line(retune)) == :act(:retune(retune))
+}
+
+test "a retune has a time, and then both of its fields in either order" {
+  expect parse_line("retune 1.5ms {each("hop=64 channel=255", "channel=255 hop=64")}")
+    == :act(:retune(Retune { time: 1500, hop: 63, channel: 255 }))
+  expect complaint("retune") == "expected retune TIME hop=N channel=C"
+  expect complaint("retune hop=1 channel=2").starts_with("the time must be")
+  expect complaint("retune 0 hop=65 channel=2") == "hop must be from 1 to 64, written like 12"
+  expect complaint("retune 0 hop=1 channel=-1") == "channel must be from 0 to 255, written like 12"
+  expect complaint("retune 0 hop=1 hop=1 channel=2") == "hop is given twice"
+  expect complaint("retune 0 hop=1 channel=2 rate=8k")
+    == "expected NAME=VALUE, where NAME is one of: hop channel"
 }
 
 test "every channel reads as itself" {

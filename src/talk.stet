@@ -7,9 +7,9 @@ import ./chain { Chain, times_reported }
 import ./fields { BadLine }
 import ./frames { Site, Timestamp }
 import ./queue { Identity }
-import ./plan { Plan, max_hops, max_queued_frames, max_spells }
+import ./plan { HopIndex, Plan, max_hops, max_queued_frames, max_spells }
 import ./progress { events_left, waits_left }
-import ./protocol { Action, Command, Description, max_line_size }
+import ./protocol { Action, Command, Description, Retune, max_line_size }
 import ./replies { Outbox, is_last_word, reports_in, transcript }
 import ./script { describe, frames_in }
 
@@ -204,6 +204,11 @@ fn Session.obey_lines(edit self, edit connection: Connection) {
         @move_clock(edit connection, frame.sent)
         if @chain.accept(frame) is some(report) { @outbox.send(edit connection, :report(report)) }
       }
+      :retune(Retune { time, hop, channel }) => {
+        @refuse_unknown_hop(hop)
+        @move_clock(edit connection, time)
+        @chain.retune(hop, channel)
+      }
       :advance(time) => {
         @move_clock(edit connection, time)
         @outbox.send(edit connection, :time(time))
@@ -343,6 +348,13 @@ fn Session.wait(edit self, edit connection: Connection, time: Timestamp) {
 fn Session.refuse_unknown_site(self, site: Site) {
   if site > @chain.last_site() {
     fail BadLine { message: "there's no site {site}, since the last is {@chain.last_site()}" }
+  }
+}
+
+fn Session.refuse_unknown_hop(self, hop: HopIndex) {
+  hop_count = @chain.last_site()
+  if hop >= hop_count {
+    fail BadLine { message: "there's no hop {hop + 1}, since the chain has {hop_count}" }
   }
 }
 
