@@ -1,6 +1,7 @@
 import ./frames { Trip }
-import ./helpers { byte_a_microsecond, carry, data_frame, fates, voice_frame }
+import ./helpers { Event, byte_a_microsecond, carry, data_frame, fates, play, voice_frame }
 import ./plan { Channel, HopPlan, QueueSize, Spell, certain }
+import ./protocol { Retune }
 
 fn hop_on(channel: Channel, queue_size: QueueSize) -> HopPlan {
   HopPlan { channel, rate: byte_a_microsecond, queue_size }
@@ -207,4 +208,74 @@ test "going back, a hop makes room for a frame that arrives just as its own leav
   plan = Plan { hops: [hop_on(1, 1), hop_on(2, 2)] }
   expect fates(plan, List.filled(2, going(2, 0, data_frame(0, 10))))
     == [(1, 20, :delivered), (2, 30, :delivered)]
+}
+
+fn move(time: Timestamp, hop_number: Int, channel: Channel) -> Event {
+  :retune(Retune { time, hop: hop_number - 1, channel })
+}
+
+fn fates_with_moves(plan: Plan, events: [Event]) -> List<(Int, Micros, Outcome)> {
+  play(plan, events).map(report => (report.number, report.at, report.outcome))
+}
+
+test "a frame that's on the air when its hop moves meets only the old channel's spells" {
+  jammed = each(1, 2)
+  plan = Plan {
+    hops: [HopPlan { ..hop_on(1, 2), retries: 0 }],
+    spells: [Spell { channel: jammed, from: 7, until: 100, loss: certain }],
+  }
+
+  lost: Outcome = :dropped(1, :lost(:interference))
+  expect fates_with_moves(plan, [
+    :frame(data_frame(0, 10)),
+    :frame(data_frame(0, 10)),
+    move(5, 1, 2),
+  ])
+    == if jammed == 1 {
+      [(1, 10, lost), (2, 20, :delivered)]
+    } else {
+      [(1, 10, :delivered), (2, 20, lost)]
+    }
+}
+
+test "a hop that's moved while it's on the air doesn't send both ways at once" {
+  (from, to) = each((0, 1), (1, 0))
+  expect fates_with_moves(Plan { hops: [hop_on(1, 1)] }, [
+    :frame(going(from, to, data_frame(0, 10))),
+    move(5, 1, 2),
+    :frame(going(to, from, voice_frame(5, 10))),
+  ]) == [(1, 10, :delivered), (2, 20, :delivered)]
+}
+
+test "a hop that's moved while it's on the air keeps its old channel busy, and not the new one" {
+  expect fates_with_moves(Plan { hops: [hop_on(1, 2), hop_on(1, 1), hop_on(2, 1)] }, [
+    :frame(going(0, 1, voice_frame(0, 10))),
+    :frame(going(0, 1, voice_frame(0, 10))),
+    move(5, 1, 2),
+    :frame(going(1, 2, data_frame(5, 10))),
+    :frame(going(2, 3, data_frame(5, 10))),
+  ]) == [(1, 10, :delivered), (4, 15, :delivered), (3, 20, :delivered), (2, 25, :delivered)]
+}
+
+test "a hop can be moved to a channel that's in use, while it's on the air or not" {
+  expect fates_with_moves(Plan { hops: [hop_on(1, 2), hop_on(2, 1)] }, [
+    :frame(going(0, 1, data_frame(0, 10))),
+    :frame(going(0, 1, data_frame(0, 10))),
+    :frame(going(1, 2, data_frame(0, 30))),
+    move(each(5, 10), 1, 2),
+  ]) == [(1, 10, :delivered), (3, 30, :delivered), (2, 40, :delivered)]
+}
+
+test "of the moves during one attempt the last counts, and the retry is made there" {
+  last = each(1, 2, 3)
+  plan = Plan {
+    hops: [HopPlan { ..hop_on(1, 1), retries: 1 }],
+    spells: [1, 2].map(channel => Spell { channel, from: 0, until: 100, loss: certain }),
+  }
+
+  expect fates_with_moves(plan, [
+    :frame(data_frame(0, 10)),
+    move(3, 1, each(2, 3)),
+    move(6, 1, last),
+  ]) == [(1, 20, if last == 3 { :delivered } else { :dropped(1, :lost(:interference)) })]
 }

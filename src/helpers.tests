@@ -27,18 +27,36 @@ pub fn run_until(edit chain: Chain, limit: Timestamp?, edit reports: List<Report
 }
 
 // Carries frames through a chain to the end, and returns the reports in the order they were made.
-pub fn carry(plan: Plan, frames: [Frame]) -> List<Report> {
+pub fn carry(plan: Plan, frames: [Frame]) -> List<Report> { play(plan, as_events(frames)) }
+
+// The lines that decide a test's reports, once it has begun.
+pub type Event = frame(Frame) | retune(Retune)
+
+pub fn Event.time(self) -> Timestamp {
+  match self {
+    :frame(frame) => frame.sent
+    :retune(retune) => retune.time
+  }
+}
+
+pub fn as_events(frames: [Frame]) -> List<Event> { frames.map(frame => Event.frame(frame)) }
+
+// Is like `carry`, for a test that may move its hops.
+pub fn play(plan: Plan, events: [Event]) -> List<Report> {
   var chain = Chain.new(plan), reports = List<Report>()
-  for frame in frames {
-    run_until(edit chain, frame.sent, edit reports)
-    if chain.accept(frame) is some(report) { reports.push(report) }
+  for event in events {
+    run_until(edit chain, event.time(), edit reports)
+    match event {
+      :frame(frame) => if chain.accept(frame) is some(report) { reports.push(report) }
+      :retune(retune) => chain.retune(retune.hop, retune.channel)
+    }
   }
 
   run_until(edit chain, none, edit reports)
   reports
 }
 
-// The same, with just the number, time and outcome of each report.
+// Returns just the number, time and outcome of each report.
 pub fn fates(plan: Plan, frames: [Frame]) -> List<(Int, Micros, Outcome)> {
   carry(plan, frames).map(report => (report.number, report.at, report.outcome))
 }
