@@ -41,15 +41,20 @@ pub fn Event.time(self) -> Timestamp {
 
 pub fn as_events(frames: [Frame]) -> List<Event> { frames.map(frame => Event.frame(frame)) }
 
+// Gives an event to a chain that has paused at its time.
+pub fn apply(edit chain: Chain, event: Event, edit reports: List<Report>) {
+  match event {
+    :frame(frame) => if chain.accept(frame) is some(report) { reports.push(report) }
+    :retune(retune) => chain.retune(retune.hop, retune.channel)
+  }
+}
+
 // Is like `carry`, for a test that may move its hops.
 pub fn play(plan: Plan, events: [Event]) -> List<Report> {
   var chain = Chain.new(plan), reports = List<Report>()
   for event in events {
     run_until(edit chain, event.time(), edit reports)
-    match event {
-      :frame(frame) => if chain.accept(frame) is some(report) { reports.push(report) }
-      :retune(retune) => chain.retune(retune.hop, retune.channel)
-    }
+    apply(edit chain, event, edit reports)
   }
 
   run_until(edit chain, none, edit reports)

@@ -3,9 +3,9 @@ import codec
 import random
 import tasks
 import server/scenarios { checkpoint, close, send_sigterm, wait, write_bytes, write_bytes_until }
-import ./frames { Frame, Report }
-import ./helpers { frame_line, hop_line, spell_line, trip_fields }
-import ./model { Model, draw_either_test, draw_test, draw_two_way_test, model_reports }
+import ./frames { Report }
+import ./helpers { Event, as_events, frame_line, hop_line, retune_line, spell_line, trip_fields }
+import ./model { Model, draw_any_test, draw_test, draw_two_way_test, model_reports, with_moves }
 import ./plan { Plan }
 
 fn with_server(scenario: fn()) {
@@ -584,8 +584,15 @@ fn description_of(plan: Plan) -> List<Text> {
   ["seed {plan.seed}"] + plan.hops.map(hop_line) + plan.spells.map(spell_line)
 }
 
-fn script_for(plan: Plan, frames: [Frame]) -> Text {
-  lines = description_of(plan) + frames.map(frame_line)
+fn event_line(event: Event) -> Text {
+  match event {
+    :frame(frame) => frame_line(frame)
+    :retune(retune) => retune_line(retune)
+  }
+}
+
+fn script_for(plan: Plan, events: [Event]) -> Text {
+  lines = description_of(plan) + events.map(event_line)
   "{lines.join("\n")}\nend\n"
 }
 
@@ -606,11 +613,12 @@ fn expected_line(report: Report) -> Text {
   "dropped {number} {middle} hop={hop} why={reason}"
 }
 
-fn expected_reply(plan: Plan, frames: [Frame]) -> List<Text> {
+fn expected_reply(plan: Plan, events: [Event]) -> List<Text> {
   lines =
-    model_reports(plan, frames).map(report => expected_line(report) + trip_fields(report.frame))
+    model_reports(plan, events).map(report => expected_line(report) + trip_fields(report.frame))
   delivered = lines.count(line => line.starts_with("delivered"))
-  lines + ["done delivered={delivered} dropped={frames.size - delivered}"]
+  sent = events.count(event => event is :frame(_))
+  lines + ["done delivered={delivered} dropped={sent - delivered}"]
 }
 
 // Sends a script in pieces of up to `longest` bytes, with a pause after each, and returns all the
@@ -634,47 +642,47 @@ fn lines_for_pieces(connection: Str, script: [u8], longest: Size, seed: Int = 0)
 
 test "the server agrees with the model, whether a script comes whole or in pieces" (seed: u32)
     with scenarios {
-  (plan, frames) = draw_either_test(seed)
-  script = script_for(plan, frames)
-  expected = expected_reply(plan, frames)
+  (plan, events) = draw_any_test(seed)
+  script = script_for(plan, events)
+  expected = expected_reply(plan, events)
   with_server(() => {
     expect last_lines("whole", script) == expected
     expect lines_for_pieces("pieces", script, 120, seed) == expected
   })
 }
 
-// Returns a script with `wait` and `advance` lines among its frames, and the model's reply to it.
-fn with_pauses(plan: Plan, frames: [Frame], seed: Int) -> (Text, List<Text>) {
+// Returns a script with `wait` and `advance` lines among its events, and the model's reply to it.
+fn with_pauses(plan: Plan, events: [Event], seed: Int) -> (Text, List<Text>) {
   var rng = random.new(seed), model = Model.new(plan), lines = description_of(plan)
   var times = List<(Size, Text)>()  // Each `time` line, and how many reports come before it.
-  for next in 0..=frames.size {
-    for _ in 0..rng.below(if next < frames.size { 4 } else { 20 }) {
+  for next in 0..=events.size {
+    for _ in 0..rng.below(if next < events.size { 4 } else { 20 }) {
       time = model.now + rng.below(if rng.below(2) == 0 { 4 } else { 40 })
       is_wait = rng.below(4) > 0
       var paused = copy model
       if is_wait { paused.wait(time) } else { paused.advance(time) }
 
-      // A wait may name a time after the next frame's, if it stops early enough.
-      if frames.get(next) is some(frame) and frame.sent < paused.now { continue }
+      // A wait may name a time after the next event's, if it stops early enough.
+      if events.get(next) is some(event) and event.time() < paused.now { continue }
       model = paused
       lines.push("{if is_wait { "wait" } else { "advance" }} {time}")
       times.push((model.reports.size, "time {model.now}"))
     }
 
-    if frames.get(next) is some(frame) {
-      model.send(frame)
-      lines.push(frame_line(frame))
+    if events.get(next) is some(event) {
+      model.obey(event)
+      lines.push(event_line(event))
     }
   }
 
-  var reply = expected_reply(plan, frames)
+  var reply = expected_reply(plan, events)
   for (position, line) in reverse times { reply.insert(position, line) }
   ("{lines.join("\n")}\nend\n", reply)
 }
 
 test "wait and advance stop where the model does, and change no report" (seed: u32) with scenarios {
-  (plan, frames) = draw_either_test(seed)
-  (script, expected) = with_pauses(plan, frames, seed)
+  (plan, events) = draw_any_test(seed)
+  (script, expected) = with_pauses(plan, events, seed)
   with_server(() => { expect last_lines("a", script) == expected })
 }
 
@@ -718,9 +726,14 @@ test "a line at the limit is judged the same wherever its ending is cut" with sc
 
 test "callers whose pieces are interleaved each get their own reports" with scenarios {
   is_two_way = each(false, true)
-  tests = [3, 5, 8].map(seed => if is_two_way { draw_two_way_test(seed) } else { draw_test(seed) })
-  expect tests.all(((plan, frames)) => plan.hops.size > 0 and frames.size > 0)
-  expected = tests.map(((plan, frames)) => expected_reply(plan, frames))
+  has_moves = each(false, true)
+  tests = [3, 5, 8].map(seed => {
+    (plan, frames) = if is_two_way { draw_two_way_test(seed) } else { draw_test(seed) }
+    expect plan.hops.size > 0 and frames.size > 0
+    (plan, if has_moves { with_moves(plan, frames, seed) } else { as_events(frames) })
+  })
+
+  expected = tests.map(((plan, events)) => expected_reply(plan, events))
   with_server(() => {
     replies = simulate(only: [], () => tasks.map_index(3, i => {
       lines_for_pieces("caller-{i}", script_for(tests[i].0, tests[i].1), 300, i)

@@ -5,8 +5,9 @@ import random
 import ./air { Air, Attempt }
 import ./chain { Chain }
 import ./frames { Class, DropReason, Frame, Outcome, Report, Trip }
-import ./helpers { byte_a_microsecond, carry, run_until }
+import ./helpers { Event, apply, as_events, byte_a_microsecond, carry, play, run_until }
 import ./plan { Bursts, HopPlan, Leg, Plan, Spell, certain, max_channel, max_retries }
+import ./protocol { Retune }
 
 type Traveler {
   number: Int,
@@ -17,6 +18,7 @@ type Traveler {
   failures: Int = 0,
   not_before: Int = 0,
   on_air_since: Int? = none,
+  channel: Int = 0,  // the one that its latest attempt took
 }
 
 fn Traveler.leg(self) -> Leg {
@@ -34,6 +36,7 @@ pub type Model {
   accepted: Int = 0,
   travelers: List<Traveler> = [],  // in the order that they reached their hops
   legs: List<Leg>,                 // in the order that settles ties
+  channels: List<Int>,             // where each hop takes its next turn
   quiet_since: Map<Leg, Int> = Map(),
   pub reports: List<Report> = [],
 }
@@ -41,7 +44,8 @@ pub type Model {
 pub fn Model.new(plan: Plan) -> Model {
   outward = List.filled_by(plan.hops.size, hop => Leg { hop, direction: :outward })
   back = List.filled_by(plan.hops.size, hop => Leg { hop, direction: :back })
-  Model { plan, air: Air.new(plan), legs: outward.reversed() + back }
+  channels = plan.hops.map(hop => Int(hop.channel))
+  Model { plan, air: Air.new(plan), legs: outward.reversed() + back, channels }
 }
 
 fn Model.report(edit self, traveler: Traveler, outcome: Outcome) {
@@ -83,7 +87,7 @@ fn Model.end_transmission(edit self, leg: Leg) {
   _ = @travelers.remove(index)
   attempt = Attempt {
     leg,
-    channel: plan.channel,
+    channel: traveler.channel,
     frame_number: traveler.number,
     earlier_failures: traveler.failures,
     start,
@@ -107,20 +111,18 @@ fn Model.end_transmission(edit self, leg: Leg) {
 }
 
 fn Model.start_transmission(edit self, channel: Int) {
-  if @travelers.any(
-    each => @plan.hops[each.leg().hop].channel == channel and each.on_air_since is not none
-  ) {
-    return
-  }
+  if @travelers.any(each => each.channel == channel and each.on_air_since is not none) { return }
 
   var contenders = List<Int>()
   for leg in @legs {
-    plan = @plan.hops[leg.hop]
+    if @channels[leg.hop] != channel { continue }
+    if @travelers.any(each => each.leg().hop == leg.hop and each.on_air_since is not none) {
+      continue
+    }
+
     first = @travelers.find_where(each => each.leg() == leg and each.frame.class is :voice)
       else @travelers.find_where(each => each.leg() == leg)
-    if plan.channel == channel and first is some(index) and @travelers[index].not_before <= @now {
-      contenders.push(index)
-    }
+    if first is some(index) and @travelers[index].not_before <= @now { contenders.push(index) }
   }
 
   winner = copy contenders.min_by(index => {
@@ -131,12 +133,13 @@ fn Model.start_transmission(edit self, channel: Int) {
   }) else return
 
   @travelers[winner].on_air_since = @now
+  @travelers[winner].channel = channel
 }
 
 // Moves to the next microsecond, and ends its transmissions. With nothing on the air, the model
 // skips to the next retry or to `limit`, since a backoff can be long.
 fn Model.tick(edit self, limit: Int) {
-  for hop in copy @plan.hops { @start_transmission(hop.channel) }
+  for channel in copy @channels { @start_transmission(channel) }
   @now = if @travelers.any(each => each.on_air_since is not none) {
     @now + 1
   } else {
@@ -157,20 +160,30 @@ pub fn Model.wait(edit self, time: Int) {
   }
 }
 
-pub fn Model.send(edit self, frame: Frame) {
+fn Model.send(edit self, frame: Frame) {
   @advance(frame.sent)
   @accepted += 1
   (site, to) = if frame.trip is some(trip) { (trip.from, trip.to) } else { (0, @plan.hops.size) }
   @arrive(Traveler { number: @accepted, frame, site, to })
 }
 
+pub fn Model.obey(edit self, event: Event) {
+  match event {
+    :frame(frame) => @send(frame)
+    :retune(retune) => {
+      @advance(retune.time)
+      @channels[retune.hop] = retune.channel
+    }
+  }
+}
+
 pub fn Model.end(edit self) {
   while not @travelers.is_empty() { @tick(Int.max_value()) }
 }
 
-pub fn model_reports(plan: Plan, frames: [Frame]) -> List<Report> {
+pub fn model_reports(plan: Plan, events: [Event]) -> List<Report> {
   var model = Model.new(plan)
-  for frame in frames { model.send(frame) }
+  for event in events { model.obey(event) }
   model.end()
   take model.reports
 }
@@ -248,13 +261,82 @@ pub fn draw_two_way_test(seed: Int) -> (Plan, List<Frame>) {
   (plan, frames)
 }
 
-pub fn draw_either_test(seed: Int) -> (Plan, List<Frame>) {
-  if each(false, true) { draw_two_way_test(seed) } else { draw_test(seed) }
+// Mixes moves in among a test's frames, and after them. Most are to a channel that matters.
+pub fn with_moves(plan: Plan, frames: [Frame], seed: Int) -> List<Event> {
+  var rng = random.stream(seed, 2), events = as_events(frames)
+  if plan.hops.is_empty() { return events }
+  channels = plan.hops.map(hop => hop.channel) + plan.spells.map(spell => spell.channel)
+  for _ in 0..rng.below(40) {
+    retune = Retune {
+      time: rng.below((frames.last()?.sent else 0) + 30),
+      hop: rng.below(plan.hops.size),
+      channel: if rng.below(5) == 0 {
+        rng.below(max_channel + 1)
+      } else {
+        channels[rng.below(channels.size)]
+      },
+    }
+
+    events.insert(rng.below(events.size + 1), :retune(retune))
+  }
+
+  events.sorted_by(event => event.time())
+}
+
+// A test that goes one way or both, and moves its hops or doesn't.
+pub fn draw_any_test(seed: Int) -> (Plan, List<Event>) {
+  (plan, frames) = if each(false, true) { draw_two_way_test(seed) } else { draw_test(seed) }
+  (plan, if each(false, true) { with_moves(plan, frames, seed) } else { as_events(frames) })
 }
 
 test "the chain agrees with the model" (seed: Int) {
-  (plan, frames) = draw_either_test(seed)
-  expect carry(plan, frames) == model_reports(plan, frames)
+  (plan, events) = draw_any_test(seed)
+  expect play(plan, events) == model_reports(plan, events)
+}
+
+test "the drawn moves often change what happens, and the chain agrees with the model" {
+  var changed = 0
+  for seed in 0..60 {
+    (plan, frames) = draw_two_way_test(seed)
+    events = with_moves(plan, frames, seed)
+    reports = play(plan, events)
+    expect reports == model_reports(plan, events)
+    changed += Int(reports != carry(plan, frames))
+  }
+
+  expect changed >= 20
+}
+
+test "moving a hop away and back in one microsecond, or to where it is, changes nothing" (
+  seed: Int,
+) {
+  (plan, frames) = draw_two_way_test(seed)
+  goes_away = each(false, true)
+  var events = List<Event>()
+  for event in with_moves(plan, frames, seed) {
+    if goes_away or event is :frame(_) { events.push(event) }
+    if event is :retune(retune) {
+      events.push(:retune(Retune { ..retune, channel: plan.hops[retune.hop].channel }))
+    }
+  }
+
+  expect play(plan, events) == carry(plan, frames)
+}
+
+test "where nothing spoils an attempt and there's room, no moves can lose a frame" (seed: Int) {
+  (drawn, frames) = draw_two_way_test(seed)
+  plan = Plan {
+    hops: drawn.hops.map(hop => HopPlan {
+      channel: hop.channel,
+      rate: hop.rate,
+      queue_size: 40,
+      retries: 0,
+    }),
+  }
+
+  reports = play(plan, with_moves(plan, frames, seed))
+  expect reports.size == frames.size
+  expect reports.all(report => report.outcome is :delivered and report.losses == 0)
 }
 
 test "the drawn tests reach every outcome going back, where the chain agrees with the model" {
@@ -262,7 +344,7 @@ test "the drawn tests reach every outcome going back, where the chain agrees wit
   for seed in 0..30 {
     (plan, frames) = draw_two_way_test(seed)
     reports = carry(plan, frames)
-    expect reports == model_reports(plan, frames)
+    expect reports == model_reports(plan, as_events(frames))
     for report in reports {
       if report.frame.trip is some(trip) and trip.to < trip.from {
         seen.add(if report.outcome is :dropped(_, why) { why } else { none })
@@ -291,7 +373,7 @@ test "the chain agrees with the model up to the last retry" {
   for seed in 0..30 {
     (plan, frames) = draw_test(seed)
     reports = carry(plan, frames)
-    expect reports == model_reports(plan, frames)
+    expect reports == model_reports(plan, as_events(frames))
     for report in reports {
       if report.outcome is :dropped(1, _) { most_losses = max(most_losses, report.losses) }
     }
@@ -301,22 +383,23 @@ test "the chain agrees with the model up to the last retry" {
 }
 
 test "pausing at every microsecond changes nothing" (seed: Int) {
-  (plan, frames) = draw_either_test(seed)
+  (plan, events) = draw_any_test(seed)
   var chain = Chain.new(plan), reports = List<Report>()
-  for frame in frames {
-    for time in chain.now..=frame.sent { run_until(edit chain, time, edit reports) }
-    if chain.accept(frame) is some(report) { reports.push(report) }
+  for event in events {
+    for time in chain.now..=event.time() { run_until(edit chain, time, edit reports) }
+    apply(edit chain, event, edit reports)
   }
 
   for time in chain.now..chain.now + 50 { run_until(edit chain, time, edit reports) }
   run_until(edit chain, none, edit reports)
-  expect reports == carry(plan, frames)
+  expect reports == play(plan, events)
 }
 
 test "each frame returns once, as it was sent, and in order within its class" (seed: Int) {
-  (plan, frames) = draw_either_test(seed)
-  reports = carry(plan, frames)
-  expect reports.sorted_by(report => report.number).map(report => report.frame) == frames
+  (plan, events) = draw_any_test(seed)
+  reports = play(plan, events)
+  expect as_events(reports.sorted_by(report => report.number).map(report => report.frame))
+    == events.filter(event => event is :frame(_))
   expect reports.all(report => report.at >= report.frame.sent)
   expect reports.map(report => report.at).is_sorted()
   delivered = reports.filter(report => report.outcome is :delivered)
