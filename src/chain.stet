@@ -376,8 +376,9 @@ fn Chain.start_transmission(edit self, index: Size) {
   proved require every queue in @queues { queue.on_air?.end != @now }
   claim events_left(@queues) < events_left(old @queues)
 
+  channel = @channel_of(@queues[index])
   end = @queues[index].start(@now)
-  @channels.book(@channel_of(@queues[index]), @now, end)
+  @channels.book(channel, @now, end)
 }
 
 fn Chain.end_transmission(edit self, index: Size) -> Report? {
