@@ -140,6 +140,12 @@ spec fn starts_nothing(before: [Queue], after: [Queue]) -> Bool {
     and every index, queue in after { queue.on_air is none or queue.on_air == before[index].on_air }
 }
 
+spec fn Chain.moves_none_on_air(self, tuned_before: [Channel]) -> Bool {
+  every queue in @queues {
+    queue.on_air is none or tuned_before.get(queue.leg.hop) == @tuned[queue.leg.hop]
+  }
+}
+
 pub type Step = reported(Report) | moved | paused
 
 pub fn Chain.new(plan: Plan) -> Chain uses nothing {
@@ -195,6 +201,7 @@ pub fn Chain.accept(edit self, take frame: Frame) -> Report? uses nothing {
   claim @given == old @given + [old frame] and @reports == old @reports + listed(result)
   claim if result is some(report) { is_justified(report, old @queues) }
   claim if old @is_paused() { @is_paused() }
+  claim @wanted == old @wanted
 
   if frame.trip is some(trip) and trip.to < trip.from { @first_in_use = 0 }
   @accepted += 1
@@ -210,15 +217,14 @@ pub fn Chain.accept(edit self, take frame: Frame) -> Report? uses nothing {
 pub fn Chain.retune(edit self, hop: HopIndex, channel: Channel) uses nothing {
   proved require hop < @plan.hops.size
 
+  claim never panics
   claim every index, each in @wanted {
     each == if index == hop { channel } else { (old @wanted)[index] }
   }
 
   // No frame is dropped or passed, and every wait and transmission goes on as it was.
   claim identical(self, Chain { ..old self, tuned: @tuned, wanted: @wanted })
-  claim every queue in @queues {
-    if queue.on_air is not none { @channel_of(queue) == (old self).channel_of(queue) }
-  }
+  claim @moves_none_on_air(old @tuned)
 
   @wanted[hop] = channel
   if not is_on_air(@queues, hop) { @tuned[hop] = channel }
@@ -228,7 +234,7 @@ pub fn Chain.retune(edit self, hop: HopIndex, channel: Channel) uses nothing {
 // limit, it pauses once the chain is empty. The caller does the looping, so that it can send
 // reports and let other connections run.
 pub fn Chain.step(edit self, limit: Timestamp?) -> Step uses nothing {
-  claim @given == old @given and @now >= old @now
+  claim @given == old @given and @wanted == old @wanted and @now >= old @now
   claim @reports == if result is :reported(report) { old @reports + [report] } else { old @reports }
   claim if result is :reported(report) { report.at == @now }
   claim if result is :paused and limit is some(time) and time >= old @now { @now == time }
@@ -242,6 +248,15 @@ pub fn Chain.step(edit self, limit: Timestamp?) -> Step uses nothing {
 
   // No frame is dropped without cause.
   claim if result is :reported(report) { is_justified(report, old @queues) }
+
+  // A transmission starts on the channel that its hop was last given, and stays there.
+  claim every index, queue in @queues {
+    if (old @queues)[index].on_air is none and queue.on_air is not none {
+      @channel_of(queue) == @wanted[queue.leg.hop]
+    }
+  }
+
+  claim @moves_none_on_air(old @tuned)
 
   // Data never takes a turn from voice that's ready to go, in its own queue or any on its channel.
   claim every index, queue in @queues {
@@ -386,7 +401,7 @@ fn Chain.end_transmission(edit self, index: Size) -> Report? {
   proved require index < @queues.size and @queues[index].on_air?.end == @now
   claim @given == old @given and @reports == old @reports + listed(result)
   claim events_left(@queues) < events_left(old @queues)
-  claim starts_nothing(old @queues, @queues)
+  claim starts_nothing(old @queues, @queues) and @moves_none_on_air(old @tuned)
   claim if result is some(report) { is_justified(report, old @queues) }
 
   // It counts as a crossing just if the air spared it.
@@ -404,7 +419,7 @@ fn Chain.lose(edit self, index: Size, loss: Loss) -> Report? {
   proved require index < @queues.size and @queues[index].on_air?.end == @now
   claim @given == old @given and @reports == old @reports + listed(result)
   claim events_left(@queues) < events_left(old @queues)
-  claim starts_nothing(old @queues, @queues)
+  claim starts_nothing(old @queues, @queues) and @moves_none_on_air(old @tuned)
   claim @crossings == old @crossings
   claim if result is some(report) { is_justified(report, old @queues) }
 
@@ -424,7 +439,7 @@ fn Chain.pass_on(edit self, index: Size, attempt: Attempt) -> Report? {
     and sending.entry.packet.number == attempt.frame_number
   claim @given == old @given and @reports == old @reports + listed(result)
   claim events_left(@queues) < events_left(old @queues)
-  claim starts_nothing(old @queues, @queues)
+  claim starts_nothing(old @queues, @queues) and @moves_none_on_air(old @tuned)
   claim @crossings == old @crossings + [attempt]
   claim if result is some(report) { is_justified(report, old @queues) }
 

@@ -1,6 +1,6 @@
 // What the claims take a caller's commands to ask for.
 import ./frames { Frame }
-import ./plan { HopPlan, Plan, Spell }
+import ./plan { Channel, HopPlan, Plan, Spell }
 import ./protocol { Command }
 
 pub spec fn frames_in(commands: [Command]) -> [Frame] {
@@ -24,4 +24,11 @@ pub spec fn spells_in(commands: [Command]) -> [Spell] {
 pub spec fn seed_in(commands: [Command]) -> Int {
   last = commands.last() else return 0
   if last is :describe(:seed(seed)) { seed } else { seed_in(commands[..commands.size - 1]) }
+}
+
+// Returns the channel that a hop was last moved to, if it ever was.
+pub spec fn moved_to(commands: [Command], hop: Int) -> Channel? {
+  last = try commands.last()
+  if last is :act(:retune(retune)) and retune.hop == hop { return retune.channel }
+  moved_to(commands[..commands.size - 1], hop)
 }

@@ -11,7 +11,7 @@ import ./plan { HopIndex, Plan, max_hops, max_queued_frames, max_spells }
 import ./progress { events_left, waits_left }
 import ./protocol { Action, Command, Description, Retune, max_line_size }
 import ./replies { Outbox, is_last_word, reports_in, transcript }
-import ./script { describe, frames_in }
+import ./script { describe, frames_in, moved_to }
 
 // Full queues of the largest frames take 45 MB each way, and the input's buffer triples as it
 // grows.
@@ -39,13 +39,24 @@ type Session {
   claim reports_in(@outbox.replies) == @chain.reports
 
 spec fn Session.is_new(self) -> Bool {
-  @commands.is_empty() and @outbox.replies.is_empty() and @chain.given.is_empty()
+  @commands.is_empty()
+    and @outbox.replies.is_empty()
+    and @chain.given.is_empty()
+    and @chain.wanted.is_empty()
 }
 
-// Says that the chain was given just these commands' frames, and is the one that they describe.
+// Says that the chain was given just these commands' frames and moves, and is the one that they
+// describe.
 spec fn Session.has_obeyed(self, commands: [Command]) -> Bool {
   @chain.given == frames_in(commands)
     and (@chain.given.is_empty() or describe(commands, @chain.plan))
+    and @has_moved_hops(commands)
+}
+
+spec fn Session.has_moved_hops(self, commands: [Command]) -> Bool {
+  every hop, channel in @chain.wanted {
+    channel == (moved_to(commands, hop) else @chain.plan.hops[hop].channel)
+  }
 }
 
 // A test that ends early may do so without obeying its last command.
@@ -61,6 +72,7 @@ spec fn Session.is_same_test(self, before: Session) -> Bool {
   @commands == before.commands
     and @chain.given == before.chain.given
     and @chain.plan == before.chain.plan
+    and @chain.wanted == before.chain.wanted
 }
 
 spec fn Session.keeps_reports(self, before: Session) -> Bool {
@@ -197,6 +209,7 @@ fn Session.obey_lines(edit self, edit connection: Connection) {
     invariant @chain.is_paused()
     invariant @chain.given == frames_in(@commands[..@commands.size - 1])
     invariant describe(@commands[..@commands.size - 1], @chain.plan)
+    invariant @has_moved_hops(@commands[..@commands.size - 1])
 
     match take action {
       :frame(frame) => {
@@ -230,17 +243,19 @@ fn Session.obey_lines(edit self, edit connection: Connection) {
 fn Session.read_description(edit self, edit connection: Connection) -> Action {
   proved require @is_new()
   claim @outbox.replies.is_empty() and @chain.given.is_empty()
-  claim if fails { frames_in(@commands).is_empty() }
+  claim if fails { frames_in(@commands).is_empty() and @chain.wanted.is_empty() }
   claim if succeeds { @chain.is_paused() }
   claim if succeeds {
     @commands.last() == some(:act(result))
       and frames_in(@commands[..@commands.size - 1]).is_empty()
       and describe(@commands[..@commands.size - 1], @chain.plan)
+      and @has_moved_hops(@commands[..@commands.size - 1])
   }
 
   var plan = Plan {}
   loop {
     invariant describe(@commands, plan) and frames_in(@commands).is_empty()
+    invariant @chain.wanted.is_empty() and every hop: Int { moved_to(@commands, hop) is none }
 
     match take @read_command(edit connection) {
       :describe(description) => add_to_plan(edit plan, description)
@@ -279,6 +294,7 @@ fn add_to_plan(edit plan: Plan, description: Description) {
 fn Session.read_command(edit self, edit connection: Connection) -> Command {
   claim @outbox.replies == old @outbox.replies
   claim @chain.given == old @chain.given and @chain.plan == old @chain.plan
+  claim @chain.wanted == old @chain.wanted
   claim if old @chain.is_paused() { @chain.is_paused() }
   claim if succeeds { @commands == old @commands + [result] } else { @commands == old @commands }
 
