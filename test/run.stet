@@ -17,6 +17,7 @@ fn main() {
   check_pouring(port)
   check_largest_chain(port)
   check_full_both_ways(port)
+  check_many_moves(port)
   check_many_callers(port)
   check_half_close(port)
   check_pouring_past_bad_line(port)
@@ -66,6 +67,29 @@ fn check_full_both_ways(port: net.Port) {
   reply = rehearse(port, "{script}end\n")
   check_each_reported_once(reply, 20_000)
   if reply.contains(" at=10000000000000000 ") { panic("the queues didn't take all of the frames") }
+}
+
+// The most hops, with full queues both ways, are moved again and again over every channel. Nothing
+// spoils an attempt, so each frame has to be delivered, in its queue's order.
+fn check_many_moves(port: net.Port) {
+  var script = "hop channel=1 rate=8k queue=156 retries=0\n".repeat(64)
+  for hop in 1..=64 {
+    pair = "frame 0 data 01 from={hop - 1} to={hop}\nframe 0 data 01 from={hop} to={hop - 1}\n"
+    script.add(pair.repeat(156))
+  }
+
+  for i in 0..200_000 {
+    script.add("retune {3 * i} hop={1 + i % 64} channel={i / 3 % 256}\n")
+  }
+
+  reply = rehearse(port, "{script}end\n")
+  check_each_reported_once(reply, 19_968)
+  if not reply.ends_with(" dropped=0\n") { panic("moving a hop dropped a frame") }
+  for _, lines in reply.lines().group_by(line => "{line.cut_text(" from=").1 else ""}") {
+    if not lines.filter_map(line => line.words().get(1)?.to_int()).is_sorted() {
+      panic("moving a hop changed the order of its frames")
+    }
+  }
 }
 
 fn check_many_callers(port: net.Port) {
