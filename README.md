@@ -1,6 +1,6 @@
 # Bad Radio Link Rehearsal
 
-A TCP server that returns your frames as a chain of weak radio hops would deliver them, with queuing, bursts of loss and retries. Frames can go either way, between any two sites. Time is simulated, so an hour of traffic takes seconds, and the same seed and frames always give the same results.
+A TCP server that returns your frames as a chain of weak radio hops would deliver them, with queuing, bursts of loss and retries. Frames can go either way, between any two sites, and a hop can move to another channel during a test. Time is simulated, so an hour of traffic takes seconds, and the same seed and frames always give the same results.
 
 ## Try it
 
@@ -71,7 +71,7 @@ First describe the chain. These lines get no reply.
 
 | A hop's field | Meaning | Default |
 |-|-|-|
-| `channel=N` | From 0 to 255. Hops on the same channel take turns | required |
+| `channel=N` | From 0 to 255, until a `retune` moves it. Hops on the same channel take turns | required |
 | `rate=R` | Bits a second, as in `9600`, `250k` or `5.5M` | required |
 | `queue=N` | The frames that it can hold in each direction, counting the one on the air | required |
 | `overhead=TIME` | What each attempt takes besides its bytes | 0 |
@@ -91,9 +91,14 @@ Then run the test. Times mustn't go back.
 | Line | Meaning |
 |-|-|
 | `frame TIME CLASS HEX [size=N] [from=SITE to=SITE]` | Sends a frame, of class `voice` or `data`. With `size`, it takes N bytes on the air, though you only give the first few. It goes from site 0 to the last, unless you give both `from` and `to`, which must be different sites of the chain. Frames are numbered from 1, in one sequence |
+| `retune TIME hop=N channel=C` | Runs the chain up to that time, and moves hop N to channel C, in both directions. Both fields are required, in either order. The hop has to be in the chain, and C may be any channel from 0 to 255. It has no reply of its own, and takes no frame number |
 | `advance TIME` | Runs the chain up to that time, and then replies `time TIME`. |
 | `wait TIME` | Is like `advance`, but stops early at the first microsecond in which it delivers a frame. Drops don't stop it. It reports everything that ends in that microsecond, and then replies `time T`, where T is the moment at which it stopped. No transmission has yet started at T, so a frame that you send at T competes for the channel like any other. Use it if your software answers what arrives |
 | `end` | Runs the chain until it's empty, replies `done delivered=N dropped=N`, and closes |
+
+A hop that has moved takes turns with any others on its new channel, and meets that channel's spells. It keeps everything else: its rates, noise and bursts, its queued frames with their retries and waits, and how long each direction has been quiet. You may move it any number of times, and naming the channel that it already has changes nothing. Within one microsecond, a move comes after transmissions end and before any start, in order with your other lines.
+
+If the hop has a frame on the air, that attempt finishes on the old channel. It keeps that channel busy, and meets that channel's spells. The hop moves as the attempt ends, so neither direction starts on the new channel before then, and other hops may use it meanwhile.
 
 Each frame gets one `delivered` or `dropped` line, once your times have reached the moment `at` which that happens. `losses` counts its lost attempts on all hops. If the frame gave its sites, its line ends in ` from=A to=B`. A drop names its `hop`, and says `why`:
 
@@ -112,18 +117,21 @@ Proved of what you're sent, from the commands that your lines were read as, to t
 - If the reply ends in `done`, each frame that you sent has had exactly one line, with its own number, class and time, any sites that it gave, and its bytes if it was delivered. No other frame is reported, and the two counts are right.
 - The same goes for a test that ends early with `error`, except that it has no counts, and your last command may not have been obeyed.
 - No line that's read is skipped, and your frames go into the chain that you described.
+- Each hop is given the channel that you last named for it, in its `hop` line or a `retune`. That a move is made at the time that it names is only tested.
 - A `wait` stops before its time only if it has delivered a frame, and all that it delivers is at the time that it replies with. Every transmission that ends then has ended, and none has started. That a `wait` line starts a wait, for the time that it names, is only tested.
 - After a write has failed, the session writes nothing more, so a report can't be sent twice.
 
-Proved of the simulation, for every chain within the limits and all frames, in both directions at once:
+Proved of the simulation, for every chain within the limits and all frames and moves, in both directions at once:
 
 - A run comes to an end, and no step of it panics or overflows the clock.
 - A frame crosses only the hops between its two sites, once each and in order. A delivered frame has got through them all. A dropped one names one of them, and has got through just those before it.
 - A frame never comes back before it was sent, and its time leaves room for each hop that it crossed.
 - A transmission takes the hop's overhead plus its bits over the rate for its direction, rounded up.
-- Two hops that you put on one channel never transmit at the same moment, and nor do a hop's two directions.
+- Two hops never transmit on one channel at the same moment, and a hop's two directions never transmit together, even during a move.
+- A transmission starts on the channel that its hop was last given, and stays there until it ends.
+- A move changes nothing but its hop's channel. It drops no frame, and leaves each queue's order, retries and waits as they were.
 - No queue holds more than the size that you gave it, and a frame is only reported as `queue_full` or `displaced` if the named hop's queue for its direction was full.
-- A queue doesn't turn voice away while data waits in it. Data never starts while any queue on its channel has voice that's ready to go, and ready voice never waits on a silent channel.
+- A queue doesn't turn voice away while data waits in it. Data never starts while any queue on its channel has voice that's ready to go, and ready voice never waits on a silent channel. A hop that's moved while it's on the air counts as on its old channel until that attempt ends.
 - A frame has all of its retries on each hop, and is only given up as lost when it has none left. Each retry is set for twice the last wait, and isn't tried sooner.
 
 The compiler checks that the simulation uses no clock, outside randomness or other input.
@@ -133,11 +141,11 @@ The proofs stop at the parser and at Stet's libraries, which are trusted to spli
 Only tested:
 
 - That each line is read as the command that it spells, and that a valid test is run to its end.
-- Exact arrival times, turn-taking and ties, the order of frames, `losses`, and whether a loss is put down to noise, a burst or interference. There are examples, and both the chain and the whole server are compared with a slow model, with up to 15 retries and with channels, rates and sites that vary.
-- Noise, `back_loss`, bursts and interference. The model shares that code, so it has tests of its own, which include that thousands of spells don't slow it down.
+- Exact arrival times, turn-taking and ties, the order of frames, `losses`, and whether a loss is put down to noise, a burst or interference. There are examples, and both the chain and the whole server are compared with a slow model, with up to 15 retries and with channels, rates, sites and moves that vary.
+- Noise, `back_loss`, bursts and interference, and that an attempt meets the spells of the channel that it's on. The model shares that code, so it has tests of its own, which include that thousands of spells don't slow it down.
 - That results don't change with `wait` or `advance`, with where a script is cut into pieces, or with other callers.
 - That a caller who sends or reads slowly still gets its whole answer.
-- When replies are sent, the replies to `advance`, and ending early on a bad line, silence, a shutdown or a full server. test/run.stet tries the built server with the largest chain, full queues both ways and many callers.
+- When replies are sent, the replies to `advance`, and ending early on a bad line, silence, a shutdown or a full server. test/run.stet tries the built server with the largest chain, full queues both ways, many moves and many callers.
 
 Outside the simulation's steps, arithmetic and indexes that aren't proved safe are checked as it runs, and a failure would end just that connection. So would running out of memory.
 
