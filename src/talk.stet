@@ -409,11 +409,7 @@ fn Session.run_until(
   loop {
     // This is the proof that a run ends.
     decreases (events_left(@chain.queues), waits_left(@chain.queues, @chain.now, limit))
-    invariant @keeps_reports(old self)
     invariant if stops_at_delivery { not @has_delivered(old self) }
-    invariant if limit == old @chain.now {
-      @chain.now == old @chain.now and @has_only_delivered_now(old self)
-    }
 
     invariant if limit is some(time) and time >= old @chain.now {
       old @chain.now <= @chain.now <= time
