@@ -112,40 +112,41 @@ A test may have 64 hops, queues of 10,000 frames in all (counting each hop's `qu
 
 ## What's proved and what's tested
 
-Proved of what you're sent, from the commands that your lines were read as, to the bytes that are handed to the connection:
+Proved of the server's reply, provided that your lines were read correctly:
 
 - If the reply ends in `done`, each frame that you sent has had exactly one line, with its own number, class and time, any sites that it gave, and its bytes if it was delivered. No other frame is reported, and the two counts are right.
 - The same goes for a test that ends early with `error`, except that it has no counts, and your last command may not have been obeyed.
-- No line that's read is skipped, and your frames go into the chain that you described.
-- Each hop is given the channel that you last named for it, in its `hop` line or a `retune`. That a move is made at the time that it names is only tested.
-- A `wait` stops before its time only if it has delivered a frame, and all that it delivers is at the time that it replies with. Every transmission that ends then has ended, and none has started. That a `wait` line starts a wait, for the time that it names, is only tested.
-- After a write has failed, the session writes nothing more, so a report can't be sent twice.
+- No frame is skipped, and your frames go into the chain that you described.
+- Each hop is given the channel that you last named for it, in its `hop` line or a `retune`.
+- A `wait` stops early only if it has delivered a frame. Whatever it delivers arrives at the time in its reply. By then every transmission that ends in that microsecond has ended, and none has started in it.
+- After a write has failed, the server writes nothing more to you, so a report can't be sent twice.
 
 Proved of the simulation, for every chain within the limits and all frames and moves, in both directions at once:
 
 - A run comes to an end, and no step of it panics or overflows the clock.
 - A frame crosses only the hops between its two sites, once each and in order. A delivered frame has got through them all. A dropped one names one of them, and has got through just those before it.
-- A frame never comes back before it was sent, and its time leaves room for each hop that it crossed.
+- A frame never comes back before it was sent, or sooner than the hops that it crossed could carry it.
 - A transmission takes the hop's overhead plus its bits over the rate for its direction, rounded up.
 - Two hops never transmit on one channel at the same moment, and a hop's two directions never transmit together, even during a move.
 - A transmission starts on the channel that its hop was last given, and stays there until it ends.
 - A move changes nothing but its hop's channel. It drops no frame, and leaves each queue's order, retries and waits as they were.
 - No queue holds more than the size that you gave it, and a frame is only reported as `queue_full` or `displaced` if the named hop's queue for its direction was full.
 - A queue doesn't turn voice away while data waits in it. Data never starts while any queue on its channel has voice that's ready to go, and ready voice never waits on a silent channel. A hop that's moved while it's on the air counts as on its old channel until that attempt ends.
-- A frame has all of its retries on each hop, and is only given up as lost when it has none left. Each retry is set for twice the last wait, and isn't tried sooner.
+- A frame has all of its retries on each hop, and is only given up as lost when it has none left. No retry starts before its wait is over, and that wait doubles each time.
 
 The compiler checks that the simulation uses no clock, outside randomness or other input.
 
-The proofs stop at the parser and at Stet's libraries, which are trusted to split the lines and to send the bytes. They would also allow a server that refused every test, or reset every connection. And a real one is reset if you neither send nor read for a minute while a reply waits, or if it outlasts a shutdown.
+It isn't proved that the reply reaches you. The proofs trust Stet's libraries to split the lines and to send the bytes, and would allow a server that refused every test or reset every connection. A connection is reset, and reports can be lost, if you neither send nor read for a minute while a reply waits, send more than 16 MiB without reading, or outlast a shutdown. That can also happen if you send anything after `end`, which is a bug (see [REVIEWS.md](REVIEWS.md)).
 
 Only tested:
 
 - That each line is read as the command that it spells, and that a valid test is run to its end.
+- That `advance` and `wait` lines are obeyed, and that they and `retune` use the time that you name.
 - Exact arrival times, turn-taking and ties, the order of frames, `losses`, and whether a loss is put down to noise, a burst or interference. There are examples, and both the chain and the whole server are compared with a slow model, with up to 15 retries and with channels, rates, sites and moves that vary.
-- Noise, `back_loss`, bursts and interference, and that an attempt meets the spells of the channel that it's on. The model shares that code, so it has tests of its own, which include that thousands of spells don't slow it down.
-- That results don't change with `wait` or `advance`, with where a script is cut into pieces, or with other callers.
+- Which attempts are lost: noise, `back_loss`, bursts, the spells of the channel that an attempt is on, and that a clean link loses none. The model shares that code, so it has tests of its own, which include that thousands of spells don't slow it down.
+- That the same seed and frames give the same results, with or without `wait` and `advance`, wherever a script is cut into pieces, and whoever else is calling.
 - That a caller who sends or reads slowly still gets its whole answer.
-- When replies are sent, the replies to `advance`, and ending early on a bad line, silence, a shutdown or a full server. test/run.stet tries the built server with the largest chain, full queues both ways, many moves and many callers.
+- When replies are sent, and ending early on a bad line, silence, a shutdown or a full server. test/run.stet tries the built server with the largest chain, full queues both ways, many moves and many callers.
 
 Outside the simulation's steps, arithmetic and indexes that aren't proved safe are checked as it runs, and a failure would end just that connection. So would running out of memory.
 
