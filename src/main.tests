@@ -782,11 +782,11 @@ test "a caller who stops reading gets every report, or else no last line" with s
   })
 }
 
-// Returns the lines that arrive before the server closes, pausing for each 10 KB that it reads.
-fn read_lines(socket: net.Conn, pause: Duration = 0s) -> List<Text> {
+// Returns the lines that arrive before the server closes, pausing after each read of up to `step`.
+fn read_lines(socket: net.Conn, pause: Duration = 0s, step: Size = 10_000) -> List<Text> {
   var heard = List<u8>()
   loop {
-    match Net.read(socket, edit heard, 10_000) {
+    match Net.read(socket, edit heard, step) {
       :ok(_) => _ = tasks.sleep(pause)
       :closed => return heard.utf8_lossy().lines().map(line => "{line}")
       :malformed | :timed_out | :canceled => panic("the connection was reset")
@@ -902,6 +902,43 @@ test "a caller who reads slowly gets every report, even if it has ended its inpu
     socket.add("{spaced_frames(200)}end\n".bytes)
     if each(false, true) { Net.shutdown(socket) }
     expect read_lines(socket, 5s) == spaced_reports(200) + ["done delivered=200 dropped=0"]
+  })
+}
+
+// A call of 20 frames a second. Its reports take about 70 bytes each.
+fn call_frames(count: Size) -> Text {
+  lines = List.filled_by(count, i => "frame {50 * i}ms data aa\n")
+  "hop channel=1 rate=1M queue=10\n{lines.join("")}"
+}
+
+fn call_reports(count: Size) -> List<Text> {
+  List.filled_by(count, i => {
+    "delivered {i + 1} class=data sent={50_000 * i} at={50_000 * i + 8} losses=0 bytes=aa"
+  })
+}
+
+fn whole_call(count: Size) -> List<Text> {
+  call_reports(count) + ["done delivered={count} dropped=0"]
+}
+
+test "a caller who plays back a call at its own pace gets the whole reply" with scenarios {
+  frames = each(6000, 20_000)
+  with_server(() => {
+    socket = net.connect("127.0.0.1", 8090)
+    socket.add("{call_frames(frames)}end\n".bytes)
+
+    // A real network only shows a slow reader's progress in steps, which can be minutes apart.
+    expect read_lines(socket, 90s, 64 << 10) == whole_call(frames)
+  })
+}
+
+test "a caller who waits five minutes before it reads gets the whole reply" with scenarios {
+  frames = each(3000, 20_000)
+  with_server(() => {
+    socket = net.connect("127.0.0.1", 8090)
+    socket.add("{call_frames(frames)}end\n".bytes)
+    wait(5m)
+    expect read_lines(socket) == whole_call(frames)
   })
 }
 

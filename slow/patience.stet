@@ -1,0 +1,70 @@
+// Tries the built server with slow callers, in real time. That takes about 17 minutes, so the gate
+// doesn't run it. A simulated network hides how coarsely a real one shows a reader's progress, and
+// that the system soon gives up on what a closed socket still holds.
+//
+//     stet build && PROGRAM=$PWD/tmp/main PORT=9100 stet run slow/patience.stet
+import exec
+import net
+import settings
+import tasks
+
+table Caller          | frames: Int | wait_to_read: Duration | bytes_a_second: Int {
+  plays_back_a_call   | 6000        | 0s                     | 1400
+  reads_a_long_reply  | 20_000      | 0s                     | 1400
+  reads_at_safe_pace  | 12_000      | 0s                     | 1000
+  pauses_short_reply  | 3000        | 5m                     | 1_000_000
+  pauses_long_reply   | 20_000      | 5m                     | 1_000_000
+  pauses_to_limit     | 3000        | 590s                   | 1_000_000
+  pauses_input_closed | 3000        | 590s                   | 1_000_000
+}
+
+fn main() -> u8 {
+  program = Env.get("PROGRAM") else panic("PROGRAM isn't set")
+  port = settings.port("PORT") else panic("PORT isn't set")
+  command = exec.any_program(program, ["--listen", "127.0.0.1:{port}"])
+  :started(server) = exec.start(command, exec.Start { output: :pipe, error: :inherit })
+    else panic("the server didn't start")
+  if Exec.stream(server, :output)?.next() is none { panic("the server didn't start") }
+
+  verdicts = tasks.map(Caller.all, caller => {
+    is_served = gets_whole_reply(port, caller) catch _ { false }
+    Log.line("{caller.name}: {if is_served { "passed" } else { "FAILED" }}")
+    is_served
+  })
+
+  _ = exec.stop(server, :term, 10s)
+  if verdicts.has(false) { 1 } else { 0 }
+}
+
+fn gets_whole_reply(port: net.Port, caller: Caller) -> Bool {
+  socket = net.connect("127.0.0.1", port)
+  socket.add("hop channel=1 rate=1M queue=10\n{frames(caller.frames)}end\n".bytes)
+  if caller is :pauses_input_closed { Net.shutdown(socket) }
+  _ = tasks.sleep(caller.wait_to_read)
+  read_to_end(socket, caller.bytes_a_second)
+    == "{reports(caller.frames)}done delivered={caller.frames} dropped=0\n"
+}
+
+fn frames(count: Size) -> Text {
+  List.filled_by(count, i => "frame {50 * i}ms data aa\n").join("")
+}
+
+fn reports(count: Size) -> Text {
+  List
+    .filled_by(count, i => {
+      "delivered {i + 1} class=data sent={50_000 * i} at={50_000 * i + 8} losses=0 bytes=aa\n"
+    })
+    .join("")
+}
+
+// Returns none if the connection is reset.
+fn read_to_end(socket: net.Conn, bytes_a_second: Int) -> Text? {
+  var reply = List<u8>()
+  loop {
+    match Net.read(socket, edit reply, bytes_a_second / 10) {
+      :ok(_) => _ = tasks.sleep(100ms)
+      :closed => return reply.utf8_lossy()
+      :malformed | :timed_out | :canceled => return none
+    }
+  }
+}
