@@ -942,6 +942,25 @@ test "a caller who waits five minutes before it reads gets the whole reply" with
   })
 }
 
+type UnderTenMinutes = Int where 0 <= it < 600  // seconds
+type Gulp = Int where 20_000 <= it <= 100_000   // bytes
+
+test "a caller who takes something every ten minutes gets a whole answer" (
+  frames: FrameCount,
+  gulp: Gulp,
+  pause: UnderTenMinutes,
+  ends_input: Bool,
+) with scenarios {
+  with_server(() => {
+    socket = net.connect("127.0.0.1", 8090)
+    socket.add("{spaced_frames(frames)}end\n".bytes)
+    if ends_input { Net.shutdown(socket) }
+    _ = tasks.sleep(1s * pause)
+    expect read_lines(socket, 1s * pause, gulp)
+      == spaced_reports(frames) + ["done delivered={frames} dropped=0"]
+  })
+}
+
 test "a caller may send 16 MiB before it reads, but can't go on and on" with scenarios {
   start = each(spaced_frames(200), "fly\n")
   script = start + "{"#".repeat(1023)}\n".repeat(20 << 10)
@@ -1013,5 +1032,26 @@ test "a caller who stays on after a bad line gives up its place" with scenarios 
     wait(10s)
     expect lines_for_pieces("b", "end\n", 4) == ["done delivered=0 dropped=0"]
     expect read_lines(socket) == ["error line 1: unknown command"]
+  })
+}
+
+// A simulated socket delivers what it holds even after it's closed, but a real one soon gives up.
+// So this looks at whether the server still has the connection, by whether it has room for another.
+test "a reply that's on its way is held for ten minutes from the last sign of its caller" (
+  extra_frames: Percent,
+  pause: UnderTenMinutes,
+  ends_input: Bool,
+) with scenarios {
+  scenarios.run(crowded_main, () => {
+    socket = net.connect("127.0.0.1", 8090)
+    socket.add("{spaced_frames(25 + extra_frames)}end\n".bytes)
+    if ends_input { Net.shutdown(socket) }
+    _ = tasks.sleep(1s * pause)
+    var heard = List<u8>()
+    expect Net.read(socket, edit heard, 5000) is :ok(_)
+    _ = tasks.sleep(595s)
+    expect lines_for_pieces("b", "\n", 1) == ["error the server is full"]
+    _ = tasks.sleep(10s)
+    expect lines_for_pieces("c", "end\n", 4) == ["done delivered=0 dropped=0"]
   })
 }
