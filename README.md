@@ -110,6 +110,8 @@ A bad line, a minute's silence, the end of your input or a shutdown also ends th
 
 A test may have 64 hops, queues of 10,000 frames in all (counting each hop's `queue` once), 10,000 spells, and any number of frames of up to 4,096 bytes. If you send more than 16 MiB, read the replies as you go, or the connection stalls and is reset. Below that you may send it all first, however slow your link is.
 
+The server only gives up on a reply once ten minutes pass with no sign of you sending or taking anything. Reading about 1 KB a second is safe. It can't see each read, because your system takes the reply in steps: about 130 KB, or a few times that once fast reading has grown its buffer. If your receive buffer is over 8 MB, read faster, or send a comment every few minutes.
+
 ## What's proved and what's tested
 
 Proved of the server's reply, provided that your lines were read correctly:
@@ -136,7 +138,7 @@ Proved of the simulation, for every chain within the limits and all frames and m
 
 The compiler checks that the simulation uses no clock, outside randomness or other input.
 
-It isn't proved that the reply reaches you. The proofs trust Stet's libraries to split the lines and to send the bytes, and would allow a server that refused every test or reset every connection. A connection is reset, and reports can be lost, if you neither send nor read for a minute while a reply waits, send more than 16 MiB without reading, or outlast a shutdown. That can also happen if you send anything after `end`, which is a bug (see [REVIEWS.md](REVIEWS.md)).
+It isn't proved that the reply reaches you. The proofs trust Stet's libraries to split the lines and to send the bytes, and would allow a server that refused every test or reset every connection. A connection is reset, and reports can be lost, if you show no sign for ten minutes while a reply waits, send more than 16 MiB without reading, or outlast a shutdown. That can also happen if you send anything after `end`, which is a bug (see [REVIEWS.md](REVIEWS.md)).
 
 Only tested:
 

@@ -11,8 +11,26 @@ pub const max_read_ahead = 16 << 20
 // The first read after some input was consumed moves all of the rest, so we don't top up in sips.
 const extra_read_ahead = 1 << 20
 
-// How long a caller may go without either sending or reading.
-pub const patience = 60s
+// How long a reply waits with no sign of the caller sending or taking anything. A slow reader's
+// system only takes more in steps of over 100 KB, so for minutes it looks like one that has
+// stopped.
+const patience = 10m
+
+// Looks out for those signs.
+type Watch { last_sign: MonotonicTime, untaken: Int = 0 }
+
+fn Watch.new() -> Watch { Watch { last_sign: Clock.monotonic() } }
+
+fn Watch.note_sign(edit self) { @last_sign = Clock.monotonic() }
+
+fn Watch.quiet_time(self) -> Duration { Clock.monotonic() - @last_sign }
+
+// Finds out how much of what was written the caller's system has yet to take.
+fn Watch.look(edit self, socket: net.ConnId) {
+  untaken = Net.unacked_bytes(socket)
+  if untaken != @untaken { @note_sign() }
+  @untaken = untaken
+}
 
 // Writes all of `bytes`. Input that arrives meanwhile is kept for the connection's next read.
 pub fn write(edit connection: Connection, bytes: [u8]) fails EndReason {
@@ -31,11 +49,12 @@ pub fn write(edit connection: Connection, bytes: [u8]) fails EndReason {
     Net.write_some,
     Net.peek,
     Net.wait_for_any,
+    Net.unacked_bytes,
     Connection.fill_buffer,
   ]
 
   socket = connection.socket
-  var written = 0, last_progress = Clock.monotonic()
+  var written = 0, watch = Watch.new()
   var wants_input = connection.buffered_size() < max_read_ahead
   loop {
     invariant written == Net.write_some.calls.sum(call => bytes_taken(call.result))
@@ -43,13 +62,13 @@ pub fn write(edit connection: Connection, bytes: [u8]) fails EndReason {
     :sent(count) = Net.write_some(socket, bytes[written..]) else fail EndReason.aborted
     written += count
     if written == bytes.size { return }
-    if count > 0 { last_progress = Clock.monotonic() }
+    if count > 0 { watch.note_sign() }
 
     may_read = wants_input and connection.buffered_size() < max_read_ahead + extra_read_ahead
     if may_read and Net.peek(socket) is :has_input {
       // The session finds out why the input ended once it has read that far.
       connection.fill_buffer() catch _ { wants_input = false }
-      last_progress = Clock.monotonic()
+      watch.note_sign()
     } else {
       // A slow reader makes room long before the system says that there is some.
       _ = tasks.limit_waits(1s, () => {
@@ -57,9 +76,8 @@ pub fn write(edit connection: Connection, bytes: [u8]) fails EndReason {
       })
     }
 
-    if tasks.is_canceled() or Clock.monotonic() - last_progress > patience {
-      fail EndReason.aborted
-    }
+    watch.look(socket)
+    if tasks.is_canceled() or watch.quiet_time() > patience { fail EndReason.aborted }
   }
 }
 
@@ -79,5 +97,22 @@ pub fn discard_input(edit connection: Connection) {
     bytes = connection.read_some(64 << 10) catch _ { return }
     discarded += bytes.size
     connection.mark_idle()
+  }
+}
+
+// Ends the reply, and waits for the caller's system to take all of it. Ours would soon give up on
+// what a closed socket still held.
+pub fn hand_over(socket: net.ConnId) {
+  claim never uses network except [Net.shutdown, Net.unacked_bytes, Net.peek]
+
+  Net.shutdown(socket)
+  var watch = Watch.new()
+  loop {
+    watch.look(socket)
+    if watch.untaken == 0 or watch.quiet_time() > patience { return }
+    if Net.peek(socket) is :broken or listener.is_draining() { return }
+
+    // Nothing wakes us when it's taken. Looking often at first frees a quick caller's place.
+    if tasks.sleep(watch.quiet_time().clamp(10ms, 1s)) is not :woke { return }
   }
 }

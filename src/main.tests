@@ -764,7 +764,7 @@ test "no report is lost or repeated between batches" with scenarios {
 }
 
 test "a caller who stops reading gets every report, or else no last line" with scenarios {
-  pause = each(30s, 2m)
+  pause = each(30s, 595s, 605s)
   whole = "{big_reports().join("\n")}\ntime 1000000\ndone delivered=200 dropped=0\n"
   with_server(() => {
     socket = net.connect("127.0.0.1", 8090)
@@ -774,11 +774,11 @@ test "a caller who stops reading gets every report, or else no last line" with s
     {
       while socket.next() is some(bytes) { heard.extend(bytes) }
     } catch _ {
-      expect pause == 2m
+      expect pause > 10m
     }
 
     expect whole.bytes.starts_with(heard)
-    expect (heard.size == whole.size) == (pause == 30s)
+    expect (heard.size == whole.size) == (pause < 10m)
   })
 }
 

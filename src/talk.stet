@@ -20,8 +20,8 @@ const memory_per_connection = (96 << 20) + 3 * max_read_ahead
 pub const options: listener.Options = listener.Options {
   files_per_connection: 0,
   memory_per_connection,
-  http: true,  // A comment can look like HTTP. A real request ends the test as a bad line.
-  idle_timeout: caller.patience,
+  http: true,         // A comment can look like HTTP. A real request ends the test as a bad line.
+  idle_timeout: 60s,  // This is for a test's next line. A reply waits longer, in caller.stet.
   shutdown_timeout: 4s,
   limits: tasks.Limits { cpu: :per_slice(10s), memory: 2 * memory_per_connection },
 }
@@ -120,7 +120,12 @@ pub fn handle_connection(edit connection: Connection) {
   // One outbox does all of the writing.
   claim Outbox.new.calls.size <= 1
   claim never uses caller.write except [Outbox.flush]
-  claim never uses network except [caller.write, caller.discard_input, Connection.read_line]
+  claim never uses network except [
+    caller.write,
+    caller.discard_input,
+    caller.hand_over,
+    Connection.read_line,
+  ]
   claim never uses Connection.send
   claim never uses Connection.read_line except [Session.read_command]
   claim if succeeds { Session.serve returned _ }
@@ -148,6 +153,7 @@ fn Session.serve(edit self, edit connection: Connection) {
   // A shutdown cancels a session that's between lines, and this lets it go on for a few seconds.
   as_cleanup(() => @conclude(edit connection, problem))
   if problem?.is_bad_line == true { caller.discard_input(edit connection) }
+  caller.hand_over(connection.socket)
 }
 
 fn Session.conclude(edit self, edit connection: Connection, problem: Problem?) {
