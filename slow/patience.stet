@@ -8,14 +8,21 @@ import net
 import settings
 import tasks
 
-table Caller          | frames: Int | wait_to_read: Duration | bytes_a_second: Int {
-  plays_back_a_call   | 6000        | 0s                     | 1400
-  reads_a_long_reply  | 20_000      | 0s                     | 1400
-  reads_at_safe_pace  | 12_000      | 0s                     | 1000
-  pauses_short_reply  | 3000        | 5m                     | 1_000_000
-  pauses_long_reply   | 20_000      | 5m                     | 1_000_000
-  pauses_to_limit     | 3000        | 590s                   | 1_000_000
-  pauses_input_closed | 3000        | 590s                   | 1_000_000
+// What a caller does after its frames.
+type Ending = end | half_close | more_frames | comments | late_end
+
+table Caller          | frames: Int | ending: Ending | wait_to_read: Duration | bytes_a_second: Int {
+  plays_back_a_call   | 6000        | :end           | 0s                     | 1400
+  reads_a_long_reply  | 20_000      | :end           | 0s                     | 1400
+  reads_at_safe_pace  | 12_000      | :end           | 0s                     | 1000
+  pauses_short_reply  | 3000        | :end           | 5m                     | 1_000_000
+  pauses_long_reply   | 20_000      | :end           | 5m                     | 1_000_000
+  pauses_to_limit     | 3000        | :end           | 590s                   | 1_000_000
+  pauses_input_closed | 3000        | :half_close    | 590s                   | 1_000_000
+  sends_on_slowly     | 3000        | :more_frames   | 0s                     | 1_000_000
+  sends_on_tiny_reply | 100         | :more_frames   | 0s                     | 1_000_000
+  sends_comments      | 10_000      | :comments      | 0s                     | 10_000
+  ends_too_late       | 3000        | :late_end      | 0s                     | 1_000_000
 }
 
 fn main() -> u8 {
@@ -38,11 +45,41 @@ fn main() -> u8 {
 
 fn gets_whole_reply(port: net.Port, caller: Caller) -> Bool {
   socket = net.connect("127.0.0.1", port)
-  socket.add("hop channel=1 rate=1M queue=10\n{frames(caller.frames)}end\n".bytes)
-  if caller is :pauses_input_closed { Net.shutdown(socket) }
+  script = "hop channel=1 rate=1M queue=10\n{frames(caller.frames)}"
+  match caller.ending {
+    :end | :comments => socket.add("{script}end\n".bytes)
+    :half_close => {
+      socket.add("{script}end\n".bytes)
+      Net.shutdown(socket)
+    }
+    :more_frames => for piece in "{script}end\n{frames(20_000)}end\n".bytes.chunks(1500) {
+      socket.add(piece)
+      _ = tasks.sleep(50ms)
+    }
+    :late_end => {
+      socket.add(script.bytes)
+      _ = tasks.sleep(80s)
+      socket.add("end\n".bytes)
+    }
+  }
+
   _ = tasks.sleep(caller.wait_to_read)
-  read_to_end(socket, caller.bytes_a_second)
-    == "{reports(caller.frames)}done delivered={caller.frames} dropped=0\n"
+  reply = tasks.cancel_when(
+    () => read_to_end(socket, caller.bytes_a_second),
+    () => {
+      while tasks.sleep(10s) is :woke {
+        if caller.ending is :comments { _ = Net.write(socket, "# still here\n") }
+      }
+    },
+  )
+
+  last_line = if caller.ending is :late_end {
+    "error nothing came for too long"
+  } else {
+    "done delivered={caller.frames} dropped=0"
+  }
+
+  reply == "{reports(caller.frames)}{last_line}\n"
 }
 
 fn frames(count: Size) -> Text {

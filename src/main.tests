@@ -961,6 +961,44 @@ test "a caller who takes something every ten minutes gets a whole answer" (
   })
 }
 
+test "an `end` part of the way down a script costs none of the reply" with scenarios {
+  frames = each(100, 3000)
+  rest = call_frames(20_000).cut('\n').1 else panic("there's no hop line")
+  with_server(() => {
+    expect pour_slowly("{call_frames(frames)}end\n{rest}end\n", 1667ms) == whole_call(frames)
+  })
+}
+
+test "a slow reader who sends comments after `end` gets the whole reply" with scenarios {
+  pause = each(1s, 10s)
+  with_server(() => {
+    socket = net.connect("127.0.0.1", 8090)
+    socket.add("{call_frames(10_000)}end\n".bytes)
+    lines = tasks.cancel_when(
+      () => read_lines(socket, pause),
+      () => {
+        while tasks.sleep(10s) is :woke { _ = Net.write(socket, "# still here\n") }
+      },
+    )
+
+    expect lines == whole_call(10_000)
+  })
+}
+
+// The reports of 3,000 frames fit in real sockets, but simulated ones only hold those of 900. With
+// more, the server isn't yet waiting for a line. slow/patience.stet has the full size.
+test "an `end` that comes after a minute's silence costs none of the reply" with scenarios {
+  frames = each(100, 900)
+  with_server(() => {
+    socket = net.connect("127.0.0.1", 8090)
+    socket.add(call_frames(frames).bytes)
+    wait(each(80s, 5m))
+    socket.add("end\n".bytes)
+    wait(1s)
+    expect read_lines(socket) == call_reports(frames) + ["error nothing came for too long"]
+  })
+}
+
 test "a caller may send 16 MiB before it reads, but can't go on and on" with scenarios {
   start = each(spaced_frames(200), "fly\n")
   script = start + "{"#".repeat(1023)}\n".repeat(20 << 10)
