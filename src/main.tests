@@ -999,6 +999,77 @@ test "an `end` that comes after a minute's silence costs none of the reply" with
   })
 }
 
+// The ways in which a test can end while its caller goes on sending.
+table Stop  | text: Str | pause: Duration {
+  end       | "end\n"   | 0s
+  bad_line  | "fly\n"   | 0s
+  long_line | too_long  | 0s
+  silence   | ""        | 4m
+  part_line | "frame 5" | 4m
+}
+
+const too_long: Text = "{"#".repeat(9000)}\n"
+
+fn Stop.last_line(self, frames: Size) -> Text {
+  match self {
+    :end => "done delivered={frames} dropped=0"
+    :bad_line => "error line {frames + 2}: unknown command"
+    :long_line => "error line {frames + 2}: a line may have at most 8448 bytes"
+    :silence | :part_line => "error nothing came for too long"
+  }
+}
+
+// Sends a test and lets it end. Returns the socket, and the reply that it's owed.
+fn stopped_test(frames: Size, stop: Stop) -> (net.Conn, List<Text>) {
+  // The server only waits for a line once the reports so far fit in the sockets.
+  count = if stop.pause > 0s { min(frames, 30) } else { frames }
+  socket = net.connect("127.0.0.1", 8090)
+  socket.add("{spaced_frames(count)}{stop.text}".bytes)
+  _ = tasks.sleep(stop.pause)
+  (socket, spaced_reports(count) + [stop.last_line(count)])
+}
+
+type PieceSize = Int where 1 <= it <= 200_000
+
+test "however a test ends, no later input costs any of the reply, whatever its pace" (
+  frames: Percent,
+  stop: Stop,
+  pieces: [(PieceSize, u8, UnderTenMinutes); 4],
+) with scenarios {
+  with_server(() => {
+    (socket, reply) = stopped_test(frames, stop)
+    for (size, byte, pause) in pieces {
+      socket.add(List.filled(size, byte))
+      _ = tasks.sleep(1s * pause)
+    }
+
+    expect read_lines(socket) == reply
+  })
+}
+
+test "however a test ends, a full 16 MiB may follow it" with scenarios {
+  with_server(() => {
+    (socket, reply) = stopped_test(each(1, 25, 100), each(Stop.all))
+    socket.add(List.filled((16 << 20) - 2, u8('#')))
+    for _ in 0..2 {
+      _ = tasks.sleep(595s)
+      socket.add("\n".bytes)
+    }
+
+    wait(1s)
+    expect read_lines(socket) == reply
+  })
+}
+
+test "however a test ends, the connection closes straight after the last line" with scenarios {
+  with_server(() => {
+    (socket, reply) = stopped_test(each(1, 25, 100), each(Stop.all))
+    since = checkpoint()
+    expect read_lines(socket) == reply
+    expect checkpoint().at - since.at < 100
+  })
+}
+
 test "a caller may send 16 MiB before it reads, but can't go on and on" with scenarios {
   start = each(spaced_frames(200), "fly\n")
   script = start + "{"#".repeat(1023)}\n".repeat(20 << 10)
@@ -1091,5 +1162,18 @@ test "a reply that's on its way is held for ten minutes from the last sign of it
     expect lines_for_pieces("b", "\n", 1) == ["error the server is full"]
     _ = tasks.sleep(10s)
     expect lines_for_pieces("c", "end\n", 4) == ["done delivered=0 dropped=0"]
+  })
+}
+
+test "a full server keeps the place of a caller who goes on sending after its test" with scenarios {
+  scenarios.run(crowded_main, () => {
+    (socket, reply) = stopped_test(each(1, 25, 100), each(Stop.all))
+    for round in 0..3 {
+      socket.add("# still here\n".bytes)
+      wait(30s)
+      expect lines_for_pieces("newcomer-{round}", "\n", 1) == ["error the server is full"]
+    }
+
+    expect read_lines(socket) == reply
   })
 }
