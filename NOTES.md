@@ -2,6 +2,7 @@
 
 ## Open questions
 - What should `retune` do to a hop that has a frame on the air? The ticket doesn't say. Here that attempt finishes on the old channel, which it keeps busy and whose spells can spoil it, and the hop moves as it ends. Until then neither direction starts on the new channel, even with voice, and other hops may use it. Cutting the attempt off could drop a frame (rule 9), and carrying it over could break rule 2.
+- Should a caller whose test is over keep its place for the full ten minutes when the server is full? Here it does if any of its reply is still on its way, or if it has sent anything past its test. Otherwise a newcomer may take its place, since a few scripts that forget to close could shut everyone out. If that caller then sends before it reads, it's reset. On Linux it can still read its reply, but other systems may throw that away, so README.md gives this as a limit on rule 10.
 
 ## Rules that must always hold
 They hold for traffic in both directions at once, and however hops are moved between channels.
@@ -15,6 +16,7 @@ They hold for traffic in both directions at once, and however hops are moved bet
 7. A frame crosses only the hops between its two sites, in order. It's delivered only once it has crossed them all, and dropped only at one of them.
 8. The same frames and moves at the same times get the same reports, whether I use `wait`, `advance` or neither.
 9. Moving a hop never drops a frame by itself, or changes the order of the frames in its queues.
+10. Within README.md's limits, I get every report and the last line, however slowly I read and whatever I send afterwards.
 
 ## Other rules
 - An attempt takes the overhead plus the frame's bits over the rate, rounded up to a microsecond. A lost one takes just as long. Acknowledgments are never lost, so no frame is duplicated.
@@ -31,4 +33,5 @@ They hold for traffic in both directions at once, and however hops are moved bet
 - Times go up to 10^16 microseconds, rates up to 100G, and `overhead` and `backoff` up to 10s.
 - A shutdown stops a test at its next line, even if more have arrived. The test has about 3.5 s to finish the line in hand and up to 5 s more to empty its chain, and then its connection is reset.
 - A caller who finds no room gets only `error the server is full`. One who loses its place gets that line after its frames' reports.
-- After a bad line, the server takes and ignores up to 16 MiB more, so that a caller can finish sending before it reads.
+- The minute's silence only counts while the server is waiting for a line. While it's waiting for room for a report, the ten minutes apply, and a late line is still obeyed.
+- A caller who has sent nothing past its test, and whose system has the whole reply, can lose its place to a newcomer after 5 s.

@@ -108,7 +108,9 @@ Each frame gets one `delivered` or `dropped` line, once your times have reached 
 
 A bad line, a minute's silence, the end of your input or a shutdown also ends the test, and so may a line that takes over a minute to arrive while the server is full. The frames that were accepted are still reported, and the last line is then `error` and the reason, in place of `done`. If there's neither, the reports were cut short.
 
-A test may have 64 hops, queues of 10,000 frames in all (counting each hop's `queue` once), 10,000 spells, and any number of frames of up to 4,096 bytes. If you send more than 16 MiB, read the replies as you go, or the connection stalls and is reset. Below that you may send it all first, however slow your link is.
+You see the connection close straight after the last line. Whether a test ends by `end`, a bad line or silence, up to 16 MiB more input is ignored, however slowly it comes. Close your side when you've finished, or you keep your place for ten minutes. A full server may take it back sooner, but only if you've sent nothing past your test, and your system already has the whole reply. Anything that you send after that is answered by a reset.
+
+A test may have 64 hops, queues of 10,000 frames in all (counting each hop's `queue` once), 10,000 spells, and any number of frames of up to 4,096 bytes. If you send more than 16 MiB, counting what follows the test, read the replies as you go, or the connection stalls and is reset. Below that you may send it all first, however slow your link is.
 
 The server only gives up on a reply once ten minutes pass with no sign of you sending or taking anything. Reading about 1 KB a second is safe. It can't see each read, because your system takes the reply in steps: about 130 KB, or a few times that once fast reading has grown its buffer. If your receive buffer is over 8 MB, read faster, or send a comment every few minutes.
 
@@ -138,7 +140,7 @@ Proved of the simulation, for every chain within the limits and all frames and m
 
 The compiler checks that the simulation uses no clock, outside randomness or other input.
 
-It isn't proved that the reply reaches you. The proofs trust Stet's libraries to split the lines and to send the bytes, and would allow a server that refused every test or reset every connection. A connection is reset, and reports can be lost, if you show no sign for ten minutes while a reply waits, send more than 16 MiB without reading, or outlast a shutdown. That can also happen if you send anything after `end`, which is a bug (see [REVIEWS.md](REVIEWS.md)).
+It isn't proved that the reply reaches you. The proofs trust Stet's libraries to split the lines and to send the bytes, and would allow a server that refused every test or reset every connection. A connection is reset, and reports can be lost, if you show no sign for ten minutes while a reply waits, send more than 16 MiB without reading or after the test's end, send after losing your place on a full server, or outlast a shutdown.
 
 Only tested:
 
@@ -147,11 +149,11 @@ Only tested:
 - Exact arrival times, turn-taking and ties, the order of frames, `losses`, and whether a loss is put down to noise, a burst or interference. There are examples, and both the chain and the whole server are compared with a slow model, with up to 15 retries and with channels, rates, sites and moves that vary.
 - Which attempts are lost: noise, `back_loss`, bursts, the spells of the channel that an attempt is on, and that a clean link loses none. The model shares that code, so it has tests of its own, which include that thousands of spells don't slow it down.
 - That the same seed and frames give the same results, with or without `wait` and `advance`, wherever a script is cut into pieces, and whoever else is calling.
-- That a caller who sends or reads slowly still gets its whole answer.
+- That a caller who sends or reads slowly, or sends more after its test, still gets its whole answer within the limits above. slow/patience.stet tries such callers on the built server, in real time.
 - When replies are sent, and ending early on a bad line, silence, a shutdown or a full server. test/run.stet tries the built server with the largest chain, full queues both ways, many moves and many callers.
 
 Outside the simulation's steps, arithmetic and indexes that aren't proved safe are checked as it runs, and a failure would end just that connection. So would running out of memory.
 
 ## The code
 
-In src/, talk.stet runs a connection, protocol.stet and fields.stet read its lines, and replies.stet writes the server's. caller.stet sends them, and waits for a caller who isn't reading yet. chain.stet is the simulation, which moves frames between the queues of queue.stet (two for each hop), books the air in channels.stet, and asks air.stet what's lost. script.stet, journey.stet and progress.stet only define terms and lemmas for the claims. NOTES.md has the finer rules.
+In src/, talk.stet runs a connection, protocol.stet and fields.stet read its lines, and replies.stet writes the server's. caller.stet sends them, waits for a caller who isn't reading yet, and closes. chain.stet is the simulation, which moves frames between the queues of queue.stet (two for each hop), books the air in channels.stet, and asks air.stet what's lost. script.stet, journey.stet and progress.stet only define terms and lemmas for the claims. NOTES.md has the finer rules.

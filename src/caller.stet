@@ -85,34 +85,51 @@ spec fn bytes_taken(outcome: Net.write_some?) -> Int {
   if outcome is some(:sent(count)) { count } else { 0 }
 }
 
-// Ends the reply, and lets the caller finish sending a test that won't be run. Closing now would
-// reset the connection before it had read the reply.
-pub fn discard_input(edit connection: Connection) {
-  claim never uses network except [Net.shutdown, Connection.read_some]
+// Ends the reply, and ignores the caller's input until closing can do no harm. Our system would
+// soon give up on what a closed socket still held, and would answer more input with a reset.
+pub fn see_off(edit connection: Connection) {
+  claim never uses network except [
+    Net.shutdown,
+    Net.peek,
+    Net.wait_for_any,
+    Net.unacked_bytes,
+    Connection.read_some,
+  ]
 
-  Net.shutdown(connection.socket)
-  connection.evict_when_full = :any_idle
-  var discarded = 0
-  while discarded < max_read_ahead and not listener.is_draining() {
-    bytes = connection.read_some(64 << 10) catch _ { return }
-    discarded += bytes.size
-    connection.mark_idle()
-  }
-}
-
-// Ends the reply, and waits for the caller's system to take all of it. Ours would soon give up on
-// what a closed socket still held.
-pub fn hand_over(socket: net.ConnId) {
-  claim never uses network except [Net.shutdown, Net.unacked_bytes, Net.peek]
-
+  socket = connection.socket
   Net.shutdown(socket)
-  var watch = Watch.new()
-  loop {
-    watch.look(socket)
-    if watch.untaken == 0 or watch.quiet_time() > patience { return }
-    if Net.peek(socket) is :broken or listener.is_draining() { return }
+  connection.idle_timeout = patience
 
-    // Nothing wakes us when it's taken. Looking often at first frees a quick caller's place.
-    if tasks.sleep(watch.quiet_time().clamp(10ms, 1s)) is not :woke { return }
+  // A caller who has sent more than its test may well send more again, so it keeps its place.
+  connection.evict_when_full = if connection.buffered_size() == 0 { :any_idle } else { :never }
+  connection.skip(connection.buffered_size())
+  var watch = Watch.new(), discarded = 0, may_read = true
+  while not listener.is_draining() and not tasks.is_canceled() {
+    connection.mark_idle()
+    watch.look(socket)
+    input = Net.peek(socket)
+    is_all_taken = watch.untaken == 0
+    if input is :broken or watch.quiet_time() > patience or (is_all_taken and not may_read) {
+      return
+    }
+
+    // A full listener can evict a session that waits in a read, so that wait is left until last.
+    if may_read and (input is :has_input or is_all_taken) {
+      bytes = connection.read_some(64 << 10) catch _ {
+        may_read = false
+        continue
+      }
+
+      discarded += bytes.size
+      may_read = discarded <= max_read_ahead
+      connection.evict_when_full = :never
+      watch.note_sign()
+    } else {
+      // Nothing wakes us when the reply is taken. Looking often at first frees a quick caller's
+      // place.
+      _ = tasks.limit_waits(watch.quiet_time().clamp(10ms, 1s), () => {
+        Net.wait_for_any(if may_read { [socket] } else { [] }, [])
+      })
+    }
   }
 }

@@ -1177,3 +1177,52 @@ test "a full server keeps the place of a caller who goes on sending after its te
     expect read_lines(socket) == reply
   })
 }
+
+test "a caller who has its reply and has sent nothing more gives up its place" with scenarios {
+  scenarios.run(crowded_main, () => {
+    (socket, reply) = stopped_test(1, each(Stop.end, Stop.silence))
+    wait(10s)
+    expect lines_for_pieces("b", "end\n", 4) == ["done delivered=0 dropped=0"]
+    expect read_lines(socket) == reply
+  })
+}
+
+test "a caller who loses its place doesn't keep a newcomer waiting" with scenarios {
+  scenarios.run(crowded_main, () => {
+    socket = net.connect("127.0.0.1", 8090)
+    socket.add(each("", "hop").bytes)
+    wait(10s)
+    since = checkpoint()
+    expect lines_for_pieces("b", "end\n", 4) == ["done delivered=0 dropped=0"]
+    expect checkpoint().at - since.at < 3000
+    expect read_lines(socket) == ["error the server is full"]
+  })
+}
+
+test "a caller who loses its place keeps it until its system has the reports" with scenarios {
+  scenarios.run(crowded_main, () => {
+    socket = net.connect("127.0.0.1", 8090)
+    socket.add("{spaced_frames(25)}frame 50s data ".bytes)
+    for round in 0..12 {
+      wait(10s)
+      socket.add("0".bytes)
+      if round == 8 {
+        expect lines_for_pieces("b", "\n", 1) == ["error the server is full"]
+      }
+    }
+
+    expect read_lines(socket) == spaced_reports(25) + ["error the server is full"]
+  })
+}
+
+test "a shutdown doesn't wait long for a caller whose test is over" with scenarios {
+  with_server(() => {
+    (socket, reply) = stopped_test(each(1, 25), each(Stop.all))
+    wait(1m)
+    since = checkpoint()
+    send_sigterm()
+    expect since.exit_codes() == [0]
+    expect checkpoint().at - since.at <= 4000
+    expect read_lines(socket) == reply
+  })
+}

@@ -27,7 +27,7 @@ pub const options: listener.Options = listener.Options {
 }
 
 // What stopped a test before its `end`.
-type Problem { message: Text, is_bad_line: Bool = false }
+type Problem { message: Text }
 
 type Session {
   chain: Chain = Chain.new(Plan {}),  // It has no hops until the description is complete.
@@ -120,12 +120,7 @@ pub fn handle_connection(edit connection: Connection) {
   // One outbox does all of the writing.
   claim Outbox.new.calls.size <= 1
   claim never uses caller.write except [Outbox.flush]
-  claim never uses network except [
-    caller.write,
-    caller.discard_input,
-    caller.hand_over,
-    Connection.read_line,
-  ]
+  claim never uses network except [caller.write, caller.see_off, Connection.read_line]
   claim never uses Connection.send
   claim never uses Connection.read_line except [Session.read_command]
   claim if succeeds { Session.serve returned _ }
@@ -146,14 +141,13 @@ fn Session.serve(edit self, edit connection: Connection) {
   claim if succeeds and @outbox.replies.last() is some(:done(_, _)) { @has_obeyed_to_end() }
 
   // No input is thrown away until the answer is complete.
-  claim before caller.discard_input(_) { Session.conclude returned _ }
+  claim before caller.see_off(_) { Session.conclude returned _ }
 
   problem = @run_test(edit connection)
 
   // A shutdown cancels a session that's between lines, and this lets it go on for a few seconds.
   as_cleanup(() => @conclude(edit connection, problem))
-  if problem?.is_bad_line == true { caller.discard_input(edit connection) }
-  caller.hand_over(connection.socket)
+  caller.see_off(edit connection)
 }
 
 fn Session.conclude(edit self, edit connection: Connection, problem: Problem?) {
@@ -200,7 +194,7 @@ fn Session.run_test(edit self, edit connection: Connection) -> Problem? {
 }
 
 fn Session.bad_line(self, complaint: Str) -> Problem {
-  Problem { message: "line {@lines_read}: {complaint}", is_bad_line: true }
+  Problem { message: "line {@lines_read}: {complaint}" }
 }
 
 // Obeys the caller's lines, up to `end`.

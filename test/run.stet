@@ -21,6 +21,7 @@ fn main() {
   check_many_callers(port)
   check_half_close(port)
   check_pouring_past_bad_line(port)
+  check_pouring_past_end(port)
 
   // On Windows, :term is a kill.
   stopped = exec.stop(server, :term, 10s)
@@ -131,6 +132,19 @@ fn check_pouring_past_bad_line(port: net.Port) {
   if lines.size != 1001 or lines.last() != "error line 1002: unknown command" {
     panic("a caller who sent on after a bad line didn't get its reports")
   }
+}
+
+// The most that may follow a test, sent for longer than the listener's own close would wait.
+fn check_pouring_past_end(port: net.Port) {
+  frames = List.filled_by(3000, i => "frame {50 * i}ms data aa\n").join("")
+  socket = net.connect("127.0.0.1", port)
+  socket.add("hop channel=1 rate=1M queue=10\n{frames}end\n".bytes)
+  for _ in 0..4 {
+    _ = tasks.sleep(3s)
+    socket.add("end\n".repeat(1 << 20).bytes)
+  }
+
+  check_each_reported_once(read_to_end(socket), 3000)
 }
 
 fn check_each_reported_once(reply: Str, frame_count: Size) {
