@@ -494,6 +494,35 @@ test "a chain with no hops has none to move" with scenarios {
   })
 }
 
+// Returns the numbers of the frames that a test drops, and checks that bursts dropped them all.
+fn lost_to_bursts(description: Str, times: [Int], size: Int) -> List<Int> {
+  frames = times.map(time => "frame {time} data aa size={size}\n").join("")
+  lines = pour_slowly("{description}\n{frames}end\n", 0s)
+  drops = lines.filter(line => line.starts_with("dropped "))
+  expect drops.all(line => line.ends_with(" why=burst"))
+  expect lines.last() == "done delivered={times.size - drops.size} dropped={drops.size}"
+  drops.filter_map(line => line.words().get(1)?.to_int())
+}
+
+test "bursts take their share of a heartbeat that's in step with them" with scenarios {
+  set_time_limit(120s)
+  (burst, fewest, most) = each(("100ms", 880, 1130), ("600ms", 5800, 6200), ("1s", 10_000, 10_000))
+  hop = "hop channel=1 rate=1M queue=4 retries=0 burst={burst} every=1s"
+  delay = each(0, 500_000, 990_000)
+  times = List.filled_by(10_000, second => second * 1_000_000 + delay)
+  with_server(() => {
+    expect fewest <= lost_to_bursts("seed {each(0..3)}\n{hop}", times, 60).size <= most
+  })
+}
+
+test "each period is out for exactly its burst" with scenarios {
+  hop = "hop channel=1 rate=8M queue=1 retries=0 burst=4 every=10"
+  with_server(() => {
+    lost = lost_to_bursts(hop, List.filled_by(1000, time => time), 1)
+    expect lost.map(number => (number - 1) / 10) == List.filled_by(400, i => i / 4)
+  })
+}
+
 const one_frame_waiting = "hop channel=1 rate=8k queue=1\nframe 0 data 01\n"
 const its_report = "delivered 1 class=data sent=0 at=1000 losses=0 bytes=01"
 
