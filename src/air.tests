@@ -1,3 +1,4 @@
+import ./frames { Timestamp }
 import ./plan { Bursts, Spell }
 
 fn outward(hop: Size) -> Leg { Leg { hop, direction: :outward } }
@@ -90,6 +91,41 @@ test "each period has one burst, which may be anywhere in it" {
   }
 
   expect offsets == Set.of([0, 1, 2, 3, 4, 5, 6])
+}
+
+// Many cases are drawn, so this allows six standard deviations, and a little more for rare events.
+fn is_fair_share(hits: Int, tries: Int, bursts: Bursts) -> Bool {
+  chance = F64(bursts.length) / F64(bursts.period)
+  expected = chance * F64(tries)
+  (F64(hits) - expected).abs() <= 6.0 * (expected * (1.0 - chance)).sqrt() + 4.0
+}
+
+test "any moment is as likely to be in a burst as any other" (bursts: Bursts, moment: Timestamp) {
+  period_start = moment - moment % bursts.period
+  airs = List.filled_by(1000, seed => bursty_air(seed, bursts.length, bursts.period))
+  for time in [moment, period_start, period_start + bursts.period - 1] {
+    hits = airs.count(air => air.loss(during(time, time + 1)) == :burst)
+    expect is_fair_share(hits, airs.size, bursts)
+  }
+}
+
+type Short = Int where 0 <= it < 12
+
+test "every period is out for just its burst, and each part of it gets its share" (
+  seed: Int,
+  extra_length: Short,
+  gap: Short,
+) {
+  bursts = Bursts { length: 1 + extra_length, period: 1 + extra_length + gap }
+  air = bursty_air(seed, bursts.length, bursts.period)
+  var hits = List.filled(bursts.period, 0)
+  for cycle in 0..500 {
+    moments = bad_moments(air, cycle * bursts.period, (cycle + 1) * bursts.period)
+    expect moments.size == bursts.length
+    for moment in moments { hits[moment % bursts.period] += 1 }
+  }
+
+  expect hits.all(count => is_fair_share(count, 500, bursts))
 }
 
 test "another seed or hop has bursts of its own" {
