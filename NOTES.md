@@ -17,6 +17,7 @@ They hold for traffic in both directions at once, and however hops are moved bet
 8. The same frames and moves at the same times get the same reports, whether I use `wait`, `advance` or neither.
 9. Moving a hop never drops a frame by itself, or changes the order of the frames in its queues.
 10. Within README.md's limits, I get every report and the last line, however slowly I read and whatever I send afterwards.
+11. A hop's bursts are as likely to cover one moment as any other.
 
 ## Other rules
 - An attempt takes the overhead plus the frame's bits over the rate, rounded up to a microsecond. A lost one takes just as long. Acknowledgments are never lost, so no frame is duplicated.

@@ -18,8 +18,8 @@ The reply is:
     delivered 1 class=data sent=0 at=91320 losses=0 bytes=d1
     delivered 6 class=voice sent=20000 at=91800 losses=1 bytes=a1
     delivered 7 class=voice sent=40000 at=93880 losses=0 bytes=a2
-    delivered 2 class=data sent=0 at=260600 losses=1 bytes=d2
-    delivered 3 class=data sent=0 at=300000 losses=0 bytes=d3
+    delivered 2 class=data sent=0 at=304000 losses=2 bytes=d2
+    delivered 3 class=data sent=0 at=343400 losses=0 bytes=d3
     dropped 8 class=voice sent=400000 at=407760 losses=4 hop=3 why=interference
     delivered 9 class=voice sent=500000 at=506320 losses=0 bytes=a4
     done delivered=6 dropped=3
@@ -76,7 +76,7 @@ First describe the chain. These lines get no reply.
 | `queue=N` | The frames that it can hold in each direction, counting the one on the air | required |
 | `overhead=TIME` | What each attempt takes besides its bytes | 0 |
 | `loss=P%` | The chance that noise spoils an attempt | 0% |
-| `burst=TIME every=TIME` | Once in each period of `every`, at a random moment, it loses everything for `burst` | none |
+| `burst=TIME every=TIME` | In each period of `every`, it loses everything for `burst`. That begins at any microsecond of the period with equal chance, and whatever would run past the period's end covers its start instead | none |
 | `retries=N` | Further attempts after a loss, up to 15 | 3 |
 | `backoff=TIME` | The wait before a frame's first retry, which doubles for each later one | 0 |
 | `back_rate=R` | Replaces `rate` going back | `rate` |
@@ -147,7 +147,7 @@ Only tested:
 - That each line is read as the command that it spells, and that a valid test is run to its end.
 - That `advance` and `wait` lines are obeyed, and that they and `retune` use the time that you name.
 - Exact arrival times, turn-taking and ties, the order of frames, `losses`, and whether a loss is put down to noise, a burst or interference. There are examples, and both the chain and the whole server are compared with a slow model, with up to 15 retries and with channels, rates, sites and moves that vary.
-- Which attempts are lost: noise, `back_loss`, bursts, the spells of the channel that an attempt is on, and that a clean link loses none. The model shares that code, so it has tests of its own, which include that thousands of spells don't slow it down.
+- Which attempts are lost: noise, `back_loss`, bursts (which cover each moment equally often, and each period for just `burst`), the spells of the channel that an attempt is on, and that a clean link loses none. The model shares that code, so it has tests of its own, which include that thousands of spells don't slow it down.
 - That the same seed and frames give the same results, with or without `wait` and `advance`, wherever a script is cut into pieces, and whoever else is calling.
 - That a caller who sends or reads slowly, or sends more after its test, still gets its whole answer within the limits above. slow/patience.stet tries such callers on the built server, in real time.
 - When replies are sent, and ending early on a bad line, silence, a shutdown or a full server. test/run.stet tries the built server with the largest chain, full queues both ways, many moves and many callers.

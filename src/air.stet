@@ -50,8 +50,14 @@ fn Air.meets_burst(self, attempt: Attempt) -> Bool {
   // This ends by its second pass, since an attempt that covers a whole period meets its burst.
   for cycle in attempt.start / bursts.period..=(attempt.end - 1) / bursts.period {
     var luck = @dice(:burst, [attempt.leg.hop, cycle])
-    from = cycle * bursts.period + luck.below(bursts.period - bursts.length + 1)
-    if attempt.overlaps(from, from + bursts.length) { return true }
+    period_start = cycle * bursts.period
+    period_end = period_start + bursts.period
+    from = period_start + luck.below(bursts.period)
+    until = from + bursts.length
+    if attempt.overlaps(from, min(until, period_end)) { return true }
+
+    // What runs past the period's end covers its start, so that every moment has the same chance.
+    if until > period_end and attempt.overlaps(period_start, until - bursts.period) { return true }
   }
 
   false

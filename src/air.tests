@@ -81,16 +81,19 @@ fn bad_moments(air: Air, from: Micros, until: Micros, hop: Size = 0) -> List<Int
     .filter(time => air.loss(during(time, time + 1, hop)) == :burst)
 }
 
-test "each period has one burst, which may be anywhere in it" {
+test "each period has one burst, which may begin anywhere in it and wraps round to its start" {
   air = bursty_air(1, 4, 10)
   var offsets = Set<Int>()
   for start in 0..1000 by 10 {
     moments = bad_moments(air, start, start + 10)
-    expect moments.size == 4 and moments[3] == moments[0] + 3
-    offsets.add(moments[0] - start)
+    offset = List.filled_by(10, i => i).find_where(first => {
+      moments == List.filled_by(4, i => start + (first + i) % 10).sorted()
+    })
+
+    offsets.add(offset else panic("the period doesn't have just one burst"))
   }
 
-  expect offsets == Set.of([0, 1, 2, 3, 4, 5, 6])
+  expect offsets == Set.of([0, 1, 2, 3, 4, 5, 6, 7, 8, 9])
 }
 
 // Many cases are drawn, so this allows six standard deviations, and a little more for rare events.

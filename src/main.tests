@@ -584,8 +584,8 @@ test "the example gives the reply that README.md shows" with scenarios {
       "delivered 1 class=data sent=0 at=91320 losses=0 bytes=d1",
       "delivered 6 class=voice sent=20000 at=91800 losses=1 bytes=a1",
       "delivered 7 class=voice sent=40000 at=93880 losses=0 bytes=a2",
-      "delivered 2 class=data sent=0 at=260600 losses=1 bytes=d2",
-      "delivered 3 class=data sent=0 at=300000 losses=0 bytes=d3",
+      "delivered 2 class=data sent=0 at=304000 losses=2 bytes=d2",
+      "delivered 3 class=data sent=0 at=343400 losses=0 bytes=d3",
       "dropped 8 class=voice sent=400000 at=407760 losses=4 hop=3 why=interference",
       "delivered 9 class=voice sent=500000 at=506320 losses=0 bytes=a4",
       "done delivered=6 dropped=3",

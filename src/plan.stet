@@ -29,7 +29,8 @@ pub fn Leg.to(self) -> Site {
   if @direction is :outward { @hop + 1 } else { @hop }
 }
 
-// Once in each period, at a random moment, a hop loses everything for `length`.
+// A hop loses everything for `length` in each period, from a random moment. What would run past
+// the period's end covers its start instead.
 pub data Bursts { length: Timestamp, period: Timestamp } where 1 <= length <= period
 
 pub data HopPlan {
