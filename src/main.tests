@@ -523,6 +523,43 @@ test "each period is out for exactly its burst" with scenarios {
   })
 }
 
+test "spare zeros don't matter" with scenarios {
+  script = """
+    hop channel=1 rate=8000.0 queue=2 loss=0.000000%
+    frame 1.500000ms data aa
+    frame 20000.0 data bb
+    end
+
+    """
+
+  with_server(() => {
+    expect last_lines("a", script) == [
+      "delivered 1 class=data sent=1500 at=2500 losses=0 bytes=aa",
+      "delivered 2 class=data sent=20000 at=21000 losses=0 bytes=bb",
+      "done delivered=2 dropped=0",
+    ]
+  })
+}
+
+test "a value that's too fine, or a point out of place, is still a bad line" with scenarios {
+  bad_time =
+    "the time must be from 0 to 10000000000000000 microseconds, written like 1500, 1.5ms or 2s"
+  (line, complaint) = each(
+    ("frame 1.5001ms data aa", bad_time),
+    ("frame 0.5 data aa", bad_time),
+    ("frame 1. data aa", bad_time),
+    ("hop channel=1 rate=8k queue=2.0", "queue must be from 1 to 10000, written like 12"),
+    (
+      "hop channel=1 rate=8k queue=2 loss=0.00001%",
+      "loss must be from 0% to 100%, with at most four decimals",
+    ),
+  )
+
+  with_server(() => {
+    expect last_lines("a", "{line}\n") == ["error line 1: {complaint}"]
+  })
+}
+
 const one_frame_waiting = "hop channel=1 rate=8k queue=1\nframe 0 data 01\n"
 const its_report = "delivered 1 class=data sent=0 at=1000 losses=0 bytes=01"
 
