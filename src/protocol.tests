@@ -1,3 +1,4 @@
+import ./plan { Chance, Rate }
 import ./helpers { frame_line, hop_line, retune_line, spell_line }
 
 // Returns what the caller is told about a line, or "" if it's accepted.
@@ -40,6 +41,57 @@ test "a time that isn't a whole number of microseconds in range is refused" {
   )
   expect complaint("frame {time} data 00")
     == "the time must be from 0 to 10000000000000000 microseconds, written like 1500, 1.5ms or 2s"
+}
+
+// Writes number / 10^power in full, with `extra` after its last decimal.
+fn as_decimal(number: Int, power: Int, extra: Str) -> Text {
+  digits = number.zero_pad(power + 1)
+  fraction = digits[digits.size - power..] + extra
+  digits[..digits.size - power] + if fraction.is_empty() { "" } else { ".{fraction}" }
+}
+
+test "in any unit, further zeros change no value, and a further digit is refused" (
+  time: Timestamp,
+  rate: Rate,
+  loss: Chance,
+  zero_count: u8,
+) {
+  zeros = "0".repeat(zero_count)
+  too_fine = "{zeros}1{zeros}"
+  for (suffix, power) in [("", 0), ("us", 0), ("ms", 3), ("s", 6)] {
+    expect parse_line("wait {as_decimal(time, power, zeros)}{suffix}") == :act(:wait(time))
+    expect complaint("wait {as_decimal(time, power, too_fine)}{suffix}")
+      .starts_with("the time must")
+  }
+
+  for (suffix, power) in [("", 0), ("k", 3), ("M", 6), ("G", 9)] {
+    field = "rate={as_decimal(rate, power, zeros)}{suffix}"
+    expect parse_hop(["channel=1", "queue=1", field]).rate == rate
+    expect complaint("hop channel=1 queue=1 rate={as_decimal(rate, power, too_fine)}{suffix}")
+      .starts_with("rate must")
+  }
+
+  expect parse_hop(["channel=1", "queue=1", "rate=1", "loss={as_decimal(loss, 4, zeros)}%"]).loss
+    == loss
+  expect complaint("hop channel=1 queue=1 rate=1 loss={as_decimal(loss, 4, too_fine)}%")
+    .starts_with("loss must")
+}
+
+test "no plain number may have a point" {
+  line = each(
+    "seed N",
+    "hop channel=N rate=1 queue=1",
+    "hop channel=1 rate=1 queue=N",
+    "hop channel=1 rate=1 queue=1 retries=N",
+    "interference channel=N from=0 until=1",
+    "frame 0 data aa size=N",
+    "frame 0 data aa from=N to=0",
+    "frame 0 data aa from=0 to=N",
+    "retune 0 hop=N channel=1",
+    "retune 0 hop=1 channel=N",
+  )
+  expect complaint(line.replace("N", "2")) == ""
+  expect complaint(line.replace("N", each("2.", "2.0", "2.00"))).ends_with("written like 12")
 }
 
 test "a bad frame is refused with the reason" {
