@@ -57,7 +57,7 @@ The server saves nothing and has no sign-in, so listen only where you trust the 
 
 ## The protocol
 
-A connection runs one test, in lines of text. Every line needs its newline, even the last. `#` starts a comment. A time is whole microseconds, or has a unit, as in `1.5ms` or `2s`. Replies always use microseconds.
+A connection runs one test, in lines of text. Every line needs its newline, even the last. `#` starts a comment. A time is whole microseconds, or has a unit, as in `1.5ms` or `2s`. Replies always use microseconds. Zeros at the end of a fraction never matter in a time, a rate or a percentage. A value that's finer than a microsecond, a bit a second or 0.0001% is refused, and so is a point in a plain number such as `queue`. A line may have 8,448 bytes, counting its comment.
 
 A chain of N hops has sites 0 to N, and hop k joins site k-1 to site k. Travel toward N is outward, and toward 0 is back.
 

@@ -9,9 +9,15 @@ pub data Unit {
   // Each has the power of ten that it stands for. The first match wins.
   suffixes: List<(Text, Int)>,
   example: Text,
+  allows_point: Bool = true,
 }
 
-pub const whole_number: Unit = Unit { name: "", suffixes: [("", 0)], example: "12" }
+pub const whole_number: Unit = Unit {
+  name: "",
+  suffixes: [("", 0)],
+  example: "12",
+  allows_point: false,
+}
 
 pub const microseconds: Unit = Unit {
   name: " microseconds",
@@ -28,12 +34,13 @@ pub const bits_a_second: Unit = Unit {
 // Returns a decimal times 10^power, or none unless that's a whole number that fits in an Int.
 fn scaled(decimal: Str, power: Int) -> Int? {
   (whole, after_point) = decimal.cut('.')
-  fraction = after_point else ""
+  fraction = (after_point else "").trim_end_chars("0")
   if whole.is_empty() or after_point == "" or fraction.size > power { return none }
   "{whole}{fraction.pad_end(power, '0')}".parse_digits(10)
 }
 
 fn Unit.read(self, text: Str) -> Int? {
+  if text.has('.') and not @allows_point { return none }
   for (suffix, power) in @suffixes {
     if text.strip_suffix(suffix) is some(decimal) { return scaled(decimal, power) }
   }
