@@ -53,8 +53,11 @@ pub fn read_number(name: Str, text: Str, unit: Unit, low: Int, high: Int) -> Int
   claim if succeeds { low <= result <= high }
 
   if unit.read(text) is some(number) and low <= number <= high { return number }
+
+  // A value that's too fine can be in range and look just like the example.
+  kind = if text.has('.') { "a whole number " } else { "" }
   fail BadLine {
-    message: "{name} must be from {low} to {high}{unit.name}, written like {unit.example}",
+    message: "{name} must be {kind}from {low} to {high}{unit.name}, written like {unit.example}",
   }
 }
 

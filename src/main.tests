@@ -542,13 +542,16 @@ test "spare zeros don't matter" with scenarios {
 }
 
 test "a value that's too fine, or a point out of place, is still a bad line" with scenarios {
-  bad_time =
-    "the time must be from 0 to 10000000000000000 microseconds, written like 1500, 1.5ms or 2s"
+  bad_time = "the time must be a whole number from 0 to 10000000000000000 microseconds,"
+    + " written like 1500, 1.5ms or 2s"
   (line, complaint) = each(
     ("frame 1.5001ms data aa", bad_time),
     ("frame 0.5 data aa", bad_time),
     ("frame 1. data aa", bad_time),
-    ("hop channel=1 rate=8k queue=2.0", "queue must be from 1 to 10000, written like 12"),
+    (
+      "hop channel=1 rate=8k queue=2.0",
+      "queue must be a whole number from 1 to 10000, written like 12",
+    ),
     (
       "hop channel=1 rate=8k queue=2 loss=0.00001%",
       "loss must be from 0% to 100%, with at most four decimals",

@@ -39,8 +39,9 @@ test "a time that isn't a whole number of microseconds in range is refused" {
     "10000000000000001",
     "9".repeat(30),
   )
+  kind = if time.has('.') { "a whole number " } else { "" }
   expect complaint("frame {time} data 00")
-    == "the time must be from 0 to 10000000000000000 microseconds, written like 1500, 1.5ms or 2s"
+    == "the time must be {kind}from 0 to 10000000000000000 microseconds, written like 1500, 1.5ms or 2s"
 }
 
 // Writes number / 10^power in full, with `extra` after its last decimal.
