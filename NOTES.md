@@ -1,7 +1,6 @@
 # Notes
 
 ## Open questions
-- What should `retune` do to a hop that has a frame on the air? The ticket doesn't say. Here that attempt finishes on the old channel, which it keeps busy and whose spells can spoil it, and the hop moves as it ends. Until then neither direction starts on the new channel, even with voice, and other hops may use it. Cutting the attempt off could drop a frame (rule 9), and carrying it over could break rule 2.
 - Should a caller whose test is over keep its place for the full ten minutes when the server is full? Here it does if any of its reply is still on its way, or if it has sent anything past its test. Otherwise a newcomer may take its place, since a few scripts that forget to close could shut everyone out. If that caller then sends before it reads, it's reset. On Linux it can still read its reply, but other systems may throw that away, so README.md gives this as a limit on rule 10.
 
 ## Rules that must always hold
@@ -18,6 +17,7 @@ They hold for traffic in both directions at once, and however hops are moved bet
 9. Moving a hop never drops a frame by itself, or changes the order of the frames in its queues.
 10. Within README.md's limits, I get every report and the last line, however slowly I read and whatever I send afterwards.
 11. A hop's bursts are as likely to cover one moment as any other.
+12. A hop that's moved while it's on the air finishes that attempt on its old channel, which it keeps busy and whose spells can spoil it. Neither direction starts on the new channel before then, even with voice.
 
 ## Other rules
 - An attempt takes the overhead plus the frame's bits over the rate, rounded up to a microsecond. A lost one takes just as long. Acknowledgments are never lost, so no frame is duplicated.
