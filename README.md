@@ -55,6 +55,17 @@ The reply is:
 
 The server saves nothing and has no sign-in, so listen only where you trust the callers.
 
+## How much memory to allow
+
+Set the limit with `STET_MEMORY`, and the number of cores with `STET_CORES`. Without them, the server may use all that its machine or container has.
+
+    STET_MEMORY=2G STET_CORES=4 tmp/main --listen 127.0.0.1:9000
+
+- **Allow 288M for each caller** that you want served at once, so 2G serves 7 and 4G serves 14. Each place has room for the largest test, however small its own is. Further callers get `error the server is full`.
+- **Allow at least 384M for each core** to be safe for the largest tests, which is 1536M on four cores. However low the limit is, each core lets in one caller, and may let in another from a second address. One with the largest queues full both ways uses about 110 MB, and is reset with no reports if memory runs out. If all callers are at one address, 192M for each core is enough. On a small machine, set `STET_CORES=1`.
+
+These figures were measured by hand, on Linux.
+
 ## The protocol
 
 A connection runs one test, in lines of text. Every line needs its newline, even the last. `#` starts a comment. A time is whole microseconds, or has a unit, as in `1.5ms` or `2s`. Replies always use microseconds. Zeros at the end of a fraction never matter in a time, a rate or a percentage. A value that's finer than a microsecond, a bit a second or 0.0001% is refused, and so is a point in a plain number such as `queue`. A line may have 8,448 bytes, counting its comment.
