@@ -7,21 +7,28 @@ import ./frames { Report }
 import ./helpers { Event, as_events, frame_line, hop_line, retune_line, spell_line, trip_fields }
 import ./model { Model, draw_any_test, draw_test, draw_two_way_test, model_reports, with_moves }
 import ./plan { Plan }
-
-fn with_server(scenario: fn()) {
-  scenarios.run(main, settings: ["--listen", "127.0.0.1:8090"], scenario)
+import ./scenes/client {
+  connect, last_lines, lines_for_pieces, pour, read_lines, send, server_host, server_port,
 }
 
-// Sends text on the named connection, which stays open, and returns what arrives within a second.
-fn send(connection: Str, text: Str) -> Text {
-  write_bytes(connection, text, 1s).bytes().utf8_lossy()
+pub fn with_server(scene: fn()) {
+  scenarios.run(main, settings: ["--listen", "{server_host}:{server_port}"], scene)
 }
 
-// Sends text, and returns the lines that arrive before the server closes the connection.
-fn last_lines(connection: Str, text: Str) -> List<Text> {
-  reply = write_bytes(connection, text, 1s)
-  expect reply.is_closed()
-  reply.bytes().utf8_lossy().lines().map(line => "{line}")
+pub fn with_room_for_one(scene: fn()) { scenarios.run(crowded_main, scene) }
+
+// The real server, with room for just one caller.
+fn crowded_main() -> u8 {
+  options = listener.Options { ..talk.options, max_connections: 1 }
+  _ = listener.serve(
+    server_host,
+    server_port,
+    options,
+    port => Console.line("listening on {server_host}:{port}"),
+    connection => talk.handle_connection(edit connection),
+    talk.send_goodbye,
+  )
+  0
 }
 
 test "with no hops, a frame returns as it's sent" with scenarios {
@@ -497,7 +504,7 @@ test "a chain with no hops has none to move" with scenarios {
 // Returns the numbers of the frames that a test drops, and checks that bursts dropped them all.
 fn lost_to_bursts(description: Str, times: [Int], size: Int) -> List<Int> {
   frames = times.map(time => "frame {time} data aa size={size}\n").join("")
-  lines = pour_slowly("{description}\n{frames}end\n", 0s)
+  lines = pour("{description}\n{frames}end\n")
   drops = lines.filter(line => line.starts_with("dropped "))
   expect drops.all(line => line.ends_with(" why=burst"))
   expect lines.last() == "done delivered={times.size - drops.size} dropped={drops.size}"
@@ -690,25 +697,6 @@ fn expected_reply(plan: Plan, events: [Event]) -> List<Text> {
   lines + ["done delivered={delivered} dropped={sent - delivered}"]
 }
 
-// Sends a script in pieces of up to `longest` bytes, with a pause after each, and returns all the
-// lines that arrive before the server closes the connection.
-fn lines_for_pieces(connection: Str, script: [u8], longest: Size, seed: Int = 0) -> List<Text> {
-  var rng = random.new(seed), heard = List<u8>(), from = 0
-  loop {
-    until = min(from + 1 + rng.below(longest), script.size)
-    reply = if until < script.size {
-      write_bytes(connection, script[from..until], 1ms)
-    } else {
-      write_bytes_until(connection, script[from..], 10s, _ => false)
-    }
-
-    heard.extend(reply.bytes())
-    if reply.is_closed() { return heard.utf8_lossy().lines().map(line => "{line}") }
-    expect until < script.size
-    from = until
-  }
-}
-
 test "the server agrees with the model, whether a script comes whole or in pieces" (seed: u32)
     with scenarios {
   (plan, events) = draw_any_test(seed)
@@ -836,8 +824,7 @@ test "a caller who stops reading gets every report, or else no last line" with s
   pause = each(30s, 595s, 605s)
   whole = "{big_reports().join("\n")}\ntime 1000000\ndone delivered=200 dropped=0\n"
   with_server(() => {
-    socket = net.connect("127.0.0.1", 8090)
-    socket.add("{big_frames}advance 1s\nend\n".bytes)
+    socket = connect("{big_frames}advance 1s\nend\n")
     wait(pause)
     var heard = List<u8>()
     {
@@ -849,18 +836,6 @@ test "a caller who stops reading gets every report, or else no last line" with s
     expect whole.bytes.starts_with(heard)
     expect (heard.size == whole.size) == (pause < 10m)
   })
-}
-
-// Returns the lines that arrive before the server closes, pausing after each read of up to `step`.
-fn read_lines(socket: net.Conn, pause: Duration = 0s, step: Size = 10_000) -> List<Text> {
-  var heard = List<u8>()
-  loop {
-    match Net.read(socket, edit heard, step) {
-      :ok(_) => _ = tasks.sleep(pause)
-      :closed => return heard.utf8_lossy().lines().map(line => "{line}")
-      :malformed | :timed_out | :canceled => panic("the connection was reset")
-    }
-  }
 }
 
 // Each frame has left the chain by the time that the next is sent.
@@ -878,8 +853,7 @@ fn spaced_reports(count: Size) -> List<Text> {
 
 test "a shutdown stops a long script in time to report its frames" with scenarios {
   with_server(() => {
-    socket = net.connect("127.0.0.1", 8090)
-    socket.add("{spaced_frames(1000)}end\n".bytes)
+    socket = connect("{spaced_frames(1000)}end\n")
     (_, lines) = tasks.all(() => send_sigterm(), () => read_lines(socket, 50ms))
     expect lines == spaced_reports(lines.size - 1) + ["error the server is shutting down"]
   })
@@ -899,8 +873,7 @@ test "whenever a shutdown comes, a caller who keeps reading gets a whole answer"
   ending: Ending,
 ) with scenarios {
   with_server(() => {
-    socket = net.connect("127.0.0.1", 8090)
-    socket.add("{spaced_frames(500)}{ending.text}".bytes)
+    socket = connect("{spaced_frames(500)}{ending.text}")
     (_, lines) = tasks.all(
       () => {
         wait(50ms * moment)
@@ -914,27 +887,16 @@ test "whenever a shutdown comes, a caller who keeps reading gets a whole answer"
   })
 }
 
-// Sends a whole script before it reads anything, with a pause after each 50 KB.
-fn pour_slowly(script: Str, pause: Duration) -> List<Text> {
-  socket = net.connect("127.0.0.1", 8090)
-  for piece in script.bytes.chunks(50_000) {
-    socket.add(piece)
-    _ = tasks.sleep(pause)
-  }
-
-  read_lines(socket)
-}
-
 test "a caller on a slow link can send its whole script before it reads" with scenarios {
   with_server(() => {
-    expect pour_slowly("{spaced_frames(500)}end\n", 5s)
+    expect pour("{spaced_frames(500)}end\n", 5s)
       == spaced_reports(500) + ["done delivered=500 dropped=0"]
   })
 }
 
 test "a caller on a slow link is told of a bad line, however much follows it" with scenarios {
   with_server(() => {
-    expect pour_slowly("{one_frame_waiting}fly\n{spaced_frames(500)}end\n", 5s)
+    expect pour("{one_frame_waiting}fly\n{spaced_frames(500)}end\n", 5s)
       == [its_report, "error line 3: unknown command"]
   })
 }
@@ -960,15 +922,13 @@ test "a caller who keeps sending gets a whole answer, whatever its pace and its 
   }
 
   with_server(() => {
-    expect pour_slowly(spaced_frames(frames) + rest, 1s * pause)
-      == spaced_reports(frames) + [answer]
+    expect pour(spaced_frames(frames) + rest, 1s * pause) == spaced_reports(frames) + [answer]
   })
 }
 
 test "a caller who reads slowly gets every report, even if it has ended its input" with scenarios {
   with_server(() => {
-    socket = net.connect("127.0.0.1", 8090)
-    socket.add("{spaced_frames(200)}end\n".bytes)
+    socket = connect("{spaced_frames(200)}end\n")
     if each(false, true) { Net.shutdown(socket) }
     expect read_lines(socket, 5s) == spaced_reports(200) + ["done delivered=200 dropped=0"]
   })
@@ -993,8 +953,7 @@ fn whole_call(count: Size) -> List<Text> {
 test "a caller who plays back a call at its own pace gets the whole reply" with scenarios {
   frames = each(6000, 20_000)
   with_server(() => {
-    socket = net.connect("127.0.0.1", 8090)
-    socket.add("{call_frames(frames)}end\n".bytes)
+    socket = connect("{call_frames(frames)}end\n")
 
     // A real network only shows a slow reader's progress in steps, which can be minutes apart.
     expect read_lines(socket, 90s, 64 << 10) == whole_call(frames)
@@ -1004,8 +963,7 @@ test "a caller who plays back a call at its own pace gets the whole reply" with 
 test "a caller who waits five minutes before it reads gets the whole reply" with scenarios {
   frames = each(3000, 20_000)
   with_server(() => {
-    socket = net.connect("127.0.0.1", 8090)
-    socket.add("{call_frames(frames)}end\n".bytes)
+    socket = connect("{call_frames(frames)}end\n")
     wait(5m)
     expect read_lines(socket) == whole_call(frames)
   })
@@ -1021,8 +979,7 @@ test "a caller who takes something every ten minutes gets a whole answer" (
   ends_input: Bool,
 ) with scenarios {
   with_server(() => {
-    socket = net.connect("127.0.0.1", 8090)
-    socket.add("{spaced_frames(frames)}end\n".bytes)
+    socket = connect("{spaced_frames(frames)}end\n")
     if ends_input { Net.shutdown(socket) }
     _ = tasks.sleep(1s * pause)
     expect read_lines(socket, 1s * pause, gulp)
@@ -1034,15 +991,14 @@ test "an `end` part of the way down a script costs none of the reply" with scena
   frames = each(100, 3000)
   rest = call_frames(20_000).cut('\n').1 else panic("there's no hop line")
   with_server(() => {
-    expect pour_slowly("{call_frames(frames)}end\n{rest}end\n", 1667ms) == whole_call(frames)
+    expect pour("{call_frames(frames)}end\n{rest}end\n", 1667ms) == whole_call(frames)
   })
 }
 
 test "a slow reader who sends comments after `end` gets the whole reply" with scenarios {
   pause = each(1s, 10s)
   with_server(() => {
-    socket = net.connect("127.0.0.1", 8090)
-    socket.add("{call_frames(10_000)}end\n".bytes)
+    socket = connect("{call_frames(10_000)}end\n")
     lines = tasks.cancel_when(
       () => read_lines(socket, pause),
       () => {
@@ -1059,8 +1015,7 @@ test "a slow reader who sends comments after `end` gets the whole reply" with sc
 test "an `end` that comes after a minute's silence costs none of the reply" with scenarios {
   frames = each(100, 900)
   with_server(() => {
-    socket = net.connect("127.0.0.1", 8090)
-    socket.add(call_frames(frames).bytes)
+    socket = connect(call_frames(frames))
     wait(each(80s, 5m))
     socket.add("end\n".bytes)
     wait(1s)
@@ -1092,8 +1047,7 @@ fn Stop.last_line(self, frames: Size) -> Text {
 fn stopped_test(frames: Size, stop: Stop) -> (net.Conn, List<Text>) {
   // The server only waits for a line once the reports so far fit in the sockets.
   count = if stop.pause > 0s { min(frames, 30) } else { frames }
-  socket = net.connect("127.0.0.1", 8090)
-  socket.add("{spaced_frames(count)}{stop.text}".bytes)
+  socket = connect("{spaced_frames(count)}{stop.text}")
   _ = tasks.sleep(stop.pause)
   (socket, spaced_reports(count) + [stop.last_line(count)])
 }
@@ -1143,7 +1097,7 @@ test "a caller may send 16 MiB before it reads, but can't go on and on" with sce
   start = each(spaced_frames(200), "fly\n")
   script = start + "{"#".repeat(1023)}\n".repeat(20 << 10)
   with_server(() => {
-    socket = net.connect("127.0.0.1", 8090)
+    socket = connect()
     var megabytes_taken = 0
     for piece in script.bytes.chunks(1 << 20) {
       socket.add(piece) catch _ { break }
@@ -1158,8 +1112,7 @@ test "a caller may send 16 MiB before it reads, but can't go on and on" with sce
 
 test "a shutdown doesn't wait for a caller who was told of a bad line" with scenarios {
   with_server(() => {
-    socket = net.connect("127.0.0.1", 8090)
-    socket.add("fly\nend".bytes)
+    socket = connect("fly\nend")
     wait(1s)
     since = checkpoint()
     send_sigterm()
@@ -1168,22 +1121,8 @@ test "a shutdown doesn't wait for a caller who was told of a bad line" with scen
   })
 }
 
-// The real server, with room for just one caller.
-fn crowded_main() -> u8 {
-  options = listener.Options { ..talk.options, max_connections: 1 }
-  _ = listener.serve(
-    "127.0.0.1",
-    8090,
-    options,
-    port => Console.line("listening on 127.0.0.1:{port}"),
-    connection => talk.handle_connection(edit connection),
-    talk.send_goodbye,
-  )
-  0
-}
-
 test "a caller who finds the server full is told so" with scenarios {
-  scenarios.run(crowded_main, () => {
+  with_room_for_one(() => {
     expect send("a", one_frame_waiting) == ""
     expect lines_for_pieces("b", "\n", 1) == ["error the server is full"]
     expect last_lines("a", "end\n") == [its_report, "done delivered=1 dropped=0"]
@@ -1191,7 +1130,7 @@ test "a caller who finds the server full is told so" with scenarios {
 }
 
 test "frames are still reported to a slow caller who loses its place" with scenarios {
-  scenarios.run(crowded_main, () => {
+  with_room_for_one(() => {
     expect send("a", "{one_frame_waiting}frame 5 data ") == ""
     for _ in 0..8 {
       wait(10s)
@@ -1204,9 +1143,8 @@ test "frames are still reported to a slow caller who loses its place" with scena
 }
 
 test "a caller who stays on after a bad line gives up its place" with scenarios {
-  scenarios.run(crowded_main, () => {
-    socket = net.connect("127.0.0.1", 8090)
-    socket.add("fly\n".bytes)
+  with_room_for_one(() => {
+    socket = connect("fly\n")
     wait(10s)
     expect lines_for_pieces("b", "end\n", 4) == ["done delivered=0 dropped=0"]
     expect read_lines(socket) == ["error line 1: unknown command"]
@@ -1220,9 +1158,8 @@ test "a reply that's on its way is held for ten minutes from the last sign of it
   pause: UnderTenMinutes,
   ends_input: Bool,
 ) with scenarios {
-  scenarios.run(crowded_main, () => {
-    socket = net.connect("127.0.0.1", 8090)
-    socket.add("{spaced_frames(25 + extra_frames)}end\n".bytes)
+  with_room_for_one(() => {
+    socket = connect("{spaced_frames(25 + extra_frames)}end\n")
     if ends_input { Net.shutdown(socket) }
     _ = tasks.sleep(1s * pause)
     var heard = List<u8>()
@@ -1235,7 +1172,7 @@ test "a reply that's on its way is held for ten minutes from the last sign of it
 }
 
 test "a full server keeps the place of a caller who goes on sending after its test" with scenarios {
-  scenarios.run(crowded_main, () => {
+  with_room_for_one(() => {
     (socket, reply) = stopped_test(each(1, 25, 100), each(Stop.all))
     for round in 0..3 {
       socket.add("# still here\n".bytes)
@@ -1248,7 +1185,7 @@ test "a full server keeps the place of a caller who goes on sending after its te
 }
 
 test "a caller who has its reply and has sent nothing more gives up its place" with scenarios {
-  scenarios.run(crowded_main, () => {
+  with_room_for_one(() => {
     (socket, reply) = stopped_test(1, each(Stop.end, Stop.silence))
     wait(10s)
     expect lines_for_pieces("b", "end\n", 4) == ["done delivered=0 dropped=0"]
@@ -1257,9 +1194,8 @@ test "a caller who has its reply and has sent nothing more gives up its place" w
 }
 
 test "a caller who loses its place doesn't keep a newcomer waiting" with scenarios {
-  scenarios.run(crowded_main, () => {
-    socket = net.connect("127.0.0.1", 8090)
-    socket.add(each("", "hop").bytes)
+  with_room_for_one(() => {
+    socket = connect(each("", "hop"))
     wait(10s)
     since = checkpoint()
     expect lines_for_pieces("b", "end\n", 4) == ["done delivered=0 dropped=0"]
@@ -1269,9 +1205,8 @@ test "a caller who loses its place doesn't keep a newcomer waiting" with scenari
 }
 
 test "a caller who loses its place keeps it until its system has the reports" with scenarios {
-  scenarios.run(crowded_main, () => {
-    socket = net.connect("127.0.0.1", 8090)
-    socket.add("{spaced_frames(25)}frame 50s data ".bytes)
+  with_room_for_one(() => {
+    socket = connect("{spaced_frames(25)}frame 50s data ")
     for round in 0..12 {
       wait(10s)
       socket.add("0".bytes)
