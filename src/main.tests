@@ -3,6 +3,7 @@ import codec
 import random
 import tasks
 import server/scenarios { checkpoint, close, send_sigterm, wait, write_bytes, write_bytes_until }
+import /test/traffic { Traffic }
 import ./frames { Report }
 import ./helpers { Event, as_events, frame_line, hop_line, retune_line, spell_line, trip_fields }
 import ./model { Model, draw_any_test, draw_test, draw_two_way_test, model_reports, with_moves }
@@ -800,31 +801,19 @@ test "callers whose pieces are interleaved each get their own reports" with scen
   })
 }
 
-// Their reports fill several batches, and more than a socket holds.
-const big_payload: Text = "5a".repeat(1000)
-
-const big_frames: Text =
-  "hop channel=1 rate=8M queue=200\n" + "frame 0 data {big_payload}\n".repeat(200)
-
-fn big_reports() -> List<Text> {
-  List.filled_by(200, i => {
-    "delivered {i + 1} class=data sent=0 at={(i + 1) * 1000} losses=0 bytes={big_payload}"
-  })
-}
-
 test "no report is lost or repeated between batches" with scenarios {
-  reports = big_reports()
+  reports = Traffic.backlog.reports(200)
   with_server(() => {
-    expect last_lines("a", "{big_frames}advance 100ms\nend\n")
+    expect last_lines("a", "{Traffic.backlog.script(200)}advance 100ms\nend\n")
       == reports[..100] + ["time 100000"] + reports[100..] + ["done delivered=200 dropped=0"]
   })
 }
 
 test "a caller who stops reading gets every report, or else no last line" with scenarios {
   pause = each(30s, 595s, 605s)
-  whole = "{big_reports().join("\n")}\ntime 1000000\ndone delivered=200 dropped=0\n"
+  whole = "{Traffic.backlog.reports(200).join("\n")}\ntime 1000000\ndone delivered=200 dropped=0\n"
   with_server(() => {
-    socket = connect("{big_frames}advance 1s\nend\n")
+    socket = connect("{Traffic.backlog.script(200)}advance 1s\nend\n")
     wait(pause)
     var heard = List<u8>()
     {
@@ -838,24 +827,11 @@ test "a caller who stops reading gets every report, or else no last line" with s
   })
 }
 
-// Each frame has left the chain by the time that the next is sent.
-fn spaced_frames(count: Size) -> Text {
-  lines = List.filled_by(count, i => "frame {i}s data {big_payload}\n")
-  "hop channel=1 rate=8M queue=1\n{lines.join("")}"
-}
-
-fn spaced_reports(count: Size) -> List<Text> {
-  List.filled_by(count, i => {
-    times = "sent={i * 1_000_000} at={i * 1_000_000 + 1000}"
-    "delivered {i + 1} class=data {times} losses=0 bytes={big_payload}"
-  })
-}
-
 test "a shutdown stops a long script in time to report its frames" with scenarios {
   with_server(() => {
-    socket = connect("{spaced_frames(1000)}end\n")
+    socket = connect("{Traffic.spaced.script(1000)}end\n")
     (_, lines) = tasks.all(() => send_sigterm(), () => read_lines(socket, 50ms))
-    expect lines == spaced_reports(lines.size - 1) + ["error the server is shutting down"]
+    expect lines == Traffic.spaced.reports(lines.size - 1) + ["error the server is shutting down"]
   })
 }
 
@@ -873,7 +849,7 @@ test "whenever a shutdown comes, a caller who keeps reading gets a whole answer"
   ending: Ending,
 ) with scenarios {
   with_server(() => {
-    socket = connect("{spaced_frames(500)}{ending.text}")
+    socket = connect("{Traffic.spaced.script(500)}{ending.text}")
     (_, lines) = tasks.all(
       () => {
         wait(50ms * moment)
@@ -882,21 +858,20 @@ test "whenever a shutdown comes, a caller who keeps reading gets a whole answer"
       () => read_lines(socket, 1ms * slowness),
     )
 
-    expect lines == spaced_reports(lines.size - 1) + ["error the server is shutting down"]
-      or (ending is :end and lines == spaced_reports(500) + ["done delivered=500 dropped=0"])
+    expect lines == Traffic.spaced.reports(lines.size - 1) + ["error the server is shutting down"]
+      or (ending is :end and lines == Traffic.spaced.whole_reply(500))
   })
 }
 
 test "a caller on a slow link can send its whole script before it reads" with scenarios {
   with_server(() => {
-    expect pour("{spaced_frames(500)}end\n", 5s)
-      == spaced_reports(500) + ["done delivered=500 dropped=0"]
+    expect pour("{Traffic.spaced.script(500)}end\n", 5s) == Traffic.spaced.whole_reply(500)
   })
 }
 
 test "a caller on a slow link is told of a bad line, however much follows it" with scenarios {
   with_server(() => {
-    expect pour("{one_frame_waiting}fly\n{spaced_frames(500)}end\n", 5s)
+    expect pour("{one_frame_waiting}fly\n{Traffic.spaced.script(500)}end\n", 5s)
       == [its_report, "error line 3: unknown command"]
   })
 }
@@ -911,7 +886,7 @@ test "a caller who keeps sending gets a whole answer, whatever its pace and its 
   ignored_frames: FrameCount,
   pause: UnderAMinute,
 ) with scenarios {
-  ignored = spaced_frames(ignored_frames)
+  ignored = Traffic.spaced.script(ignored_frames)
   (rest, answer) = match last_line {
     :end => ("end\n", "done delivered={frames} dropped=0")
     :unknown => ("fly\n{ignored}", "error line {frames + 2}: unknown command")
@@ -922,50 +897,35 @@ test "a caller who keeps sending gets a whole answer, whatever its pace and its 
   }
 
   with_server(() => {
-    expect pour(spaced_frames(frames) + rest, 1s * pause) == spaced_reports(frames) + [answer]
+    expect pour(Traffic.spaced.script(frames) + rest, 1s * pause)
+      == Traffic.spaced.reports(frames) + [answer]
   })
 }
 
 test "a caller who reads slowly gets every report, even if it has ended its input" with scenarios {
   with_server(() => {
-    socket = connect("{spaced_frames(200)}end\n")
+    socket = connect("{Traffic.spaced.script(200)}end\n")
     if each(false, true) { Net.shutdown(socket) }
-    expect read_lines(socket, 5s) == spaced_reports(200) + ["done delivered=200 dropped=0"]
+    expect read_lines(socket, 5s) == Traffic.spaced.whole_reply(200)
   })
-}
-
-// A call of 20 frames a second. Its reports take about 70 bytes each.
-fn call_frames(count: Size) -> Text {
-  lines = List.filled_by(count, i => "frame {50 * i}ms data aa\n")
-  "hop channel=1 rate=1M queue=10\n{lines.join("")}"
-}
-
-fn call_reports(count: Size) -> List<Text> {
-  List.filled_by(count, i => {
-    "delivered {i + 1} class=data sent={50_000 * i} at={50_000 * i + 8} losses=0 bytes=aa"
-  })
-}
-
-fn whole_call(count: Size) -> List<Text> {
-  call_reports(count) + ["done delivered={count} dropped=0"]
 }
 
 test "a caller who plays back a call at its own pace gets the whole reply" with scenarios {
   frames = each(6000, 20_000)
   with_server(() => {
-    socket = connect("{call_frames(frames)}end\n")
+    socket = connect("{Traffic.call.script(frames)}end\n")
 
     // A real network only shows a slow reader's progress in steps, which can be minutes apart.
-    expect read_lines(socket, 90s, 64 << 10) == whole_call(frames)
+    expect read_lines(socket, 90s, 64 << 10) == Traffic.call.whole_reply(frames)
   })
 }
 
 test "a caller who waits five minutes before it reads gets the whole reply" with scenarios {
   frames = each(3000, 20_000)
   with_server(() => {
-    socket = connect("{call_frames(frames)}end\n")
+    socket = connect("{Traffic.call.script(frames)}end\n")
     wait(5m)
-    expect read_lines(socket) == whole_call(frames)
+    expect read_lines(socket) == Traffic.call.whole_reply(frames)
   })
 }
 
@@ -979,26 +939,26 @@ test "a caller who takes something every ten minutes gets a whole answer" (
   ends_input: Bool,
 ) with scenarios {
   with_server(() => {
-    socket = connect("{spaced_frames(frames)}end\n")
+    socket = connect("{Traffic.spaced.script(frames)}end\n")
     if ends_input { Net.shutdown(socket) }
     _ = tasks.sleep(1s * pause)
-    expect read_lines(socket, 1s * pause, gulp)
-      == spaced_reports(frames) + ["done delivered={frames} dropped=0"]
+    expect read_lines(socket, 1s * pause, gulp) == Traffic.spaced.whole_reply(frames)
   })
 }
 
 test "an `end` part of the way down a script costs none of the reply" with scenarios {
   frames = each(100, 3000)
-  rest = call_frames(20_000).cut('\n').1 else panic("there's no hop line")
+  rest = Traffic.call.frames(20_000)
   with_server(() => {
-    expect pour("{call_frames(frames)}end\n{rest}end\n", 1667ms) == whole_call(frames)
+    expect pour("{Traffic.call.script(frames)}end\n{rest}end\n", 1667ms)
+      == Traffic.call.whole_reply(frames)
   })
 }
 
 test "a slow reader who sends comments after `end` gets the whole reply" with scenarios {
   pause = each(1s, 10s)
   with_server(() => {
-    socket = connect("{call_frames(10_000)}end\n")
+    socket = connect("{Traffic.call.script(10_000)}end\n")
     lines = tasks.cancel_when(
       () => read_lines(socket, pause),
       () => {
@@ -1006,7 +966,7 @@ test "a slow reader who sends comments after `end` gets the whole reply" with sc
       },
     )
 
-    expect lines == whole_call(10_000)
+    expect lines == Traffic.call.whole_reply(10_000)
   })
 }
 
@@ -1015,11 +975,11 @@ test "a slow reader who sends comments after `end` gets the whole reply" with sc
 test "an `end` that comes after a minute's silence costs none of the reply" with scenarios {
   frames = each(100, 900)
   with_server(() => {
-    socket = connect(call_frames(frames))
+    socket = connect(Traffic.call.script(frames))
     wait(each(80s, 5m))
     socket.add("end\n".bytes)
     wait(1s)
-    expect read_lines(socket) == call_reports(frames) + ["error nothing came for too long"]
+    expect read_lines(socket) == Traffic.call.reports(frames) + ["error nothing came for too long"]
   })
 }
 
@@ -1047,9 +1007,9 @@ fn Stop.last_line(self, frames: Size) -> Text {
 fn stopped_test(frames: Size, stop: Stop) -> (net.Conn, List<Text>) {
   // The server only waits for a line once the reports so far fit in the sockets.
   count = if stop.pause > 0s { min(frames, 30) } else { frames }
-  socket = connect("{spaced_frames(count)}{stop.text}")
+  socket = connect("{Traffic.spaced.script(count)}{stop.text}")
   _ = tasks.sleep(stop.pause)
-  (socket, spaced_reports(count) + [stop.last_line(count)])
+  (socket, Traffic.spaced.reports(count) + [stop.last_line(count)])
 }
 
 type PieceSize = Int where 1 <= it <= 200_000
@@ -1094,7 +1054,7 @@ test "however a test ends, the connection closes straight after the last line" w
 }
 
 test "a caller may send 16 MiB before it reads, but can't go on and on" with scenarios {
-  start = each(spaced_frames(200), "fly\n")
+  start = each(Traffic.spaced.script(200), "fly\n")
   script = start + "{"#".repeat(1023)}\n".repeat(20 << 10)
   with_server(() => {
     socket = connect()
@@ -1159,7 +1119,7 @@ test "a reply that's on its way is held for ten minutes from the last sign of it
   ends_input: Bool,
 ) with scenarios {
   with_room_for_one(() => {
-    socket = connect("{spaced_frames(25 + extra_frames)}end\n")
+    socket = connect("{Traffic.spaced.script(25 + extra_frames)}end\n")
     if ends_input { Net.shutdown(socket) }
     _ = tasks.sleep(1s * pause)
     var heard = List<u8>()
@@ -1206,7 +1166,7 @@ test "a caller who loses its place doesn't keep a newcomer waiting" with scenari
 
 test "a caller who loses its place keeps it until its system has the reports" with scenarios {
   with_room_for_one(() => {
-    socket = connect("{spaced_frames(25)}frame 50s data ")
+    socket = connect("{Traffic.spaced.script(25)}frame 50s data ")
     for round in 0..12 {
       wait(10s)
       socket.add("0".bytes)
@@ -1215,7 +1175,7 @@ test "a caller who loses its place keeps it until its system has the reports" wi
       }
     }
 
-    expect read_lines(socket) == spaced_reports(25) + ["error the server is full"]
+    expect read_lines(socket) == Traffic.spaced.reports(25) + ["error the server is full"]
   })
 }
 
