@@ -8,6 +8,7 @@ import ./frames { Report }
 import ./helpers { Event, as_events, frame_line, hop_line, retune_line, spell_line, trip_fields }
 import ./model { Model, draw_any_test, draw_test, draw_two_way_test, model_reports, with_moves }
 import ./plan { Plan }
+import ./scenes/ending { Ending, ended_test, its_report, one_frame_waiting }
 import ./scenes/client {
   connect, last_lines, lines_for_pieces, pour, read_lines, send, server_host, server_port,
 }
@@ -571,9 +572,6 @@ test "a value that's too fine, or a point out of place, is still a bad line" wit
   })
 }
 
-const one_frame_waiting = "hop channel=1 rate=8k queue=1\nframe 0 data 01\n"
-const its_report = "delivered 1 class=data sent=0 at=1000 losses=0 bytes=01"
-
 test "frames are still reported after a bad line" with scenarios {
   with_server(() => {
     expect last_lines("a", "{one_frame_waiting}fly\n")
@@ -835,31 +833,25 @@ test "a shutdown stops a long script in time to report its frames" with scenario
   })
 }
 
-table Ending | text: Str {
-  end        | "end\n"
-  silence    | ""
-  part_line  | "frame 5"
-}
-
 type Percent = Int where 0 <= it <= 100
 
 test "whenever a shutdown comes, a caller who keeps reading gets a whole answer" (
-  moment: Percent,
+  lateness: Percent,
   slowness: Percent,
-  ending: Ending,
 ) with scenarios {
+  ending = each(Ending.all)
   with_server(() => {
-    socket = connect("{Traffic.spaced.script(500)}{ending.text}")
+    socket = connect(ending.script(500))
     (_, lines) = tasks.all(
       () => {
-        wait(50ms * moment)
+        wait(5s * lateness / 100)
         send_sigterm()
       },
-      () => read_lines(socket, 1ms * slowness),
+      () => read_lines(socket, 100ms * slowness / 100),
     )
 
     expect lines == Traffic.spaced.reports(lines.size - 1) + ["error the server is shutting down"]
-      or (ending is :end and lines == Traffic.spaced.whole_reply(500))
+      or (not ending.is_silent() and lines == ending.reply(500))
   })
 }
 
@@ -877,28 +869,18 @@ test "a caller on a slow link is told of a bad line, however much follows it" wi
 }
 
 type FrameCount = Int where 0 <= it <= 300
+
 type UnderAMinute = Int where 0 <= it < 60  // seconds
-type LastLine = end | unknown | too_long
 
 test "a caller who keeps sending gets a whole answer, whatever its pace and its last line" (
   frames: FrameCount,
-  last_line: LastLine,
   ignored_frames: FrameCount,
   pause: UnderAMinute,
 ) with scenarios {
-  ignored = Traffic.spaced.script(ignored_frames)
-  (rest, answer) = match last_line {
-    :end => ("end\n", "done delivered={frames} dropped=0")
-    :unknown => ("fly\n{ignored}", "error line {frames + 2}: unknown command")
-    :too_long => (
-      "{"#".repeat(9000)}\n{ignored}",
-      "error line {frames + 2}: a line may have at most 8448 bytes",
-    )
-  }
-
+  ending = each(Ending.all.filter(ending => not ending.is_silent()))
+  ignored = if ending is :end { "" } else { Traffic.spaced.script(ignored_frames) }
   with_server(() => {
-    expect pour(Traffic.spaced.script(frames) + rest, 1s * pause)
-      == Traffic.spaced.reports(frames) + [answer]
+    expect pour(ending.script(frames) + ignored, 1s * pause) == ending.reply(frames)
   })
 }
 
@@ -983,44 +965,16 @@ test "an `end` that comes after a minute's silence costs none of the reply" with
   })
 }
 
-// The ways in which a test can end while its caller goes on sending.
-table Stop  | text: Str | pause: Duration {
-  end       | "end\n"   | 0s
-  bad_line  | "fly\n"   | 0s
-  long_line | too_long  | 0s
-  silence   | ""        | 4m
-  part_line | "frame 5" | 4m
-}
-
-const too_long: Text = "{"#".repeat(9000)}\n"
-
-fn Stop.last_line(self, frames: Size) -> Text {
-  match self {
-    :end => "done delivered={frames} dropped=0"
-    :bad_line => "error line {frames + 2}: unknown command"
-    :long_line => "error line {frames + 2}: a line may have at most 8448 bytes"
-    :silence | :part_line => "error nothing came for too long"
-  }
-}
-
-// Sends a test and lets it end. Returns the socket, and the reply that it's owed.
-fn stopped_test(frames: Size, stop: Stop) -> (net.Conn, List<Text>) {
-  // The server only waits for a line once the reports so far fit in the sockets.
-  count = if stop.pause > 0s { min(frames, 30) } else { frames }
-  socket = connect("{Traffic.spaced.script(count)}{stop.text}")
-  _ = tasks.sleep(stop.pause)
-  (socket, Traffic.spaced.reports(count) + [stop.last_line(count)])
-}
-
+type FewFrames = Int where 0 <= it <= 100
 type PieceSize = Int where 1 <= it <= 200_000
 
 test "however a test ends, no later input costs any of the reply, whatever its pace" (
-  frames: Percent,
-  stop: Stop,
+  frames: FewFrames,
+  ending: Ending,
   pieces: [(PieceSize, u8, UnderTenMinutes); 4],
 ) with scenarios {
   with_server(() => {
-    (socket, reply) = stopped_test(frames, stop)
+    (socket, reply) = ended_test(frames, ending)
     for (size, byte, pause) in pieces {
       socket.add(List.filled(size, byte))
       _ = tasks.sleep(1s * pause)
@@ -1032,7 +986,7 @@ test "however a test ends, no later input costs any of the reply, whatever its p
 
 test "however a test ends, a full 16 MiB may follow it" with scenarios {
   with_server(() => {
-    (socket, reply) = stopped_test(each(1, 25, 100), each(Stop.all))
+    (socket, reply) = ended_test(each(1, 25, 100), each(Ending.all))
     socket.add(List.filled((16 << 20) - 2, u8('#')))
     for _ in 0..2 {
       _ = tasks.sleep(595s)
@@ -1046,7 +1000,7 @@ test "however a test ends, a full 16 MiB may follow it" with scenarios {
 
 test "however a test ends, the connection closes straight after the last line" with scenarios {
   with_server(() => {
-    (socket, reply) = stopped_test(each(1, 25, 100), each(Stop.all))
+    (socket, reply) = ended_test(each(1, 25, 100), each(Ending.all))
     since = checkpoint()
     expect read_lines(socket) == reply
     expect checkpoint().at - since.at < 100
@@ -1111,15 +1065,18 @@ test "a caller who stays on after a bad line gives up its place" with scenarios 
   })
 }
 
+// Their reports are more than the caller's system takes before it's read.
+type ManyFrames = Int where 25 <= it <= 125
+
 // A simulated socket delivers what it holds even after it's closed, but a real one soon gives up.
 // So this looks at whether the server still has the connection, by whether it has room for another.
 test "a reply that's on its way is held for ten minutes from the last sign of its caller" (
-  extra_frames: Percent,
+  frames: ManyFrames,
   pause: UnderTenMinutes,
   ends_input: Bool,
 ) with scenarios {
   with_room_for_one(() => {
-    socket = connect("{Traffic.spaced.script(25 + extra_frames)}end\n")
+    socket = connect("{Traffic.spaced.script(frames)}end\n")
     if ends_input { Net.shutdown(socket) }
     _ = tasks.sleep(1s * pause)
     var heard = List<u8>()
@@ -1133,7 +1090,7 @@ test "a reply that's on its way is held for ten minutes from the last sign of it
 
 test "a full server keeps the place of a caller who goes on sending after its test" with scenarios {
   with_room_for_one(() => {
-    (socket, reply) = stopped_test(each(1, 25, 100), each(Stop.all))
+    (socket, reply) = ended_test(each(1, 25, 100), each(Ending.all))
     for round in 0..3 {
       socket.add("# still here\n".bytes)
       wait(30s)
@@ -1146,7 +1103,7 @@ test "a full server keeps the place of a caller who goes on sending after its te
 
 test "a caller who has its reply and has sent nothing more gives up its place" with scenarios {
   with_room_for_one(() => {
-    (socket, reply) = stopped_test(1, each(Stop.end, Stop.silence))
+    (socket, reply) = ended_test(1, each(Ending.end, Ending.silence))
     wait(10s)
     expect lines_for_pieces("b", "end\n", 4) == ["done delivered=0 dropped=0"]
     expect read_lines(socket) == reply
@@ -1181,7 +1138,7 @@ test "a caller who loses its place keeps it until its system has the reports" wi
 
 test "a shutdown doesn't wait long for a caller whose test is over" with scenarios {
   with_server(() => {
-    (socket, reply) = stopped_test(each(1, 25), each(Stop.all))
+    (socket, reply) = ended_test(each(1, 25), each(Ending.all))
     wait(1m)
     since = checkpoint()
     send_sigterm()
