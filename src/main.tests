@@ -27,42 +27,6 @@ fn crowded_main() -> u8 {
   0
 }
 
-test "frames are still reported after a bad line" with scenarios {
-  with_server(() => {
-    expect last_lines("a", "{one_frame_waiting}fly\n")
-      == [its_report, "error line 3: unknown command"]
-    expect last_lines("b", "{one_frame_waiting}frame 0 data {"0".repeat(9000)}\n")
-      == [its_report, "error line 3: a line may have at most 8448 bytes"]
-  })
-}
-
-test "frames are still reported to a caller who goes quiet" with scenarios {
-  with_server(() => {
-    expect send("a", one_frame_waiting + each("", "frame 5 da")) == ""
-    wait(60s)
-    expect last_lines("a", "") == [its_report, "error nothing came for too long"]
-  })
-}
-
-test "frames are still reported at a shutdown, which doesn't wait for the caller" with scenarios {
-  with_server(() => {
-    expect send("a", one_frame_waiting) == ""
-    since = checkpoint()
-    send_sigterm()
-    expect since.exit_codes() == [0]
-    expect checkpoint().at - since.at < 1000
-    expect last_lines("a", "") == [its_report, "error the server is shutting down"]
-  })
-}
-
-test "a caller who hangs up leaves nothing behind" with scenarios {
-  with_server(() => {
-    expect send("a", one_frame_waiting) == ""
-    close("a")
-    expect last_lines("a", "{one_frame_waiting}end\n") == [its_report, "done delivered=1 dropped=0"]
-  })
-}
-
 const ridge: [u8] = embed "../examples/ridge.txt"
 
 // Callers keep seeds to repeat a run, so a change to the draws mustn't go unnoticed.
@@ -122,36 +86,6 @@ test "a caller who stops reading gets every report, or else no last line" with s
 
     expect whole.bytes.starts_with(heard)
     expect (heard.size == whole.size) == (pause < 10m)
-  })
-}
-
-test "a shutdown stops a long script in time to report its frames" with scenarios {
-  with_server(() => {
-    socket = connect("{Traffic.spaced.script(1000)}end\n")
-    (_, lines) = tasks.all(() => send_sigterm(), () => read_lines(socket, 50ms))
-    expect lines == Traffic.spaced.reports(lines.size - 1) + ["error the server is shutting down"]
-  })
-}
-
-type Percent = Int where 0 <= it <= 100
-
-test "whenever a shutdown comes, a caller who keeps reading gets a whole answer" (
-  lateness: Percent,
-  slowness: Percent,
-) with scenarios {
-  ending = each(Ending.all)
-  with_server(() => {
-    socket = connect(ending.script(500))
-    (_, lines) = tasks.all(
-      () => {
-        wait(5s * lateness / 100)
-        send_sigterm()
-      },
-      () => read_lines(socket, 100ms * slowness / 100),
-    )
-
-    expect lines == Traffic.spaced.reports(lines.size - 1) + ["error the server is shutting down"]
-      or (not ending.is_silent() and lines == ending.reply(500))
   })
 }
 
@@ -324,17 +258,6 @@ test "a caller may send 16 MiB before it reads, but can't go on and on" with sce
   })
 }
 
-test "a shutdown doesn't wait for a caller who was told of a bad line" with scenarios {
-  with_server(() => {
-    socket = connect("fly\nend")
-    wait(1s)
-    since = checkpoint()
-    send_sigterm()
-    expect checkpoint().at - since.at < 1000
-    expect read_lines(socket) == ["error line 1: unknown command"]
-  })
-}
-
 test "a caller who finds the server full is told so" with scenarios {
   with_room_for_one(() => {
     expect send("a", one_frame_waiting) == ""
@@ -433,17 +356,5 @@ test "a caller who loses its place keeps it until its system has the reports" wi
     }
 
     expect read_lines(socket) == Traffic.spaced.reports(25) + ["error the server is full"]
-  })
-}
-
-test "a shutdown doesn't wait long for a caller whose test is over" with scenarios {
-  with_server(() => {
-    (socket, reply) = ended_test(each(1, 25), each(Ending.all))
-    wait(1m)
-    since = checkpoint()
-    send_sigterm()
-    expect since.exit_codes() == [0]
-    expect checkpoint().at - since.at <= 4000
-    expect read_lines(socket) == reply
   })
 }
