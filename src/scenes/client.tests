@@ -7,6 +7,9 @@ import server/scenarios { write_bytes, write_bytes_until }
 pub const server_host = "127.0.0.1"
 pub const server_port = 8090
 
+// A caller's pause that the server has to wait out, in seconds.
+pub type UnderTenMinutes = Int where 0 <= it < 600
+
 // The first three use a connection by its name, and read whatever arrives as soon as it does.
 
 // Sends text on a connection, which stays open, and returns what arrives within a second.
