@@ -30,7 +30,7 @@ const ridge: [u8] = embed "../examples/ridge.txt"
 // Callers keep seeds to repeat a run, so a change to the draws mustn't go unnoticed.
 test "the example gives the reply that README.md shows" with scenarios {
   with_server(() => {
-    expect last_lines("a", ridge.utf8_lossy()) == [
+    expect last_lines("a", ridge) == [
       "dropped 5 class=data sent=0 at=0 losses=0 hop=1 why=queue_full",
       "dropped 4 class=data sent=0 at=20000 losses=0 hop=1 why=displaced",
       "delivered 1 class=data sent=0 at=91320 losses=0 bytes=d1",
@@ -49,7 +49,7 @@ const call: [u8] = embed "../examples/call.txt"
 
 test "the two-way example gives the reply that README.md shows" with scenarios {
   with_server(() => {
-    expect last_lines("a", call.utf8_lossy()) == [
+    expect last_lines("a", call) == [
       "delivered 1 class=voice sent=0 at=5840 losses=0 bytes=a1",
       "time 5840",
       "delivered 4 class=voice sent=5840 at=13600 losses=0 bytes=b1 from=2 to=0",

@@ -38,6 +38,69 @@ test "a frame that runs out of retries is dropped where it was lost" with scenar
   })
 }
 
+test "the later of two seeds counts" with scenarios {
+  description = "seed 1\nhop channel=1 rate=8k queue=4 retries=0 loss=50%\n"
+  frames = "frame 0 data a1\nframe 0 data a2\nframe 0 data a3\nframe 0 data a4\nend\n"
+  with_server(() => {
+    expect last_lines("a", "{description}seed 7\n{frames}") == [
+      "dropped 1 class=data sent=0 at=1000 losses=1 hop=1 why=noise",
+      "delivered 2 class=data sent=0 at=2000 losses=0 bytes=a2",
+      "delivered 3 class=data sent=0 at=3000 losses=0 bytes=a3",
+      "delivered 4 class=data sent=0 at=4000 losses=0 bytes=a4",
+      "done delivered=3 dropped=1",
+    ]
+
+    expect last_lines("b", description + frames) == [
+      "dropped 1 class=data sent=0 at=1000 losses=1 hop=1 why=noise",
+      "dropped 2 class=data sent=0 at=2000 losses=1 hop=1 why=noise",
+      "dropped 3 class=data sent=0 at=3000 losses=1 hop=1 why=noise",
+      "delivered 4 class=data sent=0 at=4000 losses=0 bytes=a4",
+      "done delivered=1 dropped=3",
+    ]
+  })
+}
+
+test "overlapping spells don't add up" with scenarios {
+  hop = "hop channel=1 rate=8k queue=4 retries=0\n"
+  spell = "interference channel=1 from=0 until=1s loss=50%\n"
+  frames = List.filled_by(1000, i => "frame {i}ms data aa\n").join("")
+  with_server(() => {
+    with_one = pour("{hop}{spell}{frames}end\n")
+    expect with_one.last() == "done delivered=499 dropped=501"
+    expect pour("{hop}{spell}{spell}{frames}end\n") == with_one
+  })
+}
+
+test "voice displaces data that's waiting for a retry, whose loss is still counted" with scenarios {
+  script = """
+    hop channel=1 rate=8k queue=1 backoff=5ms
+    interference channel=1 from=0 until=1ms
+    frame 0 data aa
+    frame 2ms voice bb
+    end
+
+    """
+
+  with_server(() => {
+    expect last_lines("a", script) == [
+      "dropped 1 class=data sent=0 at=2000 losses=1 hop=1 why=displaced",
+      "delivered 2 class=voice sent=2000 at=3000 losses=0 bytes=bb",
+      "done delivered=1 dropped=1",
+    ]
+  })
+}
+
+test "the clock can pass the latest time that a caller may name, and hex returns in lower case"
+    with scenarios {
+  with_server(() => {
+    expect last_lines("a", "hop channel=1 rate=8k queue=1\nframe 10000000000s data AbCd\nend\n")
+      == [
+        "delivered 1 class=data sent=10000000000000000 at=10000000000002000 losses=0 bytes=abcd",
+        "done delivered=1 dropped=0",
+      ]
+  })
+}
+
 test "each direction has its own queue, and outward wins a tie" with scenarios {
   script = """
     hop channel=1 rate=8k queue=1
@@ -78,6 +141,27 @@ test "voice going back goes first, and then the directions take turns" with scen
       "delivered 2 class=data sent=0 at=4000 losses=0 bytes=a2",
       "delivered 3 class=data sent=0 at=5000 losses=0 bytes=a3",
       "done delivered=5 dropped=0",
+    ]
+  })
+}
+
+test "voice that's passing back through a relay displaces the relay's own data" with scenarios {
+  script = """
+    hop channel=1 rate=8k queue=2
+    hop channel=2 rate=8k queue=2
+    frame 0 data aa size=5 from=1 to=0
+    frame 0 data bb from=1 to=0
+    frame 0 voice cc from=2 to=0
+    end
+
+    """
+
+  with_server(() => {
+    expect last_lines("a", script) == [
+      "dropped 2 class=data sent=0 at=1000 losses=0 hop=1 why=displaced from=1 to=0",
+      "delivered 1 class=data sent=0 at=5000 losses=0 bytes=aa from=1 to=0",
+      "delivered 3 class=voice sent=0 at=6000 losses=0 bytes=cc from=2 to=0",
+      "done delivered=2 dropped=1",
     ]
   })
 }

@@ -17,9 +17,9 @@ pub fn send(connection: Str, text: Str) -> Text {
   write_bytes(connection, text, 1s).bytes().utf8_lossy()
 }
 
-// Sends text, and returns the lines that arrive before the server closes the connection.
-pub fn last_lines(connection: Str, text: Str) -> List<Text> {
-  reply = write_bytes(connection, text, 1s)
+// Sends a script, and returns the lines that arrive before the server closes the connection.
+pub fn last_lines(connection: Str, script: [u8]) -> List<Text> {
+  reply = write_bytes(connection, script, 1s)
   expect reply.is_closed()
   lines_of(reply.bytes())
 }

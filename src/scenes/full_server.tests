@@ -72,6 +72,20 @@ test "a caller who stays on after a bad line gives up its place" with scenarios 
   })
 }
 
+test "even a blank line after `end` keeps a caller's place, until it closes" with scenarios {
+  with_room_for_one(() => {
+    {
+      socket = connect("end\n\n")
+      expect read_lines(socket) == ["done delivered=0 dropped=0"]
+      wait(10s)
+      expect lines_for_pieces("b", "\n", 1) == ["error the server is full"]
+    }  // This closes the socket.
+
+    wait(1s)
+    expect last_lines("c", "end\n") == ["done delivered=0 dropped=0"]
+  })
+}
+
 test "a full server keeps the place of a caller who goes on sending after its test" with scenarios {
   with_room_for_one(() => {
     (socket, reply) = ended_test(each(1, 25, 100), each(Ending.all))

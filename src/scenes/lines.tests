@@ -23,6 +23,14 @@ test "a browser's request can't run a test" with scenarios {
   })
 }
 
+test "tabs separate words, and a comment needn't be UTF-8" with scenarios {
+  script = concat(["frame\t0\tdata\taa # caf", [0xe9], "\nend\n"])
+  with_server(() => {
+    expect last_lines("a", script)
+      == ["delivered 1 class=data sent=0 at=0 losses=0 bytes=aa", "done delivered=1 dropped=0"]
+  })
+}
+
 test "spare zeros don't matter" with scenarios {
   script = """
     hop channel=1 rate=8000.0 queue=2 loss=0.000000%

@@ -15,6 +15,17 @@ test "frames are still reported after a bad line" with scenarios {
   })
 }
 
+test "`end` only counts by itself, and with its newline" with scenarios {
+  script = "hop channel=1 rate=8k queue=1\nframe 0 data aa\n"
+  report = "delivered 1 class=data sent=0 at=1000 losses=0 bytes=aa"
+  with_server(() => {
+    expect last_lines("a", "{script}end now\n") == [report, "error line 3: unknown command"]
+    socket = connect("{script}end")
+    Net.shutdown(socket)
+    expect read_lines(socket) == [report, "error the input stopped before end"]
+  })
+}
+
 test "frames are still reported to a caller who goes quiet" with scenarios {
   with_server(() => {
     expect send("a", one_frame_waiting + each("", "frame 5 da")) == ""
