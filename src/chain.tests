@@ -1,10 +1,33 @@
-import ./frames { Trip }
-import ./helpers { Event, byte_a_microsecond, carry, data_frame, fates, play, voice_frame }
+import ./frames { FrameSize, Trip }
+import ./helpers { Event, byte_a_microsecond, carry }
 import ./plan { Channel, HopPlan, QueueSize, Spell, certain }
 import ./protocol { Retune }
 
 fn hop_on(channel: Channel, queue_size: QueueSize) -> HopPlan {
   HopPlan { channel, rate: byte_a_microsecond, queue_size }
+}
+
+fn dead_hop(queue_size: QueueSize) -> HopPlan {
+  HopPlan { ..hop_on(1, queue_size), loss: certain, retries: 2, backoff: 100 }
+}
+
+fn data_frame(sent: Timestamp, size: FrameSize, trip: Trip? = none) -> Event {
+  :frame(Frame { sent, class: :data, size, payload: [1], trip })
+}
+
+fn voice_frame(sent: Timestamp, size: FrameSize, trip: Trip? = none) -> Event {
+  :frame(Frame { sent, class: :voice, size, payload: [2], trip })
+}
+
+fn going(from: Site, to: Site) -> Trip { Trip { from, to } }
+
+fn move(time: Timestamp, hop_number: Int, channel: Channel) -> Event {
+  :retune(Retune { time, hop: hop_number - 1, channel })
+}
+
+// Returns just the number, time and outcome of each report.
+fn fates(plan: Plan, events: [Event]) -> List<(Int, Micros, Outcome)> {
+  carry(plan, events).map(report => (report.number, report.at, report.outcome))
 }
 
 test "a frame takes its bits over the rate, rounded up, and the overhead" {
@@ -105,10 +128,6 @@ test "voice gets a shared channel out of turn" {
     == [(2, 30, :delivered), (1, 40, :delivered)]
 }
 
-fn dead_hop(queue_size: QueueSize) -> HopPlan {
-  HopPlan { ..hop_on(1, queue_size), loss: certain, retries: 2, backoff: 100 }
-}
-
 test "each retry waits twice as long, and later data doesn't pass it" {
   expect fates(Plan { hops: [dead_hop(2)] }, [data_frame(0, 10), data_frame(0, 10)])
     == [(1, 330, :dropped(1, :lost(:noise))), (2, 660, :dropped(1, :lost(:noise)))]
@@ -163,10 +182,6 @@ test "backoff can outlast a spell" {
   expect fates(plan, [data_frame(0, 10)]) == [(1, 150, :delivered)]
 }
 
-fn going(from: Site, to: Site, take frame: Frame) -> Frame {
-  Frame { ..frame, trip: Trip { from, to } }
-}
-
 test "a frame takes just the hops between its sites, and is dropped at the first dead one" {
   from = each(0..=4)
   to = each(0..=4)
@@ -177,7 +192,7 @@ test "a frame takes just the hops between its sites, and is dropped at the first
     hops: List.filled_by(4, i => HopPlan { ..hop_on(i, 1), overhead: 10.pow(i + 1) - 1 }),
   }
 
-  frames = [going(from, to, data_frame(0, 1))]
+  frames = [data_frame(0, 1, going(from, to))]
   times = [10, 100, 1000, 10_000][min(from, to)..max(from, to)]
   expect fates(plan, frames) == [(1, times.sum(), :delivered)]
   for edit hop in plan.hops { hop.loss = certain }
@@ -187,35 +202,27 @@ test "a frame takes just the hops between its sites, and is dropped at the first
 
 test "a frame that starts at a relay joins those passing through, behind one that has just come" {
   (from, to, hop) = each((0, 2, 2), (2, 0, 1))
-  frames = [going(from, to, data_frame(0, 10)), going(1, to, data_frame(10, 10))]
+  frames = [data_frame(0, 10, going(from, to)), data_frame(10, 10, going(1, to))]
   expect fates(Plan { hops: [hop_on(1, 1), hop_on(2, 1)] }, frames)
     == [(2, 10, :dropped(hop, :queue_full)), (1, 20, :delivered)]
 }
 
 test "voice doesn't displace data that's going the other way" {
-  frames = [data_frame(0, 10)] + List.filled(2, going(1, 0, voice_frame(0, 10)))
+  frames = [data_frame(0, 10)] + List.filled(2, voice_frame(0, 10, going(1, 0)))
   expect fates(Plan { hops: [hop_on(1, 1)] }, frames)
     == [(3, 0, :dropped(1, :queue_full)), (2, 10, :delivered), (1, 20, :delivered)]
 }
 
 test "a tie for a channel goes outward from the last hop, and then back from the first" {
-  frames = [(2, 1), (1, 0), (0, 1), (1, 2)].map(((from, to)) => going(from, to, data_frame(0, 10)))
+  frames = [(2, 1), (1, 0), (0, 1), (1, 2)].map(((from, to)) => data_frame(0, 10, going(from, to)))
   expect fates(Plan { hops: [hop_on(1, 1), hop_on(1, 1)] }, frames)
     == [(4, 10, :delivered), (3, 20, :delivered), (2, 30, :delivered), (1, 40, :delivered)]
 }
 
 test "going back, a hop makes room for a frame that arrives just as its own leaves" {
   plan = Plan { hops: [hop_on(1, 1), hop_on(2, 2)] }
-  expect fates(plan, List.filled(2, going(2, 0, data_frame(0, 10))))
+  expect fates(plan, List.filled(2, data_frame(0, 10, going(2, 0))))
     == [(1, 20, :delivered), (2, 30, :delivered)]
-}
-
-fn move(time: Timestamp, hop_number: Int, channel: Channel) -> Event {
-  :retune(Retune { time, hop: hop_number - 1, channel })
-}
-
-fn fates_with_moves(plan: Plan, events: [Event]) -> List<(Int, Micros, Outcome)> {
-  play(plan, events).map(report => (report.number, report.at, report.outcome))
 }
 
 test "a frame that's on the air when its hop moves meets only the old channel's spells" {
@@ -226,11 +233,7 @@ test "a frame that's on the air when its hop moves meets only the old channel's 
   }
 
   lost: Outcome = :dropped(1, :lost(:interference))
-  expect fates_with_moves(plan, [
-    :frame(data_frame(0, 10)),
-    :frame(data_frame(0, 10)),
-    move(5, 1, 2),
-  ])
+  expect fates(plan, [data_frame(0, 10), data_frame(0, 10), move(5, 1, 2)])
     == if jammed == 1 {
       [(1, 10, lost), (2, 20, :delivered)]
     } else {
@@ -240,28 +243,28 @@ test "a frame that's on the air when its hop moves meets only the old channel's 
 
 test "a hop that's moved while it's on the air doesn't send both ways at once" {
   (from, to) = each((0, 1), (1, 0))
-  expect fates_with_moves(Plan { hops: [hop_on(1, 1)] }, [
-    :frame(going(from, to, data_frame(0, 10))),
+  expect fates(Plan { hops: [hop_on(1, 1)] }, [
+    data_frame(0, 10, going(from, to)),
     move(5, 1, 2),
-    :frame(going(to, from, voice_frame(5, 10))),
+    voice_frame(5, 10, going(to, from)),
   ]) == [(1, 10, :delivered), (2, 20, :delivered)]
 }
 
 test "a hop that's moved while it's on the air keeps its old channel busy, and not the new one" {
-  expect fates_with_moves(Plan { hops: [hop_on(1, 2), hop_on(1, 1), hop_on(2, 1)] }, [
-    :frame(going(0, 1, voice_frame(0, 10))),
-    :frame(going(0, 1, voice_frame(0, 10))),
+  expect fates(Plan { hops: [hop_on(1, 2), hop_on(1, 1), hop_on(2, 1)] }, [
+    voice_frame(0, 10, going(0, 1)),
+    voice_frame(0, 10, going(0, 1)),
     move(5, 1, 2),
-    :frame(going(1, 2, data_frame(5, 10))),
-    :frame(going(2, 3, data_frame(5, 10))),
+    data_frame(5, 10, going(1, 2)),
+    data_frame(5, 10, going(2, 3)),
   ]) == [(1, 10, :delivered), (4, 15, :delivered), (3, 20, :delivered), (2, 25, :delivered)]
 }
 
 test "a hop can be moved to a channel that's in use, while it's on the air or not" {
-  expect fates_with_moves(Plan { hops: [hop_on(1, 2), hop_on(2, 1)] }, [
-    :frame(going(0, 1, data_frame(0, 10))),
-    :frame(going(0, 1, data_frame(0, 10))),
-    :frame(going(1, 2, data_frame(0, 30))),
+  expect fates(Plan { hops: [hop_on(1, 2), hop_on(2, 1)] }, [
+    data_frame(0, 10, going(0, 1)),
+    data_frame(0, 10, going(0, 1)),
+    data_frame(0, 30, going(1, 2)),
     move(each(5, 10), 1, 2),
   ]) == [(1, 10, :delivered), (3, 30, :delivered), (2, 40, :delivered)]
 }
@@ -273,9 +276,6 @@ test "of the moves during one attempt the last counts, and the retry is made the
     spells: [1, 2].map(channel => Spell { channel, from: 0, until: 100, loss: certain }),
   }
 
-  expect fates_with_moves(plan, [
-    :frame(data_frame(0, 10)),
-    move(3, 1, each(2, 3)),
-    move(6, 1, last),
-  ]) == [(1, 20, if last == 3 { :delivered } else { :dropped(1, :lost(:interference)) })]
+  expect fates(plan, [data_frame(0, 10), move(3, 1, each(2, 3)), move(6, 1, last)])
+    == [(1, 20, if last == 3 { :delivered } else { :dropped(1, :lost(:interference)) })]
 }

@@ -1,19 +1,11 @@
 // What the tests share.
 import codec
 import ./chain { Chain }
-import ./frames { Frame, FrameSize, Micros, Outcome, Report, Timestamp }
+import ./frames { Frame, Report, Timestamp }
 import ./plan { Chance, HopPlan, Plan, Spell }
 import ./protocol { Retune }
 
 pub const byte_a_microsecond = 8_000_000
-
-pub fn data_frame(sent: Timestamp, size: FrameSize) -> Frame {
-  Frame { sent, class: :data, size, payload: [1] }
-}
-
-pub fn voice_frame(sent: Timestamp, size: FrameSize) -> Frame {
-  Frame { sent, class: :voice, size, payload: [2] }
-}
 
 // Steps the chain until it pauses.
 pub fn run_until(edit chain: Chain, limit: Timestamp?, edit reports: List<Report>) {
@@ -25,9 +17,6 @@ pub fn run_until(edit chain: Chain, limit: Timestamp?, edit reports: List<Report
     }
   }
 }
-
-// Carries frames through a chain to the end, and returns the reports in the order they were made.
-pub fn carry(plan: Plan, frames: [Frame]) -> List<Report> { play(plan, as_events(frames)) }
 
 // The lines that decide a test's reports, once it has begun.
 pub type Event = frame(Frame) | retune(Retune)
@@ -49,8 +38,8 @@ pub fn apply(edit chain: Chain, event: Event, edit reports: List<Report>) {
   }
 }
 
-// Is like `carry`, for a test that may move its hops.
-pub fn play(plan: Plan, events: [Event]) -> List<Report> {
+// Runs a test to its end, and returns the reports in the order that they were made.
+pub fn carry(plan: Plan, events: [Event]) -> List<Report> {
   var chain = Chain.new(plan), reports = List<Report>()
   for event in events {
     run_until(edit chain, event.time(), edit reports)
@@ -59,11 +48,6 @@ pub fn play(plan: Plan, events: [Event]) -> List<Report> {
 
   run_until(edit chain, none, edit reports)
   reports
-}
-
-// Returns just the number, time and outcome of each report.
-pub fn fates(plan: Plan, frames: [Frame]) -> List<(Int, Micros, Outcome)> {
-  carry(plan, frames).map(report => (report.number, report.at, report.outcome))
 }
 
 fn percent(chance: Chance) -> Text { "{chance / 10_000}.{(chance % 10_000).zero_pad(4)}%" }

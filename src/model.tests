@@ -5,7 +5,7 @@ import random
 import ./air { Air, Attempt }
 import ./chain { Chain }
 import ./frames { Class, DropReason, Frame, Outcome, Report, Trip }
-import ./helpers { Event, apply, as_events, byte_a_microsecond, carry, play, run_until }
+import ./helpers { Event, apply, as_events, byte_a_microsecond, carry, run_until }
 import ./plan { Bursts, HopPlan, Leg, Plan, Spell, certain, max_channel, max_retries }
 import ./protocol { Retune }
 
@@ -291,7 +291,7 @@ pub fn draw_any_test(seed: Int) -> (Plan, List<Event>) {
 
 test "the chain agrees with the model" (seed: Int) {
   (plan, events) = draw_any_test(seed)
-  expect play(plan, events) == model_reports(plan, events)
+  expect carry(plan, events) == model_reports(plan, events)
 }
 
 test "the drawn moves often change what happens, and the chain agrees with the model" {
@@ -299,9 +299,9 @@ test "the drawn moves often change what happens, and the chain agrees with the m
   for seed in 0..60 {
     (plan, frames) = draw_two_way_test(seed)
     events = with_moves(plan, frames, seed)
-    reports = play(plan, events)
+    reports = carry(plan, events)
     expect reports == model_reports(plan, events)
-    changed += Int(reports != carry(plan, frames))
+    changed += Int(reports != carry(plan, as_events(frames)))
   }
 
   expect changed >= 20
@@ -320,7 +320,7 @@ test "moving a hop away and back in one microsecond, or to where it is, changes 
     }
   }
 
-  expect play(plan, events) == carry(plan, frames)
+  expect carry(plan, events) == carry(plan, as_events(frames))
 }
 
 test "where nothing spoils an attempt and there's room, no moves can lose a frame" (seed: Int) {
@@ -334,7 +334,7 @@ test "where nothing spoils an attempt and there's room, no moves can lose a fram
     }),
   }
 
-  reports = play(plan, with_moves(plan, frames, seed))
+  reports = carry(plan, with_moves(plan, frames, seed))
   expect reports.size == frames.size
   expect reports.all(report => report.outcome is :delivered and report.losses == 0)
 }
@@ -343,7 +343,7 @@ test "the drawn tests reach every outcome going back, where the chain agrees wit
   var seen = Set<DropReason?>()
   for seed in 0..30 {
     (plan, frames) = draw_two_way_test(seed)
-    reports = carry(plan, frames)
+    reports = carry(plan, as_events(frames))
     expect reports == model_reports(plan, as_events(frames))
     for report in reports {
       if report.frame.trip is some(trip) and trip.to < trip.from {
@@ -359,7 +359,7 @@ test "the drawn tests reach every outcome" {
   var seen = Set<DropReason?>()
   for seed in 0..30 {
     (plan, frames) = draw_test(seed)
-    for report in carry(plan, frames) {
+    for report in carry(plan, as_events(frames)) {
       seen.add(if report.outcome is :dropped(_, why) { why } else { none })
     }
   }
@@ -372,7 +372,7 @@ test "the chain agrees with the model up to the last retry" {
   var most_losses = 0
   for seed in 0..30 {
     (plan, frames) = draw_test(seed)
-    reports = carry(plan, frames)
+    reports = carry(plan, as_events(frames))
     expect reports == model_reports(plan, as_events(frames))
     for report in reports {
       if report.outcome is :dropped(1, _) { most_losses = max(most_losses, report.losses) }
@@ -392,12 +392,12 @@ test "pausing at every microsecond changes nothing" (seed: Int) {
 
   for time in chain.now..chain.now + 50 { run_until(edit chain, time, edit reports) }
   run_until(edit chain, none, edit reports)
-  expect reports == play(plan, events)
+  expect reports == carry(plan, events)
 }
 
 test "each frame returns once, as it was sent, and in order within its class" (seed: Int) {
   (plan, events) = draw_any_test(seed)
-  reports = play(plan, events)
+  reports = carry(plan, events)
   expect as_events(reports.sorted_by(report => report.number).map(report => report.frame))
     == events.filter(event => event is :frame(_))
   expect reports.all(report => report.at >= report.frame.sent)
