@@ -4,10 +4,11 @@ import codec
 import random
 import tasks
 import server/scenarios
+import /src/draws { draw_any_test, draw_test }
 import /src/frames { Report }
-import /src/helpers { Event, as_events, frame_line, hop_line, retune_line, spell_line, trip_fields }
+import /src/helpers { Event, frame_line, hop_line, retune_line, spell_line, trip_fields }
 import /src/main { with_server }
-import /src/model { Model, draw_any_test, draw_test, draw_two_way_test, model_reports, with_moves }
+import /src/model { Model, model_reports }
 import /src/plan { Plan }
 import ./client { last_lines, lines_for_pieces }
 
@@ -113,9 +114,9 @@ test "callers whose pieces are interleaved each get their own reports" with scen
   is_two_way = each(false, true)
   has_moves = each(false, true)
   tests = [3, 5, 8].map(seed => {
-    (plan, frames) = if is_two_way { draw_two_way_test(seed) } else { draw_test(seed) }
-    expect plan.hops.size > 0 and frames.size > 0
-    (plan, if has_moves { with_moves(plan, frames, seed) } else { as_events(frames) })
+    (plan, events) = draw_test(seed, is_two_way, has_moves)
+    expect plan.hops.size > 0 and events.any(event => event is :frame(_))
+    (plan, events)
   })
 
   expected = tests.map(((plan, events)) => expected_reply(plan, events))
