@@ -1,14 +1,27 @@
 import ./frames { Timestamp }
 import ./plan { Bursts, Spell }
 
+// It loses nothing. Its rate and queue don't matter to the air.
+const plain_hop: HopPlan = HopPlan { channel: 1, rate: 1, queue_size: 1 }
+
 fn outward(hop: Size) -> Leg { Leg { hop, direction: :outward } }
 
+fn during(start: Micros, end: Micros, hop: Size = 0) -> Attempt {
+  Attempt { leg: outward(hop), channel: 1, frame_number: 1, earlier_failures: 0, start, end }
+}
+
 fn noisy_air(seed: Int, loss: Chance) -> Air {
-  hop = HopPlan { channel: 1, rate: 1, queue_size: 1, loss }
+  hop = HopPlan { ..plain_hop, loss }
   Air.new(Plan { seed, hops: [hop, hop] })
 }
 
-// Says which of 10,000 frames lose an attempt.
+fn bursty_air(seed: Int, length: Int, period: Int) -> Air {
+  hop = HopPlan { ..plain_hop, bursts: Bursts { length, period } }
+  Air.new(Plan { seed, hops: [hop, hop] })
+}
+
+// Says which of 10,000 frames lose an attempt. The tests that count these have fixed seeds, and
+// allow four standard deviations on each side.
 fn losses(air: Air, hop: Size = 0, earlier_failures: Int = 0) -> List<Bool> {
   List.filled_by(
     10_000,
@@ -23,7 +36,19 @@ fn losses(air: Air, hop: Size = 0, earlier_failures: Int = 0) -> List<Bool> {
   )
 }
 
-// The bounds on counts in this file are four standard deviations wide on each side.
+fn bad_moments(air: Air, from: Micros, until: Micros, hop: Size = 0) -> List<Int> {
+  List
+    .filled_by(until - from, i => from + i)
+    .filter(time => air.loss(during(time, time + 1, hop)) == :burst)
+}
+
+// Many cases are drawn, so this allows six standard deviations, and a little more for rare events.
+fn is_fair_share(hits: Int, tries: Int, bursts: Bursts) -> Bool {
+  chance = F64(bursts.length) / F64(bursts.period)
+  expected = chance * F64(tries)
+  (F64(hits) - expected).abs() <= 6.0 * (expected * (1.0 - chance)).sqrt() + 4.0
+}
+
 test "noise loses its share of attempts" {
   expect not losses(noisy_air(1, 0)).has(true)
   expect not losses(noisy_air(1, certain)).has(false)
@@ -33,7 +58,7 @@ test "noise loses its share of attempts" {
 test "back_loss replaces loss going back, and only then" {
   loss = each(0, certain)
   back_loss: Chance? = each(none, some(0), some(certain))
-  air = Air.new(Plan { hops: [HopPlan { channel: 1, rate: 1, queue_size: 1, loss, back_loss }] })
+  air = Air.new(Plan { hops: [HopPlan { ..plain_hop, loss, back_loss }] })
   going_back = Attempt { ..during(0, 1), leg: Leg { hop: 0, direction: :back } }
   expect (air.loss(during(0, 1)) == :noise) == (loss == certain)
   expect (air.loss(going_back) == :noise) == ((back_loss else loss) == certain)
@@ -66,21 +91,6 @@ test "no two of a frame's attempts share their luck" {
   expect patterns.size == 16
 }
 
-fn bursty_air(seed: Int, length: Int, period: Int) -> Air {
-  hop = HopPlan { channel: 1, rate: 1, queue_size: 1, bursts: Bursts { length, period } }
-  Air.new(Plan { seed, hops: [hop, hop] })
-}
-
-fn during(start: Micros, end: Micros, hop: Size = 0) -> Attempt {
-  Attempt { leg: outward(hop), channel: 1, frame_number: 1, earlier_failures: 0, start, end }
-}
-
-fn bad_moments(air: Air, from: Micros, until: Micros, hop: Size = 0) -> List<Int> {
-  List
-    .filled_by(until - from, i => from + i)
-    .filter(time => air.loss(during(time, time + 1, hop)) == :burst)
-}
-
 test "each period has one burst, which may begin anywhere in it and wraps round to its start" {
   air = bursty_air(1, 4, 10)
   var offsets = Set<Int>()
@@ -94,13 +104,6 @@ test "each period has one burst, which may begin anywhere in it and wraps round 
   }
 
   expect offsets == Set.of([0, 1, 2, 3, 4, 5, 6, 7, 8, 9])
-}
-
-// Many cases are drawn, so this allows six standard deviations, and a little more for rare events.
-fn is_fair_share(hits: Int, tries: Int, bursts: Bursts) -> Bool {
-  chance = F64(bursts.length) / F64(bursts.period)
-  expected = chance * F64(tries)
-  (F64(hits) - expected).abs() <= 6.0 * (expected * (1.0 - chance)).sqrt() + 4.0
 }
 
 test "any moment is as likely to be in a burst as any other" (bursts: Bursts, moment: Timestamp) {
@@ -138,7 +141,7 @@ test "another seed or hop has bursts of its own" {
 }
 
 test "a burst or a spell covers the same moments in both directions" (seed: Int) {
-  hop = HopPlan { channel: 1, rate: 1, queue_size: 1, bursts: Bursts { length: 4, period: 10 } }
+  hop = HopPlan { ..plain_hop, bursts: Bursts { length: 4, period: 10 } }
   spell = Spell { channel: 1, from: 30, until: 60, loss: certain }
   air = Air.new(Plan { seed, hops: [hop, hop], spells: [spell] })
   for time in 0..100 {
@@ -149,7 +152,7 @@ test "a burst or a spell covers the same moments in both directions" (seed: Int)
 }
 
 test "luck doesn't repeat in a long run, or along a long chain" {
-  hop = HopPlan { channel: 1, rate: 1, queue_size: 1, loss: certain / 2 }
+  hop = HopPlan { ..plain_hop, loss: certain / 2 }
   noisy = Air.new(Plan { hops: List.filled(64, hop) })
   bursty_hop = HopPlan { ..hop, loss: 0, bursts: Bursts { length: 1, period: 2 } }
   bursty = Air.new(Plan { hops: List.filled(64, bursty_hop) })
@@ -173,10 +176,7 @@ test "luck doesn't repeat in a long run, or along a long chain" {
 test "each of the most spells that a test may have takes effect" {
   spells =
     List.filled_by(10_000, i => Spell { channel: 1, from: 2 * i, until: 2 * i + 1, loss: certain })
-  air = Air.new(Plan {
-    hops: [HopPlan { channel: 1, rate: 1, queue_size: 1 }],
-    spells: spells.reversed(),
-  })
+  air = Air.new(Plan { hops: [plain_hop], spells: spells.reversed() })
 
   for time in 0..20_000 {
     expect (air.loss(during(time, time + 1)) is none) == (time % 2 == 1)
@@ -197,7 +197,7 @@ test "a spell only reaches its own channel" {
   for channel in 0..256 {
     others = List.filled_by(8, bit => channel ^ (1 << bit))
     air = Air.new(Plan {
-      hops: ([channel] + others).map(each => HopPlan { channel: each, rate: 1, queue_size: 1 }),
+      hops: ([channel] + others).map(each => HopPlan { ..plain_hop, channel: each }),
       spells: [Spell { channel, from: 0, until: 1, loss: certain }],
     })
 
@@ -210,7 +210,7 @@ test "a spell only reaches its own channel" {
 
 test "an attempt meets the spells of its own channel, whichever its hop began on" {
   air = Air.new(Plan {
-    hops: [HopPlan { channel: 1, rate: 1, queue_size: 1 }],
+    hops: [plain_hop],
     spells: [1, 2].map(channel => Spell {
       channel,
       from: channel,
@@ -225,7 +225,7 @@ test "an attempt meets the spells of its own channel, whichever its hop began on
 
 test "a hop has the same noise and bursts on any channel" (seed: Int, channel: Channel) {
   bursts = Bursts { length: 4, period: 10 }
-  hop = HopPlan { channel: 1, rate: 1, queue_size: 1, loss: certain / 2, bursts }
+  hop = HopPlan { ..plain_hop, loss: certain / 2, bursts }
   air = Air.new(Plan { seed, hops: [hop] })
   for time in 0..100 {
     attempt = Attempt { ..during(time, time + 1), frame_number: time }
@@ -234,7 +234,7 @@ test "a hop has the same noise and bursts on any channel" (seed: Int, channel: C
 }
 
 test "a burst is named before interference, and interference before noise" {
-  noisy = HopPlan { channel: 1, rate: 1, queue_size: 1, loss: certain }
+  noisy = HopPlan { ..plain_hop, loss: certain }
   air = Air.new(Plan {
     hops: [noisy, HopPlan { ..noisy, bursts: Bursts { length: 1, period: 1 } }],
     spells: [Spell { channel: 1, from: 0, until: 1, loss: certain }],
@@ -246,7 +246,7 @@ test "a burst is named before interference, and interference before noise" {
 }
 
 test "interference and noise each take their share" {
-  hop = HopPlan { channel: 1, rate: 1, queue_size: 1, loss: certain / 2 }
+  hop = HopPlan { ..plain_hop, loss: certain / 2 }
   air = Air.new(Plan {
     hops: [hop],
     spells: [Spell { channel: 1, from: 0, until: 1, loss: certain / 2 }],
