@@ -5,8 +5,9 @@
 //     stet build && PROGRAM=$PWD/tmp/main PORT=9100 stet run slow/patience.stet
 import exec
 import net
-import settings
 import tasks
+import /test/built_server { connect }
+import /test/traffic { Traffic }
 
 // What a caller does after its frames.
 type Ending = end | half_close | more_frames | comments | late_end
@@ -26,13 +27,7 @@ table Caller          | frames: Int | ending: Ending | wait_to_read: Duration | 
 }
 
 fn main() -> u8 {
-  program = Env.get("PROGRAM") else panic("PROGRAM isn't set")
-  port = settings.port("PORT") else panic("PORT isn't set")
-  command = exec.any_program(program, ["--listen", "127.0.0.1:{port}"])
-  :started(server) = exec.start(command, exec.Start { output: :pipe, error: :inherit })
-    else panic("the server didn't start")
-  if Exec.stream(server, :output)?.next() is none { panic("the server didn't start") }
-
+  (server, port) = built_server.start()
   verdicts = tasks.map(Caller.all, caller => {
     is_served = gets_whole_reply(port, caller) catch _ { false }
     Log.line("{caller.name}: {if is_served { "passed" } else { "FAILED" }}")
@@ -44,17 +39,19 @@ fn main() -> u8 {
 }
 
 fn gets_whole_reply(port: net.Port, caller: Caller) -> Bool {
-  socket = net.connect("127.0.0.1", port)
-  script = "hop channel=1 rate=1M queue=10\n{frames(caller.frames)}"
+  socket = connect(port)
+  script = Traffic.call.script(caller.frames)
   match caller.ending {
     :end | :comments => socket.add("{script}end\n".bytes)
     :half_close => {
       socket.add("{script}end\n".bytes)
       Net.shutdown(socket)
     }
-    :more_frames => for piece in "{script}end\n{frames(20_000)}end\n".bytes.chunks(1500) {
-      socket.add(piece)
-      _ = tasks.sleep(50ms)
+    :more_frames => {
+      for piece in "{script}end\n{Traffic.call.frames(20_000)}end\n".bytes.chunks(1500) {
+        socket.add(piece)
+        _ = tasks.sleep(50ms)
+      }
     }
     :late_end => {
       socket.add(script.bytes)
@@ -79,19 +76,7 @@ fn gets_whole_reply(port: net.Port, caller: Caller) -> Bool {
     "done delivered={caller.frames} dropped=0"
   }
 
-  reply == "{reports(caller.frames)}{last_line}\n"
-}
-
-fn frames(count: Size) -> Text {
-  List.filled_by(count, i => "frame {50 * i}ms data aa\n").join("")
-}
-
-fn reports(count: Size) -> Text {
-  List
-    .filled_by(count, i => {
-      "delivered {i + 1} class=data sent={50_000 * i} at={50_000 * i + 8} losses=0 bytes=aa\n"
-    })
-    .join("")
+  reply == "{Traffic.call.reports(caller.frames).join("\n")}\n{last_line}\n"
 }
 
 // Returns none if the connection is reset.

@@ -1,19 +1,13 @@
 // Checks the built server, for what a simulation can't show: real sockets, speed and memory.
-// PROGRAM has the program's path, and PORT a free port.
 import exec
 import net
-import settings
 import tasks
 import unix
+import ./built_server { connect }
+import ./traffic { Traffic }
 
 fn main() {
-  program = Env.get("PROGRAM") else panic("PROGRAM isn't set")
-  port = settings.port("PORT") else panic("PORT isn't set")
-  command = exec.any_program(program, ["--listen", "127.0.0.1:{port}"])
-  :started(server) = exec.start(command, exec.Start { output: :pipe, error: :inherit })
-    else panic("the server didn't start")
-  if Exec.stream(server, :output)?.next() is none { panic("the server didn't start") }
-
+  (server, port) = built_server.start()
   check_pouring(port)
   check_largest_chain(port)
   check_full_both_ways(port)
@@ -32,15 +26,8 @@ fn main() {
 
 // Nearly 16 MiB goes each way, which is more than the sockets hold.
 fn check_pouring(port: net.Port) {
-  hex = "5a".repeat(4096)
-  var script = "hop channel=1 rate=32768 queue=1\n", expected = ""
-  for second in 0..2000 {
-    script.add("frame {second}s data {hex}\n")
-    times = "sent={second * 1_000_000} at={(second + 1) * 1_000_000}"
-    expected.add("delivered {second + 1} class=data {times} losses=0 bytes={hex}\n")
-  }
-
-  if rehearse(port, "{script}end\n") != "{expected}done delivered=2000 dropped=0\n" {
+  reply = rehearse(port, "{Traffic.largest.script(2000)}end\n")
+  if reply != "{Traffic.largest.whole_reply(2000).join("\n")}\n" {
     panic("the poured frames didn't all return")
   }
 }
@@ -115,7 +102,7 @@ fn check_many_callers(port: net.Port) {
 }
 
 fn check_half_close(port: net.Port) {
-  socket = net.connect("127.0.0.1", port)
+  socket = connect(port)
   socket.add("hop channel=1 rate=8k queue=1\nframe 0 data 01\nframe 5 data 02".bytes)
   Net.shutdown(socket)
   report = "delivered 1 class=data sent=0 at=1000 losses=0 bytes=01"
@@ -136,9 +123,8 @@ fn check_pouring_past_bad_line(port: net.Port) {
 
 // The most that may follow a test, sent for longer than the listener's own close would wait.
 fn check_pouring_past_end(port: net.Port) {
-  frames = List.filled_by(3000, i => "frame {50 * i}ms data aa\n").join("")
-  socket = net.connect("127.0.0.1", port)
-  socket.add("hop channel=1 rate=1M queue=10\n{frames}end\n".bytes)
+  socket = connect(port)
+  socket.add("{Traffic.call.script(3000)}end\n".bytes)
   for _ in 0..4 {
     _ = tasks.sleep(3s)
     socket.add("end\n".repeat(1 << 20).bytes)
@@ -158,13 +144,13 @@ fn check_each_reported_once(reply: Str, frame_count: Size) {
 
 // Sends a whole test before it reads anything, as a simple caller would, and returns the reply.
 fn rehearse(port: net.Port, script: Str) -> Text {
-  socket = net.connect("127.0.0.1", port)
+  socket = connect(port)
   socket.add(script.bytes)
   read_to_end(socket)
 }
 
 fn rehearse_in_pieces(port: net.Port, script: Str, piece_size: Int) -> Text {
-  socket = net.connect("127.0.0.1", port)
+  socket = connect(port)
   for piece in script.bytes.chunks(piece_size) {
     socket.add(piece)
     _ = tasks.sleep(1ms)

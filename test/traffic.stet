@@ -5,10 +5,12 @@
 // - `backlog` sends its frames all at once, so it can have up to 200.
 // - `spaced` has reports of 2 KB each, which soon fill a batch or a socket.
 // - `call` is 20 small frames a second, whose reports take about 70 bytes each.
+// - `largest` has the largest frames, each of which is sent just as the one before it arrives.
 pub table Traffic | rate: Str | queue: Int | frame_size: Size | gap: Int  | airtime: Int {
   backlog         | "8M"      | 200        | 1000             | 0         | 1000
   spaced          | "8M"      | 1          | 1000             | 1_000_000 | 1000
   call            | "1M"      | 10         | 1                | 50_000    | 8
+  largest         | "32768"   | 1          | 4096             | 1_000_000 | 1_000_000
 }
 
 // Returns the hop's line and the frames' lines, with no `end`.
