@@ -1,34 +1,45 @@
 // Reads the values in a command: its numbers, and its NAME=VALUE fields.
+import ./plan { Chance, certain }
 
 // Says what's wrong with a line, in words for the caller.
 pub data BadLine { message: Text }
 
 // How one kind of number is written.
 pub data Unit {
-  name: Text,
   // Each has the power of ten that it stands for. The first match wins.
   suffixes: List<(Text, Int)>,
-  example: Text,
   allows_point: Bool = true,
+  wording: Wording,
 }
 
+// How an error says what a value must be: by its range and an example, or always in the same words.
+pub type Wording = range(unit_name: Text, example: Text) | fixed(Text)
+
 pub const whole_number: Unit = Unit {
-  name: "",
   suffixes: [("", 0)],
-  example: "12",
   allows_point: false,
+  wording: :range("", "12"),
 }
 
 pub const microseconds: Unit = Unit {
-  name: " microseconds",
   suffixes: [("us", 0), ("ms", 3), ("s", 6), ("", 0)],
-  example: "1500, 1.5ms or 2s",
+  wording: :range(" microseconds", "1500, 1.5ms or 2s"),
 }
 
 pub const bits_a_second: Unit = Unit {
-  name: " bits a second",
   suffixes: [("k", 3), ("M", 6), ("G", 9), ("", 0)],
-  example: "9600, 250k or 5.5M",
+  wording: :range(" bits a second", "9600, 250k or 5.5M"),
+}
+
+// A percentage is read as a Chance, whose smallest step is this many decimals of a percent.
+const percent_decimals = 4
+
+expect 100 * 10.pow(percent_decimals) == certain
+
+// The sign is required, since 0.5 could mean either a half or half a percent.
+const percentage: Unit = Unit {
+  suffixes: [("%", percent_decimals)],
+  wording: :fixed("from 0% to 100%, with at most four decimals"),
 }
 
 // Returns a decimal times 10^power, or none unless that's a whole number that fits in an Int.
@@ -54,11 +65,16 @@ pub fn read_number(name: Str, text: Str, unit: Unit, low: Int, high: Int) -> Int
 
   if unit.read(text) is some(number) and low <= number <= high { return number }
 
-  // A value that's too fine can be in range and look just like the example.
-  kind = if text.has('.') { "a whole number " } else { "" }
-  fail BadLine {
-    message: "{name} must be {kind}from {low} to {high}{unit.name}, written like {unit.example}",
+  wanted = match unit.wording {
+    :range(unit_name, example) => {
+      // A value that's too fine can be in range and look just like the example.
+      kind = if text.has('.') { "a whole number " } else { "" }
+      "{kind}from {low} to {high}{unit_name}, written like {example}"
+    }
+    :fixed(words) => words
   }
+
+  fail BadLine { message: "{name} must be {wanted}" }
 }
 
 pub type Fields { values: Map<Text, Text> }
@@ -93,17 +109,8 @@ pub fn Fields.required(self, name: Str, unit: Unit, low: Int, high: Int) -> Int 
   @optional(name, unit, low, high) else fail BadLine { message: "{name} is missing" }
 }
 
-// Returns a chance in parts per million.
-pub fn Fields.percent(self, name: Str) -> Int? fails BadLine {
-  claim if succeeds and result is some(parts) { 0 <= parts <= 1_000_000 }
+pub fn Fields.percent(self, name: Str) -> Chance? fails BadLine {
+  claim if succeeds and result is some(chance) { 0 <= chance <= certain }
 
-  text = try @values.get(name)
-  if text.strip_suffix("%") is some(decimal)
-      and scaled(decimal, 4) is some(parts)
-      and parts <= 1_000_000 {
-    return parts
-  }
-
-  // The sign is required, since 0.5 could mean either a half or half a percent.
-  fail BadLine { message: "{name} must be from 0% to 100%, with at most four decimals" }
+  @optional(name, percentage, 0, certain)
 }
