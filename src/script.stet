@@ -7,7 +7,8 @@ pub spec fn frames_in(commands: [Command]) -> [Frame] {
   commands.flat_map(command => if command is :act(:frame(frame)) { [frame] } else { [] })
 }
 
-pub spec fn describe(commands: [Command], plan: Plan) -> Bool {
+// Says that a plan is the one that these commands describe.
+pub spec fn matches_plan(commands: [Command], plan: Plan) -> Bool {
   plan.hops == hops_in(commands)
     and plan.spells == spells_in(commands)
     and plan.seed == seed_in(commands)

@@ -7,11 +7,14 @@ import ./chain { Chain, times_reported }
 import ./fields { BadLine }
 import ./frames { Site, Timestamp }
 import ./queue { Identity }
-import ./plan { HopIndex, Plan, max_hops, max_queued_frames, max_spells }
+import ./plan { HopIndex, Plan }
+import ./planning { add_to_plan }
 import ./progress { events_left, waits_left }
-import ./protocol { Action, Command, Description, Retune, max_line_size }
+import ./protocol { Action, Command, Retune, max_line_size }
 import ./replies { Outbox, is_last_word, reports_in, transcript }
-import ./script { describe, frames_in, moved_to }
+import ./script { matches_plan, frames_in, moved_to }
+
+part talk_terms
 
 // Full queues of the largest frames take 45 MB each way, and the input's buffer triples as it
 // grows.
@@ -37,84 +40,6 @@ type Session {
 }
   // The caller is told of each report that the chain makes, in order, and of no others.
   claim reports_in(@outbox.replies) == @chain.reports
-
-spec fn Session.is_new(self) -> Bool {
-  @commands.is_empty()
-    and @outbox.replies.is_empty()
-    and @chain.given.is_empty()
-    and @chain.wanted.is_empty()
-}
-
-// Says that the chain was given just these commands' frames and moves, and is the one that they
-// describe.
-spec fn Session.has_obeyed(self, commands: [Command]) -> Bool {
-  @chain.given == frames_in(commands)
-    and (@chain.given.is_empty() or describe(commands, @chain.plan))
-    and @has_moved_hops(commands)
-}
-
-spec fn Session.has_moved_hops(self, commands: [Command]) -> Bool {
-  every hop, channel in @chain.wanted {
-    channel == (moved_to(commands, hop) else @chain.plan.hops[hop].channel)
-  }
-}
-
-// A test that ends early may do so without obeying its last command.
-spec fn Session.has_obeyed_until_stopped(self) -> Bool {
-  @has_obeyed(@commands) or (@commands.size > 0 and @has_obeyed(@commands[..@commands.size - 1]))
-}
-
-spec fn Session.has_obeyed_to_end(self) -> Bool {
-  @has_obeyed(@commands) and @commands.last() is some(:act(:end))
-}
-
-spec fn Session.is_same_test(self, before: Session) -> Bool {
-  @commands == before.commands
-    and @chain.given == before.chain.given
-    and @chain.plan == before.chain.plan
-    and @chain.wanted == before.chain.wanted
-}
-
-spec fn Session.keeps_reports(self, before: Session) -> Bool {
-  earlier = before.chain.reports
-  earlier.size <= @chain.reports.size
-    and every index, report in earlier { @chain.reports[index] == report }
-}
-
-// These two are about the reports that were made since `before`.
-spec fn Session.has_delivered(self, before: Session) -> Bool {
-  any index, report in @chain.reports {
-    index >= before.chain.reports.size and report.outcome is :delivered
-  }
-}
-
-spec fn Session.has_only_delivered_now(self, before: Session) -> Bool {
-  every index, report in @chain.reports {
-    if index >= before.chain.reports.size and report.outcome is :delivered {
-      report.at == @chain.now
-    }
-  }
-}
-
-spec fn Session.is_open(self) -> Bool {
-  every reply in @outbox.replies { not is_last_word(reply) }
-}
-
-// Says that the connection has taken a whole answer: a line for each frame, and then one last line.
-spec fn Session.is_answered(self) -> Bool {
-  replies = @outbox.replies
-  reports = reports_in(replies)
-  last = replies.last() else return false
-  @outbox.sent == transcript(replies)
-    and (every id: Identity { times_reported(reports, id) == @chain.times_given(id) })
-    and (every reply in replies[..replies.size - 1] { not is_last_word(reply) })
-    and match last {
-      :done(delivered, dropped) => delivered == reports.count(each => each.outcome is :delivered)
-        and delivered + dropped == @chain.given.size
-      :error(_) => true
-      :report(_) | :time(_) => false
-    }
-}
 
 pub fn handle_connection(edit connection: Connection) {
   // One outbox does all of the writing.
@@ -208,7 +133,7 @@ fn Session.obey_lines(edit self, edit connection: Connection) {
     invariant @is_open() and @commands.last() == some(:act(action))
     invariant @chain.is_paused()
     invariant @chain.given == frames_in(@commands[..@commands.size - 1])
-    invariant describe(@commands[..@commands.size - 1], @chain.plan)
+    invariant matches_plan(@commands[..@commands.size - 1], @chain.plan)
     invariant @has_moved_hops(@commands[..@commands.size - 1])
 
     match take action {
@@ -248,13 +173,13 @@ fn Session.read_description(edit self, edit connection: Connection) -> Action {
   claim if succeeds {
     @commands.last() == some(:act(result))
       and frames_in(@commands[..@commands.size - 1]).is_empty()
-      and describe(@commands[..@commands.size - 1], @chain.plan)
+      and matches_plan(@commands[..@commands.size - 1], @chain.plan)
       and @has_moved_hops(@commands[..@commands.size - 1])
   }
 
   var plan = Plan {}
   loop {
-    invariant describe(@commands, plan) and frames_in(@commands).is_empty()
+    invariant matches_plan(@commands, plan) and frames_in(@commands).is_empty()
     invariant @chain.wanted.is_empty() and every hop: Int { moved_to(@commands, hop) is none }
 
     match take @read_command(edit connection) {
@@ -263,30 +188,6 @@ fn Session.read_description(edit self, edit connection: Connection) -> Action {
         @chain = Chain.new(plan)
         return action
       }
-    }
-  }
-}
-
-fn add_to_plan(edit plan: Plan, description: Description) {
-  match description {
-    :seed(seed) => plan.seed = seed
-    :hop(hop) => {
-      if plan.hops.size == max_hops {
-        fail BadLine { message: "a chain may have at most {max_hops} hops" }
-      }
-
-      if plan.hops.sum(earlier => earlier.queue_size) + hop.queue_size > max_queued_frames {
-        fail BadLine { message: "the queues may hold at most {max_queued_frames} frames in all" }
-      }
-
-      plan.hops.push(hop)
-    }
-    :spell(spell) => {
-      if plan.spells.size == max_spells {
-        fail BadLine { message: "a test may have at most {max_spells} spells of interference" }
-      }
-
-      plan.spells.push(spell)
     }
   }
 }
