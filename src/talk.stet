@@ -29,9 +29,6 @@ pub const options: listener.Options = listener.Options {
   limits: tasks.Limits { cpu: :per_slice(10s), memory: 2 * memory_per_connection },
 }
 
-// What stopped a test before its `end`.
-type Problem { message: Text }
-
 type Session {
   chain: Chain = Chain.new(Plan {}),  // It has no hops until the description is complete.
   outbox: Outbox,
@@ -75,7 +72,7 @@ fn Session.serve(edit self, edit connection: Connection) {
   caller.see_off(edit connection)
 }
 
-fn Session.conclude(edit self, edit connection: Connection, problem: Problem?) {
+fn Session.conclude(edit self, edit connection: Connection, problem: Text?) {
   proved require @is_open()
   claim if succeeds { @is_answered() }
   claim if succeeds {
@@ -86,7 +83,7 @@ fn Session.conclude(edit self, edit connection: Connection, problem: Problem?) {
 
   @run_until(edit connection, none)
   @outbox.send(edit connection, match problem {
-    some(Problem { message, .. }) => :error(message)
+    some(message) => :error(message)
     none => :done(@outbox.delivered, @outbox.dropped)
   })
 
@@ -94,9 +91,9 @@ fn Session.conclude(edit self, edit connection: Connection, problem: Problem?) {
   connection.mark_idle()  // Otherwise a shutdown takes the reply for unfinished, and resets it.
 }
 
-// Returns what stopped the test before its `end`, if anything did. It only fails if nothing more
-// can be sent.
-fn Session.run_test(edit self, edit connection: Connection) -> Problem? {
+// Returns what stopped the test before its `end`, if anything did, in words for the caller. It only
+// fails if nothing more can be sent.
+fn Session.run_test(edit self, edit connection: Connection) -> Text? {
   proved require @is_new()
   claim @is_open() and @has_obeyed_until_stopped()
   claim if succeeds and result is none { @has_obeyed_to_end() }
@@ -106,10 +103,10 @@ fn Session.run_test(edit self, edit connection: Connection) -> Problem? {
       BadLine(complaint) => @bad_line(complaint.message)
       listener.EndReason(reason) => match reason {
         :too_long => @bad_line("a line may have at most {max_line_size} bytes")
-        :closed => Problem { message: "the input stopped before end" }
-        :idle => Problem { message: "nothing came for too long" }
-        :draining => Problem { message: "the server is shutting down" }
-        :full => Problem { message: "the server is full" }
+        :closed => "the input stopped before end"
+        :idle => "nothing came for too long"
+        :draining => "the server is shutting down"
+        :full => "the server is full"
         :aborted | :stopped(_) => fail reason
       }
     }
@@ -118,9 +115,7 @@ fn Session.run_test(edit self, edit connection: Connection) -> Problem? {
   none
 }
 
-fn Session.bad_line(self, complaint: Str) -> Problem {
-  Problem { message: "line {@lines_read}: {complaint}" }
-}
+fn Session.bad_line(self, complaint: Str) -> Text { "line {@lines_read}: {complaint}" }
 
 // Obeys the caller's lines, up to `end`.
 fn Session.obey_lines(edit self, edit connection: Connection) {
@@ -132,9 +127,9 @@ fn Session.obey_lines(edit self, edit connection: Connection) {
   loop {
     invariant @is_open() and @commands.last() == some(:act(action))
     invariant @chain.is_paused()
-    invariant @chain.given == frames_in(@commands[..@commands.size - 1])
-    invariant matches_plan(@commands[..@commands.size - 1], @chain.plan)
-    invariant @has_moved_hops(@commands[..@commands.size - 1])
+    invariant @chain.given == frames_in(@earlier_commands())
+    invariant matches_plan(@earlier_commands(), @chain.plan)
+    invariant @has_moved_hops(@earlier_commands())
 
     match take action {
       :frame(frame) => {
@@ -172,9 +167,9 @@ fn Session.read_description(edit self, edit connection: Connection) -> Action {
   claim if succeeds { @chain.is_paused() }
   claim if succeeds {
     @commands.last() == some(:act(result))
-      and frames_in(@commands[..@commands.size - 1]).is_empty()
-      and matches_plan(@commands[..@commands.size - 1], @chain.plan)
-      and @has_moved_hops(@commands[..@commands.size - 1])
+      and frames_in(@earlier_commands()).is_empty()
+      and matches_plan(@earlier_commands(), @chain.plan)
+      and @has_moved_hops(@earlier_commands())
   }
 
   var plan = Plan {}

@@ -8,6 +8,11 @@ spec fn Session.is_new(self) -> Bool {
     and @chain.wanted.is_empty()
 }
 
+// Returns the commands before the one in hand, which has been read but may not have been obeyed.
+spec fn Session.earlier_commands(self) -> [Command] {
+  if @commands.is_empty() { [] } else { @commands[..@commands.size - 1] }
+}
+
 // Says that the chain was given just these commands' frames and moves, and is the one that they
 // describe.
 spec fn Session.has_obeyed(self, commands: [Command]) -> Bool {
@@ -24,7 +29,7 @@ spec fn Session.has_moved_hops(self, commands: [Command]) -> Bool {
 
 // A test that ends early may do so without obeying its last command.
 spec fn Session.has_obeyed_until_stopped(self) -> Bool {
-  @has_obeyed(@commands) or (@commands.size > 0 and @has_obeyed(@commands[..@commands.size - 1]))
+  @has_obeyed(@commands) or @has_obeyed(@earlier_commands())
 }
 
 spec fn Session.has_obeyed_to_end(self) -> Bool {
