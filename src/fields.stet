@@ -1,5 +1,5 @@
 // Reads the values in a command: its numbers, and its NAME=VALUE fields.
-import ./plan { Chance, certain }
+import ./plan { certain }
 
 // Says what's wrong with a line, in words for the caller.
 pub data BadLine { message: Text }
@@ -109,7 +109,8 @@ pub fn Fields.required(self, name: Str, unit: Unit, low: Int, high: Int) -> Int 
   @optional(name, unit, low, high) else fail BadLine { message: "{name} is missing" }
 }
 
-pub fn Fields.percent(self, name: Str) -> Chance? fails BadLine {
+// Returns a chance in parts per million.
+pub fn Fields.percent(self, name: Str) -> Int? fails BadLine {
   claim if succeeds and result is some(chance) { 0 <= chance <= certain }
 
   @optional(name, percentage, 0, certain)
