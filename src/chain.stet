@@ -18,6 +18,8 @@ import ./progress {
   events_are_limited, events_left, horizon, most_events, room, room_is_doubled, waits_left,
 }
 
+part chain_terms
+
 pub type Chain {
   pub readonly plan: ProofOnly<Plan>,
   pub readonly queues: List<Queue>,  // in the order of `leg_at`
@@ -52,9 +54,9 @@ pub type Chain {
   // Each frame that was given is either in one place in the chain or has had one report, with its
   // own number and bytes. Nothing else is held or reported.
   claim every id: Identity {
-    held(@queues, id) + times_reported(@reports, id) == @times_given(id)
+    copies_held(@queues, id) + times_reported(@reports, id) == @times_given(id)
   }
-  claim load(@queues) + @reports.size == @accepted
+  claim total_held(@queues) + @reports.size == @accepted
   // A frame never comes back before it was sent, and crosses just the hops between its two sites.
   claim every report in @reports { report.frame.sent <= report.at <= @now }
   claim every report in @reports { @route().explains(report) }
@@ -88,63 +90,6 @@ pub type Chain {
       }
     }
   }
-
-spec fn Chain.route(self) -> Route { Route { hops: @plan.hops, crossings: @crossings } }
-
-pub spec fn Chain.all_started_before(self, time: Int) -> Bool {
-  every queue in @queues {
-    if queue.on_air is some(sending) { sending.start < time }
-  }
-}
-
-pub spec fn Chain.all_end_after(self, time: Int) -> Bool {
-  every queue in @queues {
-    if queue.on_air is some(sending) { sending.end > time }
-  }
-}
-
-// Says that all that ends now has ended and nothing has started, so it's the time for new frames.
-pub spec fn Chain.is_paused(self) -> Bool { @all_started_before(@now) and @all_end_after(@now) }
-
-spec fn is_laid_out(queues: [Queue], hop_count: Int) -> Bool {
-  queues.size == 2 * hop_count and every index, queue in queues {
-    leg = queue.leg
-    leg.hop < hop_count
-      and index
-        == if leg.direction is :outward { hop_count + leg.hop } else { hop_count - 1 - leg.hop }
-  }
-}
-
-spec fn load(queues: [Queue]) -> Int { queues.sum(queue => queue.frames_held()) }
-
-spec fn held(queues: [Queue], id: Identity) -> Int { queues.sum(queue => queue.copies(id)) }
-
-pub spec fn times_reported(reports: [Report], id: Identity) -> Int {
-  reports.count(each => each.number == id.number and each.frame == id.frame)
-}
-
-pub spec fn Chain.times_given(self, id: Identity) -> Int {
-  if 1 <= id.number <= @given.size and @given[id.number - 1] == id.frame { 1 } else { 0 }
-}
-
-pub spec fn listed(report: Report?) -> [Report] {
-  if report is some(only) { [only] } else { [] }
-}
-
-spec fn Chain.booking_of(self, queue: Queue, sending: Transmission) -> Booking {
-  Booking { channel: @channel_of(queue), start: sending.start, end: sending.end }
-}
-
-spec fn starts_nothing(before: [Queue], after: [Queue]) -> Bool {
-  after.size == before.size
-    and every index, queue in after { queue.on_air is none or queue.on_air == before[index].on_air }
-}
-
-spec fn Chain.moves_none_on_air(self, tuned_before: [Channel]) -> Bool {
-  every queue in @queues {
-    queue.on_air is none or tuned_before.get(queue.leg.hop) == @tuned[queue.leg.hop]
-  }
-}
 
 pub type Step = reported(Report) | moved | paused
 
@@ -194,6 +139,7 @@ pub fn Chain.last_site(self) -> Site { @queues.size / 2 }
 // Takes a frame, once `step` has paused at that frame's time. Returns the report of any frame whose
 // journey that ends.
 pub fn Chain.accept(edit self, take frame: Frame) -> Report? uses nothing {
+  // The server has to prove this. The tests aren't proved, so their calls are checked as they run.
   require frame.sent == @now
   proved require frame.sent == @now
   proved require if frame.trip is some(trip) { max(trip.from, trip.to) <= @plan.hops.size }
@@ -312,7 +258,7 @@ pub fn Chain.step(edit self, limit: Timestamp?) -> Step uses nothing {
     prove every queue in @queues { queue.on_air is none }
     prove every queue in @queues { @channels.is_free(@channel_of(queue), @now) }
     prove every queue in @queues { queue.frames_held() == 0 }
-    prove load(@queues) == 0
+    prove total_held(@queues) == 0
     return :paused
   }
 
@@ -380,12 +326,6 @@ fn Chain.next_moment(self, limit: Micros?) -> Micros? {
   soonest
 }
 
-// Says that moving the clock to `moment` skips nothing that the queue has to do.
-spec fn Chain.is_in_time_for(self, moment: Micros?, queue: Queue) -> Bool {
-  due = queue.next_event() else return true
-  due <= @now or (moment is some(time) and time <= due)
-}
-
 fn Chain.start_transmission(edit self, index: Size) {
   proved require index < @queues.size and @can_start(@queues[index])
   proved require every queue in @queues { queue.on_air?.end != @now }
@@ -447,11 +387,12 @@ fn Chain.pass_on(edit self, index: Size, attempt: Attempt) -> Report? {
   packet = @queues[index].pass_on()
   @tuned[attempt.leg.hop] = @wanted[attempt.leg.hop]
   prove every id: Identity {
-    held(@queues, id) + times_reported(@reports, id) + packet.copies(id) == @times_given(id)
+    copies_held(@queues, id) + times_reported(@reports, id) + packet.copies(id) == @times_given(id)
   }
 
   spec identity = Identity { number: packet.number, frame: packet.frame }
-  prove held(@queues, identity) + times_reported(@reports, identity) + 1 == @times_given(identity)
+  prove copies_held(@queues, identity) + times_reported(@reports, identity) + 1
+    == @times_given(identity)
   prove 1 <= packet.number <= @accepted and @given[packet.number - 1] == packet.frame
   proof is_nowhere(@queues, @reports, packet.number)
   proof one_more_crossing((old self).route(), @route(), attempt, packet.frame)
@@ -466,22 +407,6 @@ fn Chain.pass_on(edit self, index: Size, attempt: Attempt) -> Report? {
   prove every report in listed(made) { report.frame.sent <= report.at <= @now }
   @reports = proof_only(@reports + listed(made))
   made
-}
-
-// If no frame with this number is counted, then no packet or report has it.
-proof fn is_nowhere(queues: [Queue], reports: [Report], number: Int) {
-  require every frame: Frame {
-    held(queues, Identity { number, frame }) + times_reported(reports, Identity { number, frame })
-      <= 0
-  }
-
-  claim every report in reports { report.number != number } by {
-    prove times_reported(reports, Identity { number: report.number, frame: report.frame }) > 0
-  }
-
-  claim every queue in queues { not queue.holds(number) } by {
-    prove every frame: Frame { queue.copies(Identity { number, frame }) <= 0 }
-  }
 }
 
 fn Chain.attempt_at(self, index: Size) -> Attempt {
@@ -502,8 +427,8 @@ fn arrive(edit queues: [Queue], site: Site, take packet: Packet, now: Micros) ->
   proved require is_on_way(packet.frame, site, queues.size / 2)
 
   claim every id: Identity {
-    held(queues, id) + times_reported(listed(result), id)
-      == held(old queues, id) + (old packet).copies(id)
+    copies_held(queues, id) + times_reported(listed(result), id)
+      == copies_held(old queues, id) + (old packet).copies(id)
   }
 
   claim every route: Route {
@@ -531,7 +456,7 @@ fn arrive(edit queues: [Queue], site: Site, take packet: Packet, now: Micros) ->
     }
   }
 
-  claim load(queues) + listed(result).size == load(old queues) + 1
+  claim total_held(queues) + listed(result).size == total_held(old queues) + 1
   claim events_left(queues)
     <= events_left(old queues)
       + events_per_hop
