@@ -471,7 +471,7 @@ fn arrive(edit queues: [Queue], site: Site, take packet: Packet, now: Micros) ->
 }
 
 fn report_drop(take discard: Discard, leg: Leg, at: Micros) -> Report {
-  report(take discard.packet, at, :dropped(leg.hop + 1, discard.why))
+  report(take discard.packet, at, :dropped(leg.hop, discard.why))
 }
 
 fn report(take packet: Packet, at: Micros, outcome: Outcome) -> Report {

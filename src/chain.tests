@@ -21,8 +21,8 @@ fn voice_frame(sent: Timestamp, size: FrameSize, trip: Trip? = none) -> Event {
 
 fn going(from: Site, to: Site) -> Trip { Trip { from, to } }
 
-fn move(time: Timestamp, hop_number: Int, channel: Channel) -> Event {
-  :retune(Retune { time, hop: hop_number - 1, channel })
+fn move(time: Timestamp, hop: HopIndex, channel: Channel) -> Event {
+  :retune(Retune { time, hop, channel })
 }
 
 // Returns just the number, time and outcome of each report.
@@ -53,7 +53,7 @@ test "a queue's size counts the frame on the air, whose place is free as it ends
     data_frame(0, 10),
     data_frame(9, 10),
     data_frame(10, 10),
-  ]) == [(2, 9, :dropped(1, :queue_full)), (1, 10, :delivered), (3, 20, :delivered)]
+  ]) == [(2, 9, :dropped(0, :queue_full)), (1, 10, :delivered), (3, 20, :delivered)]
 }
 
 test "a hop makes room for a frame that arrives just as its own leaves" {
@@ -65,7 +65,7 @@ test "a hop makes room for a frame that arrives just as its own leaves" {
 test "a slow hop further on is where frames are dropped" {
   plan = Plan { hops: [hop_on(1, 2), HopPlan { channel: 2, rate: 8000, queue_size: 1 }] }
   expect fates(plan, [data_frame(0, 10), data_frame(0, 10)])
-    == [(2, 20, :dropped(2, :queue_full)), (1, 10_010, :delivered)]
+    == [(2, 20, :dropped(1, :queue_full)), (1, 10_010, :delivered)]
 }
 
 test "hops that share a channel take turns" {
@@ -113,9 +113,9 @@ test "in a full queue voice displaces the newest data, and never voice or what's
   ]
 
   expect fates(Plan { hops: [hop_on(1, 3)] }, frames) == [
-    (3, 3, :dropped(1, :displaced)),
-    (2, 4, :dropped(1, :displaced)),
-    (6, 5, :dropped(1, :queue_full)),
+    (3, 3, :dropped(0, :displaced)),
+    (2, 4, :dropped(0, :displaced)),
+    (6, 5, :dropped(0, :queue_full)),
     (1, 10, :delivered),
     (4, 20, :delivered),
     (5, 30, :delivered),
@@ -130,7 +130,7 @@ test "voice gets a shared channel out of turn" {
 
 test "each retry waits twice as long, and later data doesn't pass it" {
   expect fates(Plan { hops: [dead_hop(2)] }, [data_frame(0, 10), data_frame(0, 10)])
-    == [(1, 330, :dropped(1, :lost(:noise))), (2, 660, :dropped(1, :lost(:noise)))]
+    == [(1, 330, :dropped(0, :lost(:noise))), (2, 660, :dropped(0, :lost(:noise)))]
 }
 
 test "the wait goes on doubling, up to the fifteenth retry of the longest backoff" {
@@ -144,14 +144,14 @@ test "the wait goes on doubling, up to the fifteenth retry of the longest backof
 
 test "voice passes data that's waiting for a retry, which then waits for all of voice's" {
   expect fates(Plan { hops: [dead_hop(2)] }, [data_frame(0, 10), voice_frame(20, 10)])
-    == [(2, 350, :dropped(1, :lost(:noise))), (1, 570, :dropped(1, :lost(:noise)))]
+    == [(2, 350, :dropped(0, :lost(:noise))), (1, 570, :dropped(0, :lost(:noise)))]
 }
 
 test "a hop that's waiting for a retry leaves the channel to others" {
   // The second hop tries at 10, 120 and 330, and the first sends from 50 to 60.
   plan = Plan { hops: [hop_on(1, 1), dead_hop(1)] }
   expect fates(plan, [data_frame(0, 10), data_frame(50, 10)])
-    == [(2, 60, :dropped(2, :queue_full)), (1, 340, :dropped(2, :lost(:noise)))]
+    == [(2, 60, :dropped(1, :queue_full)), (1, 340, :dropped(1, :lost(:noise)))]
 }
 
 test "each hop has its own retries, which save most frames" {
@@ -171,8 +171,8 @@ test "interference spoils what overlaps it on its own channel" {
   hops = [HopPlan { ..hop_on(1, 1), retries: 0 }, HopPlan { ..hop_on(2, 1), retries: 0 }]
   plan = Plan { hops, spells: [Spell { channel: 2, from: 100, until: 200, loss: certain }] }
   expect fates(plan, [data_frame(80, 10)]) == [(1, 100, :delivered)]
-  expect fates(plan, [data_frame(81, 10)]) == [(1, 101, :dropped(2, :lost(:interference)))]
-  expect fates(plan, [data_frame(189, 10)]) == [(1, 209, :dropped(2, :lost(:interference)))]
+  expect fates(plan, [data_frame(81, 10)]) == [(1, 101, :dropped(1, :lost(:interference)))]
+  expect fates(plan, [data_frame(189, 10)]) == [(1, 209, :dropped(1, :lost(:interference)))]
   expect fates(plan, [data_frame(190, 10)]) == [(1, 210, :delivered)]
 }
 
@@ -187,7 +187,7 @@ test "a frame takes just the hops between its sites, and is dropped at the first
   to = each(0..=4)
   if from == to { return }
 
-  // Hop k takes 10^k, so a time spells out which hops were taken.
+  // The hops take 10, 100 and so on, so a time spells out which hops were taken.
   var plan = Plan {
     hops: List.filled_by(4, i => HopPlan { ..hop_on(i, 1), overhead: 10.pow(i + 1) - 1 }),
   }
@@ -197,11 +197,11 @@ test "a frame takes just the hops between its sites, and is dropped at the first
   expect fates(plan, frames) == [(1, times.sum(), :delivered)]
   for edit hop in plan.hops { hop.loss = certain }
   expect carry(plan, frames)[0].outcome
-    == :dropped(if from < to { from + 1 } else { from }, :lost(:noise))
+    == :dropped(if from < to { from } else { from - 1 }, :lost(:noise))
 }
 
 test "a frame that starts at a relay joins those passing through, behind one that has just come" {
-  (from, to, hop) = each((0, 2, 2), (2, 0, 1))
+  (from, to, hop) = each((0, 2, 1), (2, 0, 0))
   frames = [data_frame(0, 10, going(from, to)), data_frame(10, 10, going(1, to))]
   expect fates(Plan { hops: [hop_on(1, 1), hop_on(2, 1)] }, frames)
     == [(2, 10, :dropped(hop, :queue_full)), (1, 20, :delivered)]
@@ -210,7 +210,7 @@ test "a frame that starts at a relay joins those passing through, behind one tha
 test "voice doesn't displace data that's going the other way" {
   frames = [data_frame(0, 10)] + List.filled(2, voice_frame(0, 10, going(1, 0)))
   expect fates(Plan { hops: [hop_on(1, 1)] }, frames)
-    == [(3, 0, :dropped(1, :queue_full)), (2, 10, :delivered), (1, 20, :delivered)]
+    == [(3, 0, :dropped(0, :queue_full)), (2, 10, :delivered), (1, 20, :delivered)]
 }
 
 test "a tie for a channel goes outward from the last hop, and then back from the first" {
@@ -232,8 +232,8 @@ test "a frame that's on the air when its hop moves meets only the old channel's 
     spells: [Spell { channel: jammed, from: 7, until: 100, loss: certain }],
   }
 
-  lost: Outcome = :dropped(1, :lost(:interference))
-  expect fates(plan, [data_frame(0, 10), data_frame(0, 10), move(5, 1, 2)])
+  lost: Outcome = :dropped(0, :lost(:interference))
+  expect fates(plan, [data_frame(0, 10), data_frame(0, 10), move(5, 0, 2)])
     == if jammed == 1 {
       [(1, 10, lost), (2, 20, :delivered)]
     } else {
@@ -245,7 +245,7 @@ test "a hop that's moved while it's on the air doesn't send both ways at once" {
   (from, to) = each((0, 1), (1, 0))
   expect fates(Plan { hops: [hop_on(1, 1)] }, [
     data_frame(0, 10, going(from, to)),
-    move(5, 1, 2),
+    move(5, 0, 2),
     voice_frame(5, 10, going(to, from)),
   ]) == [(1, 10, :delivered), (2, 20, :delivered)]
 }
@@ -254,7 +254,7 @@ test "a hop that's moved while it's on the air keeps its old channel busy, and n
   expect fates(Plan { hops: [hop_on(1, 2), hop_on(1, 1), hop_on(2, 1)] }, [
     voice_frame(0, 10, going(0, 1)),
     voice_frame(0, 10, going(0, 1)),
-    move(5, 1, 2),
+    move(5, 0, 2),
     data_frame(5, 10, going(1, 2)),
     data_frame(5, 10, going(2, 3)),
   ]) == [(1, 10, :delivered), (4, 15, :delivered), (3, 20, :delivered), (2, 25, :delivered)]
@@ -265,7 +265,7 @@ test "a hop can be moved to a channel that's in use, while it's on the air or no
     data_frame(0, 10, going(0, 1)),
     data_frame(0, 10, going(0, 1)),
     data_frame(0, 30, going(1, 2)),
-    move(each(5, 10), 1, 2),
+    move(each(5, 10), 0, 2),
   ]) == [(1, 10, :delivered), (3, 30, :delivered), (2, 40, :delivered)]
 }
 
@@ -276,6 +276,6 @@ test "of the moves during one attempt the last counts, and the retry is made the
     spells: [1, 2].map(channel => Spell { channel, from: 0, until: 100, loss: certain }),
   }
 
-  expect fates(plan, [data_frame(0, 10), move(3, 1, each(2, 3)), move(6, 1, last)])
-    == [(1, 20, if last == 3 { :delivered } else { :dropped(1, :lost(:interference)) })]
+  expect fates(plan, [data_frame(0, 10), move(3, 0, each(2, 3)), move(6, 0, last)])
+    == [(1, 20, if last == 3 { :delivered } else { :dropped(0, :lost(:interference)) })]
 }

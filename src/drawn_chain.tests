@@ -20,7 +20,7 @@ test "the chain agrees with the model up to the last retry" {
     reports = carry(plan, events)
     expect reports == model_reports(plan, events)
     for report in reports {
-      if report.outcome is :dropped(1, _) { most_losses = max(most_losses, report.losses) }
+      if report.outcome is :dropped(0, _) { most_losses = max(most_losses, report.losses) }
     }
   }
 

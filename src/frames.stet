@@ -1,5 +1,5 @@
 // What goes into a chain, and what comes out.
-import ./plan { max_hops }
+import ./plan { HopIndex, max_hops }
 
 pub const max_frame_size = 4096
 pub const max_timestamp = 10_000_000_000_000_000  // Over 300 years, so Unix times fit.
@@ -13,7 +13,7 @@ pub type Timestamp = Int where 0 <= it <= max_timestamp
 pub type FrameSize = Int where 1 <= it <= max_frame_size
 pub type Class = voice | data
 
-// A chain of N hops has sites 0 to N, and hop k joins site k-1 to site k.
+// A chain of N hops has sites 0 to N, and the hop at index i joins site i to site i+1.
 pub type Site = Int where 0 <= it <= max_hops
 
 pub data Trip { from: Site, to: Site } where from != to
@@ -34,8 +34,7 @@ pub type DropReason =
   | displaced   // Voice took its place in a full queue.
   | lost(Loss)  // It ran out of retries, and this is what spoiled its last attempt.
 
-// Hops are numbered from 1.
-pub type Outcome = delivered | dropped(hop: Int, why: DropReason)
+pub type Outcome = delivered | dropped(hop: HopIndex, why: DropReason)
 
 // What became of a frame, and when. Frames are numbered from 1, in the order that they came.
 pub data Report {

@@ -52,7 +52,8 @@ pub fn carry(plan: Plan, events: [Event]) -> List<Report> {
 
 fn percent(chance: Chance) -> Text { "{chance / 10_000}.{(chance % 10_000).zero_pad(4)}%" }
 
-// These four write a line as README.md describes it, without its ending.
+// These four write a line as README.md describes it, without its ending. Its hops are numbered
+// from 1.
 pub fn hop_line(hop: HopPlan) -> Text {
   bursts = hop.bursts.map(each => " burst={each.length} every={each.period}") else ""
   "hop channel={hop.channel} rate={hop.rate} queue={hop.queue_size} overhead={hop.overhead}"

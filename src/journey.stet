@@ -17,9 +17,9 @@ pub spec fn direction_of(frame: Frame) -> Direction {
   if frame.trip is some(trip) and trip.to < trip.from { :back } else { :outward }
 }
 
-// Returns the site that a frame leaves when it takes a hop. Hop k joins site k-1 to site k.
-pub spec fn site_before(hop_number: Int, direction: Direction) -> Int {
-  if direction is :outward { hop_number - 1 } else { hop_number }
+// Returns the site that a frame leaves when it takes a hop. Hop i joins site i to site i+1.
+pub spec fn site_before(hop: Int, direction: Direction) -> Int {
+  if direction is :outward { hop } else { hop + 1 }
 }
 
 // Says that a report has a frame cross all of its hops before it's delivered, or all of those
@@ -52,7 +52,7 @@ pub spec fn Route.explains_queue(self, queue: Queue, now: Int) -> Bool {
 
 // Says that a leg is the next one between a packet's two sites.
 pub spec fn Route.is_next(self, leg: Leg, packet: Packet, time: Int) -> Bool {
-  site = site_before(leg.hop + 1, leg.direction)
+  site = site_before(leg.hop, leg.direction)
   leg.direction == direction_of(packet.frame)
     and site != destination(packet.frame, @hops.size)
     and @has_brought(packet, site, time)
@@ -83,7 +83,7 @@ pub spec fn Route.has_crossed(self, number: Int, frame: Frame, site: Int) -> Boo
     and site == site_after(frame, crossings.size)
     and every count, crossing in crossings {
       crossing.leg.direction == direction
-        and site_before(crossing.leg.hop + 1, direction) == site_after(frame, count)
+        and site_before(crossing.leg.hop, direction) == site_after(frame, count)
     }
 }
 
@@ -116,9 +116,9 @@ pub spec fn Route.airtime(self, leg: Leg, size: FrameSize) -> Int {
 // Says that if a report is of a drop, then the hop that it names had that reason to drop the frame,
 // in its queue for the frame's direction. `queues` are as they were just before.
 pub spec fn is_justified(report: Report, queues: [Queue]) -> Bool {
-  :dropped(number, _) = report.outcome else return true
+  :dropped(hop, _) = report.outcome else return true
   any queue in queues {
-    queue.leg.hop + 1 == number
+    queue.leg.hop == hop
       and queue.leg.direction == direction_of(report.frame)
       and had_reason(queue, report)
   }
@@ -148,7 +148,7 @@ pub proof fn starts_out(route: Route, number: Int, frame: Frame) {
 // Another crossing takes its frame one hop further.
 pub proof fn one_more_crossing(before: Route, after: Route, crossing: Attempt, frame: Frame) {
   spec number = crossing.frame_number
-  spec site = site_before(crossing.leg.hop + 1, crossing.leg.direction)
+  spec site = site_before(crossing.leg.hop, crossing.leg.direction)
 
   require after.hops == before.hops and after.crossings == before.crossings + [crossing]
   require crossing.leg.direction == direction_of(frame)

@@ -51,7 +51,7 @@ fn Model.report(edit self, traveler: Traveler, outcome: Outcome) {
 }
 
 fn Model.drop(edit self, traveler: Traveler, why: DropReason) {
-  @report(traveler, :dropped(traveler.leg().hop + 1, why))
+  @report(traveler, :dropped(traveler.leg().hop, why))
 }
 
 fn Model.arrive(edit self, take traveler: Traveler) {

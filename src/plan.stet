@@ -11,13 +11,20 @@ pub const max_retries = 15
 pub const default_retries = 3
 pub const certain = 1_000_000
 
-pub type HopIndex = Int where 0 <= it < max_hops
 pub type Channel = Int where 0 <= it <= max_channel
 pub type Rate = Int where 1 <= it <= max_rate  // bits a second
 pub type QueueSize = Int where 1 <= it <= max_queued_frames
 pub type Delay = Int where 0 <= it <= max_delay  // microseconds
 pub type Retries = Int where 0 <= it <= max_retries
 pub type Chance = Int where 0 <= it <= certain  // parts in a million
+
+// The program counts hops from 0. Only the lines that a caller sends and reads number them from 1.
+pub type HopIndex = Int where 0 <= it < max_hops
+pub type HopNumber = Int where 1 <= it <= max_hops
+
+pub fn hop_index(number: HopNumber) -> HopIndex { number - 1 }
+
+pub fn hop_number(index: HopIndex) -> HopNumber { index + 1 }
 
 pub type Direction = outward | back
 

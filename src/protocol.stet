@@ -3,8 +3,8 @@ import codec
 import ./fields { BadLine, Fields, bits_a_second, microseconds, read_number, whole_number }
 import ./frames { Class, Frame, Timestamp, Trip, max_frame_size, max_timestamp }
 import ./plan {
-  Bursts, Channel, HopIndex, HopPlan, Spell, certain, default_retries, max_channel, max_delay,
-  max_hops, max_queued_frames, max_rate, max_retries,
+  Bursts, Channel, HopIndex, HopPlan, Spell, certain, default_retries, hop_index, max_channel,
+  max_delay, max_hops, max_queued_frames, max_rate, max_retries,
 }
 
 pub const max_line_size = 2 * max_frame_size + 256
@@ -109,7 +109,7 @@ fn parse_retune(words: [Str]) -> Retune {
   given = Fields.read(words[1..], ["hop", "channel"])
   Retune {
     time: parse_timestamp(time),
-    hop: given.required("hop", whole_number, 1, max_hops) - 1,
+    hop: hop_index(given.required("hop", whole_number, 1, max_hops)),
     channel: given.required("channel", whole_number, 0, max_channel),
   }
 }

@@ -3,6 +3,7 @@ import codec
 import server/listener { Connection, EndReason }
 import ./caller
 import ./frames { DropReason, Micros, Report }
+import ./plan { hop_number }
 
 pub type Reply = report(Report) | time(Micros) | done(delivered: Int, dropped: Int) | error(Text)
 
@@ -33,13 +34,14 @@ pub spec fn is_last_word(reply: Reply) -> Bool { reply is :done(_, _) | :error(_
 
 pub spec fn transcript(replies: [Reply]) -> [u8] { replies.flat_map(reply => spelling(reply)) }
 
-// A reply's line, as README.md describes it.
+// A reply's line, as README.md describes it. It numbers the hops from 1 for itself, so that a slip
+// in `hop_number` can't hide from it.
 pub spec fn spelling(reply: Reply) -> [u8] {
   match reply {
     :report(report) => match report.outcome {
       :delivered => "delivered {details(report)} bytes={codec.hex_of(report.frame.payload)}{sites(report)}\n".bytes
       :dropped(hop, why) =>
-        "dropped {details(report)} hop={hop} why={word(why)}{sites(report)}\n".bytes
+        "dropped {details(report)} hop={hop + 1} why={word(why)}{sites(report)}\n".bytes
     }
     :time(time) => "time {time}\n".bytes
     :done(delivered, dropped) => "done delivered={delivered} dropped={dropped}\n".bytes
@@ -134,7 +136,7 @@ fn report_line(report: Report) -> Text {
   ending = frame.trip.map(trip => " from={trip.from} to={trip.to}") else ""
   match outcome {
     :delivered => "delivered {about} bytes={codec.hex(frame.payload)}{ending}\n"
-    :dropped(hop, why) => "dropped {about} hop={hop} why={reason_name(why)}{ending}\n"
+    :dropped(hop, why) => "dropped {about} hop={hop_number(hop)} why={reason_name(why)}{ending}\n"
   }
 }
 

@@ -7,7 +7,7 @@ import ./chain { Chain, times_reported }
 import ./fields { BadLine }
 import ./frames { Site, Timestamp }
 import ./queue { Identity }
-import ./plan { HopIndex, Plan }
+import ./plan { HopIndex, Plan, hop_number }
 import ./planning { add_to_plan }
 import ./progress { events_left, waits_left }
 import ./protocol { Action, Command, Retune, max_line_size }
@@ -266,7 +266,7 @@ fn Session.refuse_unknown_site(self, site: Site) {
 fn Session.refuse_unknown_hop(self, hop: HopIndex) {
   hop_count = @chain.last_site()
   if hop >= hop_count {
-    fail BadLine { message: "there's no hop {hop + 1}, since the chain has {hop_count}" }
+    fail BadLine { message: "there's no hop {hop_number(hop)}, since the chain has {hop_count}" }
   }
 }
 

@@ -28,7 +28,7 @@ fn script_for(plan: Plan, events: [Event]) -> Text {
   "{lines.join("\n")}\nend\n"
 }
 
-// Writes a report as README.md describes it, up to its sites.
+// Writes a report as README.md describes it, up to its sites. Its hops are numbered from 1.
 fn expected_line(report: Report) -> Text {
   Report { number, frame, at, losses, outcome } = report
   middle = "class={frame.class.name} sent={frame.sent} at={at} losses={losses}"
@@ -42,7 +42,7 @@ fn expected_line(report: Report) -> Text {
     :lost(:interference) => "interference"
   }
 
-  "dropped {number} {middle} hop={hop} why={reason}"
+  "dropped {number} {middle} hop={hop + 1} why={reason}"
 }
 
 fn expected_reply(plan: Plan, events: [Event]) -> List<Text> {
