@@ -13,7 +13,8 @@ import ./journey {
   Route, destination, direction_of, is_justified, is_on_way, one_more_crossing, others_stay,
   starts_out,
 }
-import ./plan { Channel, HopIndex, Leg, Plan, max_hops, max_queued_frames }
+import ./layout { first_outward, leg_at, queue_index }
+import ./plan { Channel, HopCount, HopIndex, Leg, Plan, max_hops, max_queued_frames }
 import ./progress {
   events_are_limited, events_left, horizon, most_events, room, room_is_doubled, waits_left,
 }
@@ -22,7 +23,8 @@ part chain_terms
 
 pub type Chain {
   pub readonly plan: ProofOnly<Plan>,
-  pub readonly queues: List<Queue>,  // in the order of `leg_at`
+  pub readonly hop_count: HopCount,
+  pub readonly queues: List<Queue>,  // in the order that layout.stet gives
   // Searches begin here. That skips the back queues until a frame goes back, which would otherwise
   // slow a long one-way chain by half.
   first_in_use: Size,
@@ -40,14 +42,15 @@ pub type Chain {
 }
   // Each of the plan's hops has a queue each way, and its seed decides their luck.
   claim every method { @plan == old @plan }
-  claim @plan.is_within_limits() and is_laid_out(@queues, @plan.hops.size)
+  claim @plan.is_within_limits() and @hop_count == @plan.hops.size
+  claim is_laid_out(@queues, @hop_count)
   claim every queue in @queues { queue.plan == @plan.hops[queue.leg.hop] }
-  claim @first_in_use == 0 or @first_in_use == @plan.hops.size
+  claim @first_in_use == 0 or @first_in_use == first_outward(@hop_count)
   claim every index in 0..@first_in_use { @queues[index].frames_held() == 0 }
   claim @air.seed == @plan.seed and @air.hops == @plan.hops
   // A hop is on the channel that it was last given, unless it's still on the air.
-  claim @tuned.size == @plan.hops.size and @wanted.size == @plan.hops.size
-  claim every hop in 0..@tuned.size { @tuned[hop] == @wanted[hop] or is_on_air(@queues, hop) }
+  claim @tuned.size == @hop_count and @wanted.size == @hop_count
+  claim every hop in 0..@hop_count { @tuned[hop] == @wanted[hop] or @is_on_air(hop) }
   // No queue exceeds the size that the plan gave it.
   claim every queue in @queues { queue.frames_held() <= @plan.hops[queue.leg.hop].queue_size }
   claim @given.size == @accepted
@@ -99,8 +102,9 @@ pub fn Chain.new(plan: Plan) -> Chain uses nothing {
   claim result.is_paused()
   claim result.wanted == plan.hops.map(hop => hop.channel)
 
-  queues = List.filled_by(2 * plan.hops.size, index => {
-    leg = leg_at(index, plan.hops.size)
+  hop_count: HopCount = plan.hops.size
+  queues = List.filled_by(2 * hop_count, index => {
+    leg = leg_at(index, hop_count)
     Queue.new(plan.hops[leg.hop], leg)
   })
 
@@ -109,32 +113,22 @@ pub fn Chain.new(plan: Plan) -> Chain uses nothing {
   tuned = plan.hops.map(hop => hop.channel)
   Chain {
     plan: proof_only(plan),
+    hop_count,
     queues,
-    first_in_use: plan.hops.size,
+    first_in_use: first_outward(hop_count),
     air: Air.new(plan),
     tuned,
     wanted: tuned,
   }
 }
 
-// The queues lie along a round trip, from the last site back to 0 and then outward again. Wherever
-// two of them tie, the later one goes first.
-fn leg_at(index: Size, hop_count: Size) -> Leg {
-  if index < hop_count {
-    Leg { hop: hop_count - 1 - index, direction: :back }
-  } else {
-    Leg { hop: index - hop_count, direction: :outward }
-  }
-}
-
-fn is_on_air(queues: [Queue], hop: Size) -> Bool {
-  hop_count = queues.size / 2
-  queues[hop_count + hop].on_air is not none or queues[hop_count - 1 - hop].on_air is not none
+fn Chain.is_on_air(self, hop: HopIndex) -> Bool {
+  outward = queue_index(Leg { hop, direction: :outward }, @hop_count)
+  back = queue_index(Leg { hop, direction: :back }, @hop_count)
+  @queues[outward].on_air is not none or @queues[back].on_air is not none
 }
 
 fn Chain.channel_of(self, queue: Queue) -> Channel { @tuned[queue.leg.hop] }
-
-pub fn Chain.last_site(self) -> Site { @queues.size / 2 }
 
 // Takes a frame, once `step` has paused at that frame's time. Returns the report of any frame whose
 // journey that ends.
@@ -142,7 +136,7 @@ pub fn Chain.accept(edit self, take frame: Frame) -> Report? uses nothing {
   // The server has to prove this. The tests aren't proved, so their calls are checked as they run.
   require frame.sent == @now
   proved require frame.sent == @now
-  proved require if frame.trip is some(trip) { max(trip.from, trip.to) <= @plan.hops.size }
+  proved require if frame.trip is some(trip) { max(trip.from, trip.to) <= @hop_count }
 
   claim @given == old @given + [old frame] and @reports == old @reports + listed(result)
   claim if result is some(report) { is_justified(report, old @queues) }
@@ -153,7 +147,8 @@ pub fn Chain.accept(edit self, take frame: Frame) -> Report? uses nothing {
   @accepted += 1
   @given = proof_only(@given + [frame])
   proof starts_out(@route(), @accepted, frame)
-  made = arrive(edit @queues, frame.trip?.from else 0, Packet { number: @accepted, frame }, @now)
+  first_site = frame.trip?.from else 0
+  made = arrive(edit @queues, @hop_count, first_site, Packet { number: @accepted, frame }, @now)
   proof events_are_limited(@queues)
   @reports = proof_only(@reports + listed(made))
   made
@@ -161,7 +156,7 @@ pub fn Chain.accept(edit self, take frame: Frame) -> Report? uses nothing {
 
 // Moves a hop to a channel, for all of its turns that haven't started.
 pub fn Chain.retune(edit self, hop: HopIndex, channel: Channel) uses nothing {
-  proved require hop < @plan.hops.size
+  proved require hop < @hop_count
 
   claim never panics
   claim every index, each in @wanted {
@@ -172,8 +167,9 @@ pub fn Chain.retune(edit self, hop: HopIndex, channel: Channel) uses nothing {
   claim identical(self, Chain { ..old self, tuned: @tuned, wanted: @wanted })
   claim @moves_none_on_air(old @tuned)
 
+  // A hop that's on the air finishes its move in `end_transmission`.
+  if not @is_on_air(hop) { @tuned[hop] = channel }
   @wanted[hop] = channel
-  if not is_on_air(@queues, hop) { @tuned[hop] = channel }
 }
 
 // Does the next thing. It pauses at `limit`, just where frames of that time would enter. With no
@@ -402,7 +398,7 @@ fn Chain.pass_on(edit self, index: Size, attempt: Attempt) -> Report? {
   prove packet.losses <= @now
   prove @route().has_brought(packet, attempt.leg.to(), @now)
   prove @route().explains_queues(@queues, @now)
-  made = arrive(edit @queues, attempt.leg.to(), packet, @now)
+  made = arrive(edit @queues, @hop_count, attempt.leg.to(), packet, @now)
   prove if made is some(report) { @route().explains(report) }
   prove every report in listed(made) { report.frame.sent <= report.at <= @now }
   @reports = proof_only(@reports + listed(made))
@@ -422,9 +418,15 @@ fn Chain.attempt_at(self, index: Size) -> Attempt {
 }
 
 // Delivers a packet that has reached its last site, or else queues it for its next hop.
-fn arrive(edit queues: [Queue], site: Site, take packet: Packet, now: Micros) -> Report? {
-  proved require is_laid_out(queues, queues.size / 2)
-  proved require is_on_way(packet.frame, site, queues.size / 2)
+fn arrive(
+  edit queues: [Queue],
+  hop_count: HopCount,
+  site: Site,
+  take packet: Packet,
+  now: Micros,
+) -> Report? {
+  proved require is_laid_out(queues, hop_count)
+  proved require is_on_way(packet.frame, site, hop_count)
 
   claim every id: Identity {
     copies_held(queues, id) + times_reported(listed(result), id)
@@ -432,7 +434,7 @@ fn arrive(edit queues: [Queue], site: Site, take packet: Packet, now: Micros) ->
   }
 
   claim every route: Route {
-    if 2 * route.hops.size == queues.size
+    if route.hops.size == hop_count
         and route.explains_queues(old queues, now)
         and route.has_brought(old packet, site, now) {
       route.explains_queues(queues, now)
@@ -462,12 +464,11 @@ fn arrive(edit queues: [Queue], site: Site, take packet: Packet, now: Micros) ->
       + events_per_hop
         * if direction_of(old packet.frame) is :outward { max_hops - site } else { site }
 
-  hop_count = queues.size / 2
   last_site = packet.frame.trip?.to else hop_count
   if site == last_site { return report(packet, now, :delivered) }
-  index = if site < last_site { hop_count + site } else { hop_count - site }
-  discard = queues[index].admit(packet)
-  report_drop(try discard, queues[index].leg, now)
+  leg = Leg.leaving(site, toward: last_site)
+  discard = queues[queue_index(leg, hop_count)].admit(packet)
+  report_drop(try discard, leg, now)
 }
 
 fn report_drop(take discard: Discard, leg: Leg, at: Micros) -> Report {

@@ -21,6 +21,7 @@ pub spec fn listed(report: Report?) -> [Report] {
 
 spec fn Chain.route(self) -> Route { Route { hops: @plan.hops, crossings: @crossings } }
 
+// The claims place the queues for themselves, so that a slip in layout.stet can't hide from them.
 spec fn is_laid_out(queues: [Queue], hop_count: Int) -> Bool {
   queues.size == 2 * hop_count and every index, queue in queues {
     leg = queue.leg

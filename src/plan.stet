@@ -11,6 +11,7 @@ pub const max_retries = 15
 pub const default_retries = 3
 pub const certain = 1_000_000
 
+pub type HopCount = Int where 0 <= it <= max_hops
 pub type Channel = Int where 0 <= it <= max_channel
 pub type Rate = Int where 1 <= it <= max_rate  // bits a second
 pub type QueueSize = Int where 1 <= it <= max_queued_frames
@@ -30,6 +31,17 @@ pub type Direction = outward | back
 
 // One hop, taken in one direction.
 pub data Leg { hop: HopIndex, direction: Direction }
+
+// Returns the leg that a frame takes from one site on its way to another.
+pub fn Leg.leaving(site: Site, toward: Site) -> Leg {
+  require site != toward
+
+  if site < toward {
+    Leg { hop: site, direction: :outward }
+  } else {
+    Leg { hop: site - 1, direction: :back }
+  }
+}
 
 // Returns the site that it leads to.
 pub fn Leg.to(self) -> Site {

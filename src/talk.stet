@@ -258,13 +258,14 @@ fn Session.wait(edit self, edit connection: Connection, time: Timestamp) {
 }
 
 fn Session.refuse_unknown_site(self, site: Site) {
-  if site > @chain.last_site() {
-    fail BadLine { message: "there's no site {site}, since the last is {@chain.last_site()}" }
+  last_site = @chain.hop_count  // The sites are numbered from 0.
+  if site > last_site {
+    fail BadLine { message: "there's no site {site}, since the last is {last_site}" }
   }
 }
 
 fn Session.refuse_unknown_hop(self, hop: HopIndex) {
-  hop_count = @chain.last_site()
+  hop_count = @chain.hop_count
   if hop >= hop_count {
     fail BadLine { message: "there's no hop {hop_number(hop)}, since the chain has {hop_count}" }
   }
