@@ -167,7 +167,7 @@ pub fn Chain.retune(edit self, hop: HopIndex, channel: Channel) uses nothing {
   claim identical(self, Chain { ..old self, tuned: @tuned, wanted: @wanted })
   claim @moves_none_on_air(old @tuned)
 
-  // A hop that's on the air finishes its move in `end_transmission`.
+  // A hop that's on the air has to wait for `finish_move`.
   if not @is_on_air(hop) { @tuned[hop] = channel }
   @wanted[hop] = channel
 }
@@ -240,6 +240,7 @@ pub fn Chain.step(edit self, limit: Timestamp?) -> Step uses nothing {
 
   if limit is some(time) and time <= @now { return :paused }
   if @next_sender() is some(index) {
+    // Any ready voice on this channel could have started, so it's voice that was chosen.
     prove every other in @queues {
       if @channel_of(other) == @channel_of(@queues[index]) and other.has_ready_voice(@now) {
         other.on_air is none and @can_start(other) and @queues[index].has_voice()
@@ -251,6 +252,7 @@ pub fn Chain.step(edit self, limit: Timestamp?) -> Step uses nothing {
   }
 
   @now = @next_moment(limit) else {
+    // Nothing is due, so nothing is on the air or waiting for a channel, and the chain is empty.
     prove every queue in @queues { queue.on_air is none }
     prove every queue in @queues { @channels.is_free(@channel_of(queue), @now) }
     prove every queue in @queues { queue.frames_held() == 0 }
@@ -351,6 +353,7 @@ fn Chain.end_transmission(edit self, index: Size) -> Report? {
   if @air.loss(attempt) is some(loss) { @lose(index, loss) } else { @pass_on(index, attempt) }
 }
 
+// Ends an attempt that was lost. Its frame waits for a retry, or is dropped.
 fn Chain.lose(edit self, index: Size, loss: Loss) -> Report? {
   proved require index < @queues.size and @queues[index].on_air?.end == @now
   claim @given == old @given and @reports == old @reports + listed(result)
@@ -361,12 +364,16 @@ fn Chain.lose(edit self, index: Size, loss: Loss) -> Report? {
 
   leg = @queues[index].leg
   made = @queues[index].lose(loss).map(discard => report_drop(discard, leg, @now))
-  @tuned[leg.hop] = @wanted[leg.hop]
+  finish_move(edit @tuned, @wanted, leg.hop)
+
+  // The move disturbs no transmission, and any new report meets the same claims as the others.
+  prove every queue in @queues { queue.leg.hop != leg.hop or queue.on_air is none }
   prove if made is some(report) { @route().explains(report) }
   @reports = proof_only(@reports + listed(made))
   made
 }
 
+// Ends an attempt that got through, and brings its frame to the next site.
 fn Chain.pass_on(edit self, index: Size, attempt: Attempt) -> Report? {
   proved require index < @queues.size
     and @queues[index].leg == attempt.leg
@@ -379,31 +386,23 @@ fn Chain.pass_on(edit self, index: Size, attempt: Attempt) -> Report? {
   claim @crossings == old @crossings + [attempt]
   claim if result is some(report) { is_justified(report, old @queues) }
 
-  @crossings = proof_only(@crossings + [attempt])
   packet = @queues[index].pass_on()
-  @tuned[attempt.leg.hop] = @wanted[attempt.leg.hop]
-  prove every id: Identity {
-    copies_held(@queues, id) + times_reported(@reports, id) + packet.copies(id) == @times_given(id)
-  }
-
-  spec identity = Identity { number: packet.number, frame: packet.frame }
-  prove copies_held(@queues, identity) + times_reported(@reports, identity) + 1
-    == @times_given(identity)
-  prove 1 <= packet.number <= @accepted and @given[packet.number - 1] == packet.frame
-  proof is_nowhere(@queues, @reports, packet.number)
-  proof one_more_crossing((old self).route(), @route(), attempt, packet.frame)
-  proof others_stay((old self).route(), @route(), attempt, @now)
-  prove (old self).route().explains_queues(@queues, @now)
-  prove every report in @reports { @route().explains(report) }
-  prove packet.losses <= @now
-  prove @route().has_brought(packet, attempt.leg.to(), @now)
-  prove @route().explains_queues(@queues, @now)
+  @crossings = proof_only(@crossings + [attempt])
+  proof only_its_packet_moves(old self, @route(), @queues, packet, attempt)
   made = arrive(edit @queues, @hop_count, attempt.leg.to(), packet, @now)
+  finish_move(edit @tuned, @wanted, attempt.leg.hop)
+
+  // The move disturbs no transmission, and any new report meets the same claims as the others.
+  prove every queue in @queues { queue.leg.hop != attempt.leg.hop or queue.on_air is none }
   prove if made is some(report) { @route().explains(report) }
   prove every report in listed(made) { report.frame.sent <= report.at <= @now }
   @reports = proof_only(@reports + listed(made))
   made
 }
+
+// Puts a hop on the channel that it was last given. That's held back while the hop is on the air,
+// so every end of an attempt has to do it, before anything else starts.
+fn finish_move(edit tuned: [Channel], wanted: [Channel], hop: HopIndex) { tuned[hop] = wanted[hop] }
 
 fn Chain.attempt_at(self, index: Size) -> Attempt {
   Transmission { entry, start, end } = @queues[index].on_air else panic("the queue is transmitting")

@@ -69,6 +69,41 @@ spec fn Chain.moves_none_on_air(self, tuned_before: [Channel]) -> Bool {
   }
 }
 
+// An attempt that gets through brings its own packet to the next site, and changes no other frame's
+// journey. `queues` are as they are once the packet has left, and `route` has the new crossing.
+proof fn only_its_packet_moves(
+  before: Chain,
+  route: Route,
+  queues: [Queue],
+  packet: Packet,
+  attempt: Attempt,
+) {
+  spec start = before.now - route.airtime(attempt.leg, packet.frame.size)
+
+  require route.hops == before.plan.hops and route.crossings == before.crossings + [attempt]
+  require attempt.frame_number == packet.number
+    and before.route().is_next(attempt.leg, packet, start)
+  require before.route().explains_queues(queues, before.now)
+  require every id: Identity {
+    copies_held(queues, id) + packet.copies(id) == copies_held(before.queues, id)
+  }
+
+  claim packet.number <= before.accepted
+  claim route.has_brought(packet, attempt.leg.to(), before.now)
+  claim route.explains_queues(queues, before.now)
+  claim every report in before.reports { route.explains(report) }
+
+  // The packet was the only one with its number, so the crossing is about no other packet or
+  // report.
+  spec id = Identity { number: packet.number, frame: packet.frame }
+  prove copies_held(queues, id) + times_reported(before.reports, id) + 1 == before.times_given(id)
+  prove 1 <= packet.number <= before.accepted and before.given[packet.number - 1] == packet.frame
+  is_nowhere(queues, before.reports, packet.number)
+  others_stay(before.route(), route, attempt, before.now)
+
+  one_more_crossing(before.route(), route, attempt, packet.frame)
+}
+
 // If no frame with this number is counted, then no packet or report has it.
 proof fn is_nowhere(queues: [Queue], reports: [Report], number: Int) {
   require every frame: Frame {

@@ -151,7 +151,7 @@ fn Session.obey_lines(edit self, edit connection: Connection) {
     }
 
     // Stating this here makes the proof quicker and steadier.
-    prove @has_obeyed(@commands)
+    prove @has_obeyed(@commands) and matches_plan(@commands, @chain.plan)
     action = match take @read_command(edit connection) {
       :act(next) => next
       :describe(_) => fail BadLine { message: "the chain can't change once the test has begun" }

@@ -9,9 +9,7 @@ spec fn Session.is_new(self) -> Bool {
 }
 
 // Returns the commands before the one in hand, which has been read but may not have been obeyed.
-spec fn Session.earlier_commands(self) -> [Command] {
-  if @commands.is_empty() { [] } else { @commands[..@commands.size - 1] }
-}
+spec fn Session.earlier_commands(self) -> [Command] { @commands[..max(@commands.size - 1, 0)] }
 
 // Says that the chain was given just these commands' frames and moves, and is the one that they
 // describe.
