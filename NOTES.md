@@ -13,17 +13,13 @@
 
 ## Other rules
 - A lost attempt takes as long as one that gets through. Acknowledgments are never lost, so no frame is duplicated.
-- Within one microsecond, transmissions end, then the caller's frames enter and its hops move, in the order of their lines, and then transmissions start.
 - A queue that has never sent has been quiet since 0.
 - Voice doesn't cut off a frame that's on the air, but enough of it can starve data.
 - Frames of one class between the same two sites, in the same direction, are delivered in order. One that's waiting for a retry holds up the rest of its class in that queue, and if it's voice, the data too. Other queues may use the channel meanwhile, including the hop's other one.
 - Hops on different channels don't affect each other, so a relay can receive on one while it sends on another.
-- A spell includes `from` but not `until`. Where an attempt overlaps several, only the worst counts.
 - If several things spoil an attempt, a burst is named before interference, and interference before noise.
 - A seed gives a hop the same bursts whatever the traffic is. If `seed` is given twice, the later one counts.
 - A chain with no hops delivers each frame at once. Its only site is 0, so no frame may give `from` and `to`, and every `retune` is a bad line.
 - Only a frame that a `wait` itself delivers stops it, and not one that an earlier line reported. If it stops early, later lines may name any time from that moment on.
-- Times go up to 10^16 microseconds, rates up to 100G, and `overhead` and `backoff` up to 10s.
 - A shutdown stops a test at its next line, even if more have arrived. The test has about 3.5 s to finish the line in hand and up to 5 s more to empty its chain, and then its connection is reset.
-- A caller who finds no room gets only `error the server is full`. One who loses its place during its test gets that line after its frames' reports. One whose test is over keeps its place for at least 5 s.
 - The minute's silence only counts while the server is waiting for a line. While it's waiting for room for a report, the ten minutes apply, and a late line is still obeyed.
