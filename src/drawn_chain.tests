@@ -40,7 +40,7 @@ test "the drawn moves often change what happens, and the chain agrees with the m
   expect changed >= 20
 }
 
-test "the drawn tests reach every outcome in each direction, where the chain agrees with the model" {
+test "the drawn tests reach every outcome each way, where the chain agrees with the model" {
   going_back = each(false, true)
   var seen = Set<DropReason?>()
   for seed in 0..30 {
